@@ -1,0 +1,109 @@
+// Rectangles on the floor, in millimeters. The room is seen from its door: x runs right from the
+// left wall, and y runs from the far wall toward the door.
+
+pub data Point { x: Int, y: Int }
+
+// A rectangle includes its left and top edges but not the other two, so neighbors share no point.
+pub data Rect { left: Int, top: Int, right: Int, bottom: Int }
+
+pub fn Rect.sized(left: Int, top: Int, width: Int, depth: Int) -> Rect {
+  Rect { left, top, right: left + width, bottom: top + depth }
+}
+
+pub fn Rect.width(self) -> Int { @right - @left }
+pub fn Rect.depth(self) -> Int { @bottom - @top }
+pub fn Rect.is_empty(self) -> Bool { @right <= @left or @bottom <= @top }
+
+pub fn Rect.has(self, point: Point) -> Bool {
+  @left <= point.x < @right and @top <= point.y < @bottom
+}
+
+// The part that's in both, which may be empty.
+pub fn Rect.shared_with(self, other: Rect) -> Rect {
+  Rect {
+    left: max(@left, other.left),
+    top: max(@top, other.top),
+    right: min(@right, other.right),
+    bottom: min(@bottom, other.bottom),
+  }
+}
+
+pub fn Rect.overlaps(self, other: Rect) -> Bool { not @shared_with(other).is_empty() }
+
+// Whether the two meet along an edge, or overlap. Meeting at a corner isn't enough.
+pub fn Rect.adjoins(self, other: Rect) -> Bool {
+  both = @shared_with(other)
+  (both.left < both.right and both.top <= both.bottom)
+    or (both.left <= both.right and both.top < both.bottom)
+}
+
+// How many of the rectangles lie on this point.
+pub spec fn layers(rects: [Rect], point: Point) -> Int { rects.count(rect => rect.has(point)) }
+
+// What's left of a rectangle around a hole.
+fn Rect.without(self, hole: Rect) -> List<Rect> {
+  claim every point: Point {
+    layers(result, point) == if @has(point) and not hole.has(point) { 1 } else { 0 }
+  }
+
+  if not @overlaps(hole) { return [self] }
+  gone = @shared_with(hole)
+  var rest = List<Rect>()
+  if @top < gone.top { rest.push(Rect { ..self, bottom: gone.top }) }
+  if @left < gone.left { rest.push(Rect { ..gone, left: @left, right: gone.left }) }
+  if gone.right < @right { rest.push(Rect { ..gone, left: gone.right, right: @right }) }
+  if gone.bottom < @bottom { rest.push(Rect { ..self, top: gone.bottom }) }
+  rest
+}
+
+fn each_without(rects: [Rect], hole: Rect) -> List<Rect> {
+  claim every point: Point {
+    layers(result, point) == if hole.has(point) { 0 } else { layers(rects, point) }
+  }
+
+  var rest = List<Rect>()
+  for at, rect in rects {
+    invariant every point: Point {
+      layers(rest, point) == if hole.has(point) { 0 } else { layers(rects[..at], point) }
+    }
+
+    rest.append(rect.without(hole))
+  }
+
+  rest
+}
+
+// What's left of a rectangle around some holes, which may overlap each other.
+pub fn Rect.without_all(self, holes: [Rect]) -> List<Rect> {
+  claim every point: Point {
+    layers(result, point) == if @has(point) and layers(holes, point) == 0 { 1 } else { 0 }
+  }
+
+  var rest: List<Rect> = [self]
+  for at, hole in holes {
+    invariant every point: Point {
+      layers(rest, point) == if @has(point) and layers(holes[..at], point) == 0 { 1 } else { 0 }
+    }
+
+    rest = each_without(rest, hole)
+  }
+
+  rest
+}
+
+// The smallest rectangle around all of these.
+pub fn bounds_of(rects: [Rect]) -> Rect {
+  require not rects.is_empty()
+
+  var bounds = rects[0]
+  for rect in rects {
+    bounds = Rect {
+      left: min(bounds.left, rect.left),
+      top: min(bounds.top, rect.top),
+      right: max(bounds.right, rect.right),
+      bottom: max(bounds.bottom, rect.bottom),
+    }
+  }
+
+  bounds
+}

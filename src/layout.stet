@@ -1,0 +1,124 @@
+// Divides a floor into whole and cut tiles.
+import ./geometry { Point, Rect, bounds_of, layers }
+
+pub type TileSide = Int where 50 <= it <= 3000
+
+// How far each row is shifted from the one behind it, as a fraction of a tile's width. It isn't
+// kept in millimeters, since a third of 1000 would then drift and leave slivers.
+pub data Offset { numerator: Int, denominator: Int } where 0 <= numerator < denominator <= 3000
+
+pub data Pattern { tile_width: TileSide, tile_depth: TileSide, offset: Offset }
+
+// One tile as it's laid. It has several parts if it's cut to go around a fixture.
+pub data Piece {
+  row: Int,  // counted from 1 at the far wall
+  parts: List<Rect>,
+  bounds: Rect,
+}
+
+// How many pieces lie on this point. A piece that overlapped itself would count twice.
+pub spec fn tiles_on(pieces: [Piece], point: Point) -> Int {
+  pieces.sum(piece => layers(piece.parts, point))
+}
+
+pub spec fn is_floor(area: Rect, fixtures: [Rect], point: Point) -> Bool {
+  area.has(point) and layers(fixtures, point) == 0
+}
+
+// Rows run from left to right, and the first begins with a whole tile in the far left corner.
+pub fn lay_out(area: Rect, fixtures: [Rect], pattern: Pattern) -> List<Piece> {
+  claim every point: Point {
+    tiles_on(result, point) == if is_floor(area, fixtures, point) { 1 } else { 0 }
+  }
+
+  var pieces = List<Piece>(), top = area.top, row = 1
+  while top < area.bottom {
+    invariant top >= area.top
+    invariant every point: Point {
+      tiles_on(pieces, point)
+        == if is_floor(area, fixtures, point) and point.y < top { 1 } else { 0 }
+    }
+
+    bottom = min(top + pattern.tile_depth, area.bottom)
+    pieces.append(lay_out_row(Rect { ..area, top, bottom }, fixtures, pattern, row))
+    top = bottom
+    row += 1
+  }
+
+  pieces
+}
+
+fn lay_out_row(strip: Rect, fixtures: [Rect], pattern: Pattern, row: Int) -> List<Piece> {
+  claim every point: Point {
+    tiles_on(result, point) == if is_floor(strip, fixtures, point) { 1 } else { 0 }
+  }
+
+  var pieces = List<Piece>(), left = strip.left, width = pattern.first_width(row)
+  while left < strip.right {
+    invariant left >= strip.left and width > 0
+    invariant every point: Point {
+      tiles_on(pieces, point)
+        == if is_floor(strip, fixtures, point) and point.x < left { 1 } else { 0 }
+    }
+
+    right = min(left + width, strip.right)
+    pieces.append(join_parts(Rect { ..strip, left, right }.without_all(fixtures), row))
+    left = right
+    width = pattern.tile_width
+  }
+
+  pieces
+}
+
+// The width of the tile at a row's left end.
+fn Pattern.first_width(self, row: Int) -> Int {
+  claim result > 0
+
+  share = ((row - 1) * @offset.numerator) % @offset.denominator
+  shift = share * @tile_width / @offset.denominator
+  if shift > 0 { shift } else { @tile_width }
+}
+
+// Gathers what's left of one tile into pieces. A thin wall across it leaves more than one.
+fn join_parts(take loose: List<Rect>, row: Int) -> List<Piece> {
+  claim every point: Point { tiles_on(result, point) == layers(old loose, point) }
+
+  var pieces = List<Piece>()
+  while not loose.is_empty() {
+    invariant every point: Point {
+      tiles_on(pieces, point) + layers(loose, point) == layers(old loose, point)
+    }
+
+    parts = take_connected(edit loose)
+    pieces.push(Piece { row, parts, bounds: bounds_of(parts) })
+  }
+
+  pieces
+}
+
+// Removes the first rectangle, and all that are joined to it.
+fn take_connected(edit loose: List<Rect>) -> List<Rect> {
+  require not loose.is_empty()
+  claim every point: Point {
+    layers(result, point) + layers(loose, point) == layers(old loose, point)
+  }
+
+  var parts: List<Rect> = [loose.remove(0)]
+  loop {
+    invariant every point: Point {
+      layers(parts, point) + layers(loose, point) == layers(old loose, point)
+    }
+
+    next = loose.find_where(rect => parts.any(part => part.adjoins(rect))) else return parts
+    parts.push(loose.remove(next))
+  }
+}
+
+// What has to be cut out of the piece's bounding rectangle.
+pub fn Piece.notches(self) -> List<Rect> { @bounds.without_all(@parts) }
+
+pub fn Piece.is_whole(self, pattern: Pattern) -> Bool {
+  @bounds.width() == pattern.tile_width
+    and @bounds.depth() == pattern.tile_depth
+    and @notches().is_empty()
+}

@@ -1,0 +1,69 @@
+fn pattern_of(width: TileSide, depth: TileSide, numerator: Int, denominator: Int) -> Pattern {
+  Pattern { tile_width: width, tile_depth: depth, offset: Offset { numerator, denominator } }
+}
+
+fn widths_in_row(pieces: [Piece], row: Int) -> List<Int> {
+  pieces.filter(piece => piece.row == row).map(piece => piece.bounds.width())
+}
+
+test "a half offset begins every other row with half a tile" {
+  pattern = pattern_of(300, 300, 1, 2)
+  pieces = lay_out(Rect.sized(0, 0, 1000, 700), [], pattern)
+  expect widths_in_row(pieces, 1) == [300, 300, 300, 100]
+  expect widths_in_row(pieces, 2) == [150, 300, 300, 250]
+  expect widths_in_row(pieces, 3) == [300, 300, 300, 100]
+  expect pieces.last()?.bounds == Rect.sized(900, 600, 100, 100)
+  expect pieces.count(piece => piece.is_whole(pattern)) == 5
+}
+
+test "a third comes back to a whole tile, even if it isn't a whole number of millimeters" {
+  pieces = lay_out(Rect.sized(0, 0, 2000, 800), [], pattern_of(1000, 200, 1, 3))
+  expect [1, 2, 3, 4].map(row => widths_in_row(pieces, row)[0]) == [1000, 333, 666, 1000]
+}
+
+test "a fixture's corner leaves one piece with a notch" {
+  pattern = pattern_of(300, 300, 0, 1)
+  [piece] = lay_out(Rect.sized(0, 0, 300, 300), [Rect.sized(0, 0, 100, 120)], pattern)
+    else panic("expected one piece")
+  expect piece.notches() == [Rect.sized(0, 0, 100, 120)] and not piece.is_whole(pattern)
+}
+
+test "a thin wall across a tile leaves two pieces, and so do two corners that touch" {
+  tile = Rect.sized(0, 0, 300, 300)
+  pattern = pattern_of(300, 300, 0, 1)
+  expect widths_in_row(lay_out(tile, [Rect.sized(100, 0, 50, 300)], pattern), 1) == [100, 150]
+
+  corners = [Rect.sized(0, 0, 100, 100), Rect.sized(100, 100, 200, 200)]
+  expect widths_in_row(lay_out(tile, corners, pattern), 1) == [200, 100]
+}
+
+type Small = Int where 1 <= it <= 12
+
+test "every piece can be cut from one tile, and they add up to the floor" (
+  room: (Small, Small),
+  tile: (Small, Small),
+  shift: Small,
+  blocks: [(Small, Small, Small, Small); 2],
+) {
+  area = Rect.sized(0, 0, room.0 * 70, room.1 * 70)
+  fixtures =
+    blocks.map(((x, y, width, depth)) => Rect.sized(x * 40, y * 40, width * 30, depth * 30))
+  pattern = pattern_of(tile.0 * 50, tile.1 * 50, shift - 1, 12)
+
+  var covered = 0
+  for piece in lay_out(area, fixtures, pattern) {
+    expect piece.bounds.width() <= pattern.tile_width and piece.bounds.depth() <= pattern.tile_depth
+    expect piece.parts.all(part => not part.is_empty() and part.shared_with(piece.bounds) == part)
+    covered += piece.bounds.width() * piece.bounds.depth()
+    covered -= piece.notches().sum(notch => notch.width() * notch.depth())
+  }
+
+  var floor = 0
+  for x in 0..area.right by 10 {
+    for y in 0..area.bottom by 10 {
+      if not fixtures.any(fixture => fixture.has(Point { x, y })) { floor += 100 }
+    }
+  }
+
+  expect covered == floor
+}
