@@ -13,6 +13,9 @@ pub fn Rect.sized(left: Int, top: Int, width: Int, depth: Int) -> Rect {
 pub fn Rect.width(self) -> Int { @right - @left }
 pub fn Rect.depth(self) -> Int { @bottom - @top }
 pub fn Rect.is_empty(self) -> Bool { @right <= @left or @bottom <= @top }
+pub fn Rect.area(self) -> Int { @width() * @depth() }
+
+pub fn Rect.center(self) -> Point { Point { x: @left + @width() / 2, y: @top + @depth() / 2 } }
 
 pub fn Rect.has(self, point: Point) -> Bool {
   @left <= point.x < @right and @top <= point.y < @bottom
@@ -35,6 +38,24 @@ pub fn Rect.adjoins(self, other: Rect) -> Bool {
   both = @shared_with(other)
   (both.left < both.right and both.top <= both.bottom)
     or (both.left <= both.right and both.top < both.bottom)
+}
+
+pub fn Rect.encloses(self, other: Rect) -> Bool { @shared_with(other) == other }
+
+pub fn Rect.squared_distance_to(self, point: Point) -> Int {
+  across = max(max(@left - point.x, point.x - @right), 0)
+  along = max(max(@top - point.y, point.y - @bottom), 0)
+  across * across + along * along
+}
+
+// Whether the straight line between two points passes through this. Grazing it doesn't count.
+pub fn Rect.is_between(self, a: Point, b: Point) -> Bool {
+  if max(a.x, b.x) <= @left or min(a.x, b.x) >= @right { return false }
+  if max(a.y, b.y) <= @top or min(a.y, b.y) >= @bottom { return false }
+
+  corners = [(@left, @top), (@right, @top), (@left, @bottom), (@right, @bottom)]
+  sides = corners.map(((x, y)) => (b.x - a.x) * (y - a.y) - (b.y - a.y) * (x - a.x))
+  sides.any(side => side < 0) and sides.any(side => side > 0)
 }
 
 // How many of the rectangles lie on this point.

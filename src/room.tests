@@ -1,0 +1,45 @@
+fn room_with(fixtures: [Rect]) -> Room {
+  Room { width: 2000, depth: 1500, exit: Door { wall: :near, start: 0, width: 800 }, fixtures }
+}
+
+fn strides_to(room: Room, spot: Spot) -> Size? {
+  walking.distances(room.spots(), room.outside()).get(spot)
+}
+
+test "she takes the shortest way, and goes around a fixture" {
+  far_left = Spot { column: 0, row: 0 }
+  expect room_with([]).outside() == Spot { column: 2, row: 15 }
+  expect strides_to(room_with([]), far_left) == 2 + 15
+  expect strides_to(room_with([Rect.sized(0, 500, 1000, 100)]), far_left) == 8 + 15 + 10
+}
+
+test "she doesn't fit through a gap that's narrower than she is" {
+  far_left = Spot { column: 0, row: 0 }
+  expect strides_to(room_with([Rect.sized(0, 500, 1600, 100)]), far_left) is not none
+  expect strides_to(room_with([Rect.sized(0, 500, 1601, 100)]), far_left) is none
+}
+
+test "she can't go through the wall beside the door" {
+  spots = room_with([]).spots()
+  expect spots.has(Spot { column: 4, row: 12 }) and spots.has(Spot { column: 5, row: 11 })
+  expect not spots.has(Spot { column: 5, row: 12 })
+}
+
+test "she can get through the narrowest door in any wall, wherever it is" {
+  door = Door { wall: each(Wall.all), start: each(0, 1, 49, 50, 99, 733), width: each(500, 599) }
+  room = Room { ..room_with([]), width: 2033, depth: 1467, bathroom: door }
+  expect strides_to(room, room.beyond(door)) is not none
+  expect not room.beyond(door).body().overlaps(room.area())
+}
+
+test "reach is measured from the edge of her body" {
+  corner = Spot { column: 0, row: 0 }
+  expect room_with([]).can_reach(corner, Point { x: 700, y: 800 }, 500)
+  expect not room_with([]).can_reach(corner, Point { x: 701, y: 800 }, 500)
+}
+
+test "she can reach past a fixture, but not through it" {
+  room = room_with([Rect.sized(450, 0, 50, 400)])
+  expect not room.can_reach(Spot { column: 0, row: 0 }, Point { x: 700, y: 200 }, 600)
+  expect room.can_reach(Spot { column: 0, row: 4 }, Point { x: 700, y: 300 }, 600)
+}
