@@ -3,6 +3,10 @@
 
 pub data Point { x: Int, y: Int }
 
+pub fn Point.squared_distance_to(self, other: Point) -> Int {
+  (@x - other.x).pow(2) + (@y - other.y).pow(2)
+}
+
 // A rectangle includes its left and top edges but not the other two, so neighbors share no point.
 pub data Rect { left: Int, top: Int, right: Int, bottom: Int }
 
@@ -43,9 +47,8 @@ pub fn Rect.adjoins(self, other: Rect) -> Bool {
 pub fn Rect.encloses(self, other: Rect) -> Bool { @shared_with(other) == other }
 
 pub fn Rect.squared_distance_to(self, point: Point) -> Int {
-  across = max(max(@left - point.x, point.x - @right), 0)
-  along = max(max(@top - point.y, point.y - @bottom), 0)
-  across * across + along * along
+  nearest = Point { x: min(max(point.x, @left), @right), y: min(max(point.y, @top), @bottom) }
+  nearest.squared_distance_to(point)
 }
 
 // Whether the straight line between two points passes through this. Grazing it doesn't count.

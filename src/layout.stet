@@ -1,5 +1,6 @@
 // Divides a floor into whole and cut tiles.
 import ./geometry { Point, Rect, bounds_of, layers }
+import ./walking { Spot }
 
 pub type TileSide = Int where 50 <= it <= 3000
 
@@ -112,6 +113,17 @@ fn take_connected(edit loose: List<Rect>) -> List<Rect> {
     next = loose.find_where(rect => parts.any(part => part.adjoins(rect))) else return parts
     parts.push(loose.remove(next))
   }
+}
+
+// The point that her hand has to reach. It's on the piece, however that is notched.
+pub fn Piece.middle(self) -> Point {
+  largest = @parts.max_by(part => part.area()) else panic("a piece has at least one part")
+  largest.center()
+}
+
+pub fn Piece.is_under(self, spot: Spot) -> Bool {
+  body = spot.body()
+  @parts.any(part => part.overlaps(body))
 }
 
 // What has to be cut out of the piece's bounding rectangle.

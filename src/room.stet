@@ -28,6 +28,10 @@ pub fn Room.doors(self) -> List<Door> {
   if @bathroom is some(door) { [@exit, door] } else { [@exit] }
 }
 
+pub fn Room.fits(self, door: Door) -> Bool {
+  door.start + door.width <= if door.wall is :left | :right { @depth } else { @width }
+}
+
 // A strip as wide as the door, with room for her to kneel on either side of the wall.
 pub fn Room.passage(self, door: Door) -> Rect {
   gap = narrowest_gap

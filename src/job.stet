@@ -1,0 +1,128 @@
+// Everything that she has entered, checked to be a job that can be finished.
+import ./geometry { Point }
+import ./layout { Pattern, Piece, is_floor, tiles_on }
+import ./room { Door, Room }
+import ./walking { Spot, body_size, stride }
+
+// A length of time, from a second to 30 days.
+pub type Seconds = Int where 1 <= it <= 2_592_000
+pub type Reach = Int where 100 <= it <= 1500
+pub type Load = Int where 1 <= it <= 1000
+
+pub data Adhesive {
+  open_time: Seconds,  // how long it stays wet enough to take a tile
+  setting_time: Seconds,
+}
+
+pub data Tiler {
+  reach: Reach,
+  load: Load,  // how many tiles she fetches at once, with the adhesive for them
+  spreading: Seconds,
+  laying: Seconds,
+  cutting: Seconds,
+  loading: Seconds,
+}
+
+pub type SupplyPlace = inside | outside
+
+pub data Setup {
+  room: Room,
+  pattern: Pattern,
+  adhesive: Adhesive,
+  tiler: Tiler,
+  supplies: SupplyPlace,
+}
+
+pub table Flaw         | message: Str {
+  exit_past_corner     | "The door runs past the end of its wall."
+  bathroom_past_corner | "The bathroom door runs past the end of its wall."
+  doors_overlap        | "The two doors overlap."
+  fixture_outside      | "A fixture sticks out of the room."
+  exit_blocked         | "The fixtures leave no way in."
+  bathroom_blocked     | "The fixtures leave no way to the bathroom."
+  floor_out_of_reach   | "Some of the floor is out of reach from anywhere that you can kneel."
+  dries_too_soon       | "The adhesive would dry before a tile could be cut and laid."
+}
+
+pub type Job {
+  pub readonly setup: Setup,
+  pub readonly pieces: List<Piece>,
+  pub readonly spots: Set<Spot>,
+}
+  // Whole and cut tiles cover the floor exactly, with no overlap.
+  claim every point: Point {
+    tiles_on(@pieces, point)
+      == if is_floor(@setup.room.area(), @setup.room.fixtures, point) { 1 } else { 0 }
+  }
+
+pub fn Job.new(setup: Setup) -> Job {
+  check_measurements(setup.room)
+  pieces = layout.lay_out(setup.room.area(), setup.room.fixtures, setup.pattern)
+  job = Job { setup, pieces, spots: setup.room.spots() }
+  job.check_work()
+  job
+}
+
+fn check_measurements(room: Room) {
+  if not room.fits(room.exit) { fail Flaw.exit_past_corner }
+  if room.bathroom is some(door) {
+    if not room.fits(door) { fail Flaw.bathroom_past_corner }
+    if door.wall == room.exit.wall and room.passage(door).overlaps(room.passage(room.exit)) {
+      fail Flaw.doors_overlap
+    }
+  }
+
+  if not room.fixtures.all(fixture => room.area().encloses(fixture)) { fail Flaw.fixture_outside }
+}
+
+// A job that passes can always be finished, if only by waiting for each tile to set.
+fn Job.check_work(self) {
+  room = @setup.room
+  within_walk = walking.distances(@spots, room.outside())
+  if not within_walk.any((spot, _) => room.area().encloses(spot.body())) { fail Flaw.exit_blocked }
+  if room.bathroom is some(door) and not within_walk.has(room.beyond(door)) {
+    fail Flaw.bathroom_blocked
+  }
+
+  for piece in @pieces {
+    if not @can_work_from_any(within_walk, piece) { fail Flaw.floor_out_of_reach }
+    if @laying_time(piece) > @setup.adhesive.open_time { fail Flaw.dries_too_soon }
+  }
+}
+
+pub fn Job.laying_time(self, piece: Piece) -> Int {
+  @setup.tiler.laying + if piece.is_whole(@setup.pattern) { 0 } else { @setup.tiler.cutting }
+}
+
+pub fn Job.can_reach(self, spot: Spot, piece: Piece) -> Bool {
+  @setup.room.can_reach(spot, piece.middle(), @setup.tiler.reach)
+}
+
+// She can't work on the floor that she's kneeling on.
+pub fn Job.can_work_from(self, spot: Spot, piece: Piece) -> Bool {
+  @can_reach(spot, piece) and not piece.is_under(spot)
+}
+
+pub fn Job.can_work_from_any(self, spots: Map<Spot, Size>, piece: Piece) -> Bool {
+  middle = piece.middle()
+  radius = @setup.tiler.reach + body_size
+  for row in (middle.y - radius) / stride..=(middle.y + radius) / stride {
+    for column in (middle.x - radius) / stride..=(middle.x + radius) / stride {
+      spot = Spot { column, row }
+      if spots.has(spot) and @can_work_from(spot, piece) { return true }
+    }
+  }
+
+  false
+}
+
+// Supplies that are inside start as near to the middle of the room as she could carry them.
+pub fn Job.first_supply_spot(self) -> Spot {
+  room = @setup.room
+  if @setup.supplies is :outside { return room.outside() }
+
+  middle = room.area().center()
+  within_walk = walking.distances(@spots, room.outside()).keys()
+  within_walk.min_by(spot => spot.center().squared_distance_to(middle))
+    else panic("a search finds at least the spot that it starts from")
+}

@@ -1,0 +1,58 @@
+import ./geometry { Rect }
+import ./samples { plain_setup }
+
+fn with_fixture(fixture: Rect) -> Setup {
+  var setup = plain_setup(2000, 2000)
+  setup.room.fixtures = [fixture]
+  setup
+}
+
+test "a door has to fit its wall" {
+  var setup = plain_setup(2000, 1000)
+  setup.room.exit.start = 1501
+  expect Job.new(setup) fails Flaw.exit_past_corner
+
+  setup.room.exit.start = 1500
+  setup.room.bathroom = Door { wall: :left, start: 501, width: 500 }
+  expect Job.new(setup) fails Flaw.bathroom_past_corner
+
+  setup.room.bathroom = Door { wall: :near, start: 1001, width: 500 }
+  expect Job.new(setup) fails Flaw.doors_overlap
+
+  setup.room.bathroom = Door { wall: :right, start: 500, width: 500 }
+  expect Job.new(setup).pieces.size == 8
+}
+
+test "fixtures have to leave her a way to everything" {
+  expect Job.new(with_fixture(Rect.sized(1900, 0, 101, 100))) fails Flaw.fixture_outside
+  expect Job.new(with_fixture(Rect.sized(0, 1900, 200, 100))) fails Flaw.exit_blocked
+  expect Job.new(with_fixture(Rect.sized(0, 0, 2000, 2000))) fails Flaw.exit_blocked
+
+  var divided = with_fixture(Rect.sized(0, 600, 2000, 50))
+  expect Job.new(divided) fails Flaw.floor_out_of_reach
+  divided.room.bathroom = Door { wall: :far, start: 0, width: 500 }
+  expect Job.new(divided) fails Flaw.bathroom_blocked
+}
+
+test "she has to be able to reach the middle of a tile without kneeling on it" {
+  var setup = plain_setup(2000, 2000)
+  setup.tiler.reach = 249
+  expect Job.new(setup) fails Flaw.floor_out_of_reach
+  setup.tiler.reach = 250
+  expect Job.new(setup).pieces.size == 16
+}
+
+test "cutting counts against the open time only if something has to be cut" {
+  var setup = plain_setup(1000, 1000)
+  setup.adhesive.open_time = 139
+  expect Job.new(setup).pieces.size == 4
+  setup.room.width = 1100
+  expect Job.new(setup) fails Flaw.dries_too_soon
+}
+
+test "the supplies start outside the door, or in the middle of the room" {
+  setup = plain_setup(2000, 1000)
+  expect Job.new(setup).first_supply_spot() == Spot { column: 1, row: 10 }
+  expect Job.new(Setup { ..setup, supplies: :inside }).first_supply_spot()
+    == Spot { column: 8, row: 3 }
+}
