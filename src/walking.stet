@@ -31,18 +31,17 @@ pub fn spots_touching(rect: Rect) -> List<Spot> {
     if touches(spot, rect) { result.has(spot) }
   }
 
+  if rect.is_empty() { return [] }
   var spots = List<Spot>()
   first = Spot { column: first_touching(rect.left), row: first_touching(rect.top) }
   for row in first.row..rect.bottom.ceil_div(stride) {
-    invariant every spot: Spot {
-      if touches(spot, rect) and spot.row < row { spots.has(spot) }
-    }
+    invariant every spot: Spot { spots.has(spot) == (touches(spot, rect) and spot.row < row) }
 
     for column in first.column..rect.right.ceil_div(stride) {
       invariant every spot: Spot {
-        if touches(spot, rect) and (spot.row < row or (spot.row == row and spot.column < column)) {
-          spots.has(spot)
-        }
+        spots.has(spot)
+          == (touches(spot, rect)
+            and (spot.row < row or (spot.row == row and spot.column < column)))
       }
 
       spots.push(Spot { column, row })
