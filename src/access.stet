@@ -1,0 +1,72 @@
+// What she can still get to, and what an action would cut off.
+import ./rehearsal { Action, Rehearsal }
+import ./walking { is_connected }
+
+pub data Access {
+  has_exit: Bool,
+  has_supplies: Bool,
+  has_bathroom: Bool,   // for anyone who comes in by the door. It's true if there's no bathroom.
+  isolated: Set<Size>,  // the untiled pieces that she can't get within reach of
+}
+
+pub type Warning = exit | supplies | bathroom | floor(Size)  // with the number of pieces
+
+pub spec fn has_way_out(rehearsal: Rehearsal) -> Bool {
+  rehearsal.can_get_to(rehearsal.job.setup.room.outside())
+}
+
+pub spec fn has_way_to_supplies(rehearsal: Rehearsal) -> Bool {
+  rehearsal.can_get_to(rehearsal.supplies)
+}
+
+pub spec fn has_way_to_bathroom(rehearsal: Rehearsal) -> Bool {
+  room = rehearsal.job.setup.room
+  door = room.bathroom else return true
+  is_connected(rehearsal.open_spots(), room.outside(), room.beyond(door))
+}
+
+pub spec fn describes(access: Access, rehearsal: Rehearsal) -> Bool {
+  access.has_exit == has_way_out(rehearsal)
+    and access.has_supplies == has_way_to_supplies(rehearsal)
+    and access.has_bathroom == has_way_to_bathroom(rehearsal)
+}
+
+pub fn survey(rehearsal: Rehearsal) -> Access {
+  claim describes(result, rehearsal)
+
+  room = rehearsal.job.setup.room
+  open = rehearsal.open_spots()
+  within_walk = walking.distances(open, rehearsal.at)
+  has_bathroom = match room.bathroom {
+    some(door) => walking.distances(open, room.outside()).has(room.beyond(door))
+    none => true
+  }
+
+  var isolated = Set<Size>()
+  for index, piece in rehearsal.job.pieces {
+    if rehearsal.covers[index] is :tile(_) { continue }
+    if not rehearsal.job.can_work_from_any(within_walk, piece) { isolated.add(index) }
+  }
+
+  Access {
+    has_exit: within_walk.has(room.outside()),
+    has_supplies: within_walk.has(rehearsal.supplies),
+    has_bathroom,
+    isolated,
+  }
+}
+
+// Each loss is reported when it happens, and not again. The exit is the exception: adhesive can be
+// scraped up and older tiles set sooner, so each further spread or tile may keep her in for longer.
+pub fn warnings(before: Access, action: Action, after: Access) -> List<Warning> {
+  var found = List<Warning>()
+  if not after.has_exit and (before.has_exit or action is :spread(_) | :lay(_)) {
+    found.push(:exit)
+  }
+
+  lost_pieces = after.isolated.difference(before.isolated).size
+  if lost_pieces > 0 { found.push(:floor(lost_pieces)) }
+  if before.has_supplies and not after.has_supplies { found.push(:supplies) }
+  if before.has_bathroom and not after.has_bathroom { found.push(:bathroom) }
+  found
+}

@@ -1,0 +1,92 @@
+// A rehearsal with its history. Every action goes through here, and so is warned about first.
+import ./access {
+  Access, Warning, describes, has_way_out, has_way_to_bathroom, has_way_to_supplies,
+}
+import ./job { Job }
+import ./rehearsal { Action, Rehearsal }
+
+// Undoing replays from the last checkpoint, so that a large floor isn't copied for every step.
+const entries_per_checkpoint = 32
+
+pub data Entry { action: Action, ended: Int, ignored: List<Warning> }
+
+// An action that she has been warned about, and the pieces that would be isolated after it.
+pub data Risk { action: Action, warnings: List<Warning>, isolated: Set<Size> }
+
+pub type Journal {
+  pub readonly rehearsal: Rehearsal,
+  pub readonly access: Access,
+  pub readonly entries: List<Entry> = [],
+  checkpoints: List<Frozen<Rehearsal>> = [],
+}
+  claim describes(@access, @rehearsal)
+
+pub fn Journal.new(job: Job) -> Journal {
+  rehearsal = Rehearsal.new(job)
+  Journal { rehearsal, access: access.survey(rehearsal) }
+}
+
+// Does the action, unless there's something to warn about. Then it does nothing, and says what.
+pub fn Journal.request(edit self, action: Action) -> Risk? {
+  claim if fails or result is not none { identical(self, old self) }
+
+  // Nothing is cut off without a warning.
+  claim if has_way_out(old @rehearsal) { has_way_out(@rehearsal) }
+  claim if has_way_to_supplies(old @rehearsal) { has_way_to_supplies(@rehearsal) }
+  claim if has_way_to_bathroom(old @rehearsal) { has_way_to_bathroom(@rehearsal) }
+
+  (next, after) = @preview(action)
+  warnings = access.warnings(@access, action, after)
+  if not warnings.is_empty() { return Risk { action, warnings, isolated: after.isolated } }
+  @record(Entry { action, ended: next.now, ignored: [] }, next, after)
+  none
+}
+
+// Does what she was warned about.
+pub fn Journal.insist(edit self, risk: Risk) {
+  (next, after) = @preview(risk.action)
+  @record(Entry { action: risk.action, ended: next.now, ignored: risk.warnings }, next, after)
+}
+
+fn Journal.preview(self, action: Action) -> (Rehearsal, Access) {
+  var next = copy @rehearsal
+  next.act(action)
+  (next, access.survey(next))
+}
+
+fn Journal.record(edit self, take entry: Entry, take next: Rehearsal, take after: Access) {
+  proved require describes(after, next)
+
+  if @entries.size % entries_per_checkpoint == 0 { @checkpoints.push(Frozen.of(@rehearsal)) }
+  @entries.push(entry)
+  @rehearsal = next
+  @access = after
+}
+
+// Takes back the last action, or the whole of the last walk. Returns false if there's none.
+pub fn Journal.undo(edit self) -> Bool {
+  last = @entries.last() else return false
+  kept = if last.action is :step(_) {
+    before_walk = @entries.find_last_where(entry => entry.action is not :step(_))
+    if before_walk is some(index) { index + 1 } else { 0 }
+  } else {
+    @entries.size - 1
+  }
+
+  checkpoint = kept / entries_per_checkpoint
+  earlier = replayed(@checkpoints[checkpoint], @entries[checkpoint * entries_per_checkpoint..kept])
+  @access = access.survey(earlier)
+  @rehearsal = earlier
+  @entries.truncate(kept)
+  @checkpoints.truncate(kept.ceil_div(entries_per_checkpoint))
+  true
+}
+
+fn replayed(start: Rehearsal, entries: [Entry]) -> Rehearsal {
+  var rehearsal = copy start
+  for entry in entries {
+    rehearsal.act(entry.action) catch _ { panic("an action that was done once can be done again") }
+  }
+
+  rehearsal
+}
