@@ -1,6 +1,6 @@
 // What she can still get to, and what an action would cut off.
 import ./rehearsal { Action, Rehearsal }
-import ./walking { is_connected }
+import ./walking { Spot, is_connected }
 
 pub data Access {
   has_exit: Bool,
@@ -25,10 +25,18 @@ pub spec fn has_way_to_bathroom(rehearsal: Rehearsal) -> Bool {
   is_connected(rehearsal.open_spots(), room.outside(), room.beyond(door))
 }
 
+// Whether a piece still needs work, and there's nowhere that she can get to and work on it from.
+pub spec fn is_isolated(rehearsal: Rehearsal, index: Size) -> Bool {
+  index < rehearsal.covers.size and rehearsal.covers[index] is not :tile(_) and not any spot: Spot {
+    rehearsal.can_get_to(spot) and rehearsal.job.can_work_from(spot, rehearsal.job.pieces[index])
+  }
+}
+
 pub spec fn describes(access: Access, rehearsal: Rehearsal) -> Bool {
   access.has_exit == has_way_out(rehearsal)
     and access.has_supplies == has_way_to_supplies(rehearsal)
     and access.has_bathroom == has_way_to_bathroom(rehearsal)
+    and every index: Size { access.isolated.has(index) == is_isolated(rehearsal, index) }
 }
 
 pub fn survey(rehearsal: Rehearsal) -> Access {
@@ -44,6 +52,10 @@ pub fn survey(rehearsal: Rehearsal) -> Access {
 
   var isolated = Set<Size>()
   for index, piece in rehearsal.job.pieces {
+    invariant every other: Size {
+      isolated.has(other) == (other < index and is_isolated(rehearsal, other))
+    }
+
     if rehearsal.covers[index] is :tile(_) { continue }
     if not rehearsal.job.can_work_from_any(within_walk, piece) { isolated.add(index) }
   }

@@ -4,7 +4,8 @@
 pub data Point { x: Int, y: Int }
 
 pub fn Point.squared_distance_to(self, other: Point) -> Int {
-  (@x - other.x).pow(2) + (@y - other.y).pow(2)
+  (across, along) = (@x - other.x, @y - other.y)
+  across * across + along * along
 }
 
 // A rectangle includes its left and top edges but not the other two, so neighbors share no point.
@@ -46,9 +47,14 @@ pub fn Rect.adjoins(self, other: Rect) -> Bool {
 
 pub fn Rect.encloses(self, other: Rect) -> Bool { @shared_with(other) == other }
 
-pub fn Rect.squared_distance_to(self, point: Point) -> Int {
+// Whether a point is no further than this from the rectangle's edge, in a straight line.
+pub fn Rect.is_within(self, distance: Size, point: Point) -> Bool {
+  claim if result { @left - distance <= point.x <= @right + distance }
+  claim if result { @top - distance <= point.y <= @bottom + distance }
+
+  if @is_empty() { return false }
   nearest = Point { x: min(max(point.x, @left), @right), y: min(max(point.y, @top), @bottom) }
-  nearest.squared_distance_to(point)
+  nearest.squared_distance_to(point) <= distance * distance
 }
 
 // Whether the straight line between two points passes through this. Grazing it doesn't count.

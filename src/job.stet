@@ -1,8 +1,8 @@
 // Everything that she has entered, checked to be a job that can be finished.
-import ./geometry { Point }
+import ./geometry { Point, Rect }
 import ./layout { Pattern, Piece, is_floor, tiles_on }
 import ./room { Door, Room }
-import ./walking { Spot, body_size, stride }
+import ./walking { Spot }
 
 // A length of time, from a second to 30 days.
 pub type Seconds = Int where 1 <= it <= 2_592_000
@@ -104,16 +104,16 @@ pub fn Job.can_work_from(self, spot: Spot, piece: Piece) -> Bool {
 }
 
 pub fn Job.can_work_from_any(self, spots: Map<Spot, Size>, piece: Piece) -> Bool {
+  claim result == any spot, _ in spots { @can_work_from(spot, piece) }
+
   middle = piece.middle()
-  radius = @setup.tiler.reach + body_size
-  for row in (middle.y - radius) / stride..=(middle.y + radius) / stride {
-    for column in (middle.x - radius) / stride..=(middle.x + radius) / stride {
-      spot = Spot { column, row }
-      if spots.has(spot) and @can_work_from(spot, piece) { return true }
-    }
+  radius = @setup.tiler.reach + 1
+  nearby = Rect.sized(middle.x - radius, middle.y - radius, 2 * radius, 2 * radius)
+  prove every spot, _ in spots {
+    if @can_work_from(spot, piece) { walking.touches(spot, nearby) }
   }
 
-  false
+  walking.spots_touching(nearby).any(spot => spots.has(spot) and @can_work_from(spot, piece))
 }
 
 // Supplies that are inside start as near to the middle of the room as she could carry them.

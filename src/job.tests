@@ -1,4 +1,3 @@
-import ./geometry { Rect }
 import ./samples { plain_setup }
 
 fn with_fixture(fixture: Rect) -> Setup {

@@ -1,6 +1,6 @@
 // A rehearsal with its history. Every action goes through here, and so is warned about first.
 import ./access {
-  Access, Warning, describes, has_way_out, has_way_to_bathroom, has_way_to_supplies,
+  Access, Warning, describes, has_way_out, has_way_to_bathroom, has_way_to_supplies, is_isolated,
 }
 import ./job { Job }
 import ./rehearsal { Action, Rehearsal }
@@ -34,6 +34,9 @@ pub fn Journal.request(edit self, action: Action) -> Risk? {
   claim if has_way_out(old @rehearsal) { has_way_out(@rehearsal) }
   claim if has_way_to_supplies(old @rehearsal) { has_way_to_supplies(@rehearsal) }
   claim if has_way_to_bathroom(old @rehearsal) { has_way_to_bathroom(@rehearsal) }
+  claim every index: Size {
+    if is_isolated(@rehearsal, index) { is_isolated(old @rehearsal, index) }
+  }
 
   (next, after) = @preview(action)
   warnings = access.warnings(@access, action, after)

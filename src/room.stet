@@ -72,7 +72,7 @@ pub fn Room.spots(self) -> Set<Spot> {
 }
 
 // Whether a point is within `reach` of her body's edge, with no fixture in between.
-pub fn Room.can_reach(self, from: Spot, point: Point, reach: Int) -> Bool {
-  from.body().squared_distance_to(point) <= reach * reach
+pub fn Room.can_reach(self, from: Spot, point: Point, reach: Size) -> Bool {
+  from.body().is_within(reach, point)
     and not @fixtures.any(fixture => fixture.is_between(from.center(), point))
 }
