@@ -1,0 +1,64 @@
+fn form_with(field: Field, text: Str) -> Form {
+  var form = Form.sample()
+  form.texts[Int(field)] = text
+  form
+}
+
+test "the sample is read as it's written" {
+  :job(job) = Form.sample().read() else panic("the sample isn't a job")
+  expect job.setup == Setup {
+    room: Room {
+      width: 2200,
+      depth: 1500,
+      exit: Door { wall: :near, start: 400, width: 800 },
+      bathroom: Door { wall: :right, start: 100, width: 700 },
+      fixtures: [Rect.sized(0, 0, 600, 450)],
+    },
+    pattern: Pattern {
+      tile_width: 400,
+      tile_depth: 300,
+      offset: Offset { numerator: 1, denominator: 2 },
+    },
+    adhesive: Adhesive { open_time: 20 * 60, setting_time: 24 * 3600 },
+    tiler: Tiler { reach: 600, load: 8, spreading: 60, laying: 90, cutting: 180, loading: 120 },
+    supplies: :inside,
+  }
+}
+
+test "an offset is a fraction, a percentage or a length" {
+  expect parse_offset("1/3", 400) == Offset { numerator: 1, denominator: 3 }
+  expect parse_offset("25%", 400) == Offset { numerator: 25, denominator: 100 }
+  expect parse_offset("150 mm", 400) == Offset { numerator: 150, denominator: 400 }
+  expect parse_offset("0", 400) == Offset { numerator: 0, denominator: 400 }
+  expect parse_offset(each("400", "1/0", "1/1", "100%", "-5%", "", "half"), 400) is none
+}
+
+test "a time needs a unit, and is a whole number of seconds" {
+  expect parse_seconds("2h 30m") == 9000 and parse_seconds("3 hours") == 10_800
+  expect parse_seconds(each("24", "0s", "-1h", "31d", "1.5s", "")) is none
+}
+
+test "spaces, capitals and units don't matter" {
+  expect form_with(:room, each("2200X1500", " 2200 mm × 1500mm ")).read() == Form.sample().read()
+}
+
+test "the bathroom and the fixtures are optional, and there may be several fixtures" {
+  expect form_with(:bathroom, " ").setup().room.bathroom is none
+  expect form_with(:fixtures, "").setup().room.fixtures == []
+  expect form_with(:fixtures, "1x2 at 3,4; 5x6 at 7,8;").setup().room.fixtures
+    == [Rect.sized(3, 4, 1, 2), Rect.sized(7, 8, 5, 6)]
+}
+
+test "a mistake names its field" {
+  field = each(Field.all)
+  expect form_with(field, each("?", "-1", "99999999999999999999")).read() == :unreadable(field)
+}
+
+test "a size that's out of range is refused" {
+  expect form_with(:room, each("499 x 1500", "2200 x 20001")).read() == :unreadable(:room)
+  expect form_with(:tile, each("49 x 300", "300 x 3001")).read() == :unreadable(:tile)
+  expect form_with(:fixtures, "0 x 5 at 0, 0").read() == :unreadable(:fixtures)
+  expect form_with(:door, "800 at 1401").read() == :flawed(:exit_past_corner)
+}
+
+test "no text crashes the form" (field: Field, text: Text) { _ = form_with(field, text).read() }
