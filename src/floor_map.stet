@@ -1,0 +1,259 @@
+// Draws the room from above, with its door at the bottom.
+//
+// The floor is divided into cells, and each character stands on the corner where four cells meet.
+// So a character is a line wherever those cells belong to different things.
+import arrays
+import extra/tui { Frame, Style }
+import ./geometry { Point, Rect }
+import ./job { Job }
+import ./rehearsal { Condition, Rehearsal }
+import ./walking { Spot, stride }
+
+// What to point out. A number is a position in the job's list of pieces.
+pub data Marks {
+  aim: Size? = none,
+  in_reach: Set<Size> = Set(),
+  isolated: Set<Size> = Set(),
+  numbers: Map<Size, Int> = Map(),
+}
+
+// `close` keeps every stride visible, and scrolls with her if the room doesn't fit. `plan` is the
+// whole room, with nothing on it but the numbers.
+pub type Zoom = close | whole_room | plan
+
+// Millimeters per column. A row is twice as much, which is about the shape of a character.
+const scales = [10, 15, 20, 25, 30, 40, 50, 60, 75, 100, 125, 150, 200, 250, 300, 400, 600, 1000]
+
+pub const aim_style = Style { color: :yellow, bold: true }
+pub const alarm_style = Style { color: :red, bold: true }
+const faint = Style { dim: true }
+
+pub table texture(condition: Condition) -> (Str, Style) {
+  :bare  => (" ", Style {})
+  :wet   => ("≈", Style { color: :cyan })
+  :dried => ("x", Style { color: :red })
+  :fresh => ("▒", Style { color: :numbered(173) })
+  :set   => ("░", Style { color: :green })
+}
+
+// These are indexed by the arms that a character has: 1 for up, 2 down, 4 left and 8 right.
+const joints = " │││─┘┐┤─└┌├─┴┬┼".char_list()
+const walls = " ┃┃┃━┛┓┫━┗┏┣━┻┳╋".char_list()
+
+// `shown` is the floor that's on the screen, in columns and rows from the room's far left corner.
+// Its right and bottom edges are drawn too. `margin` centers it.
+data Camera { scale: Int, shown: Rect, margin: Point }
+
+type Owner = nothing | doorway | fixture | piece(Size)
+
+// Who owns each cell that touches a character on the screen.
+data Cells { area: Rect, owners: List<Owner> }
+
+pub fn draw(edit frame: Frame, rehearsal: Rehearsal, marks: Marks, zoom: Zoom) {
+  camera = camera_for(rehearsal, frame.columns, frame.rows, zoom)
+  draw_floor(edit frame, camera, rehearsal, marks, zoom)
+  draw_labels(edit frame, camera, rehearsal.job, marks)
+  if zoom is :plan { return }
+
+  draw_square(edit frame, camera, rehearsal.supplies, ["▄▄▄▄▄", "█████", "stock"], "S", :magenta)
+  draw_square(edit frame, camera, rehearsal.at, ["  O  ", " /|\\ ", " _Λ_ "], "@", :usual)
+  if marks.aim is some(index) {
+    camera.put(
+      edit frame,
+      to_cell(rehearsal.job.pieces[index].middle(), camera.scale),
+      "◆",
+      aim_style,
+    )
+  }
+}
+
+// How many rows the whole room needs, if it's given this many columns.
+pub fn rows_needed(job: Job, columns: Size) -> Int {
+  to_cells(extent(job), fitting_scale(job, columns, columns / 2)).depth() + 1
+}
+
+// The room, and enough of each doorway to show her in it.
+fn extent(job: Job) -> Rect {
+  room = job.setup.room
+  geometry.bounds_of(room.doors().map(door => room.beyond(door).body()) + [room.area()])
+}
+
+fn to_cell(point: Point, scale: Int) -> Point {
+  Point { x: (point.x + scale / 2).floor_div(scale), y: (point.y + scale).floor_div(2 * scale) }
+}
+
+fn to_cells(rect: Rect, scale: Int) -> Rect {
+  first = to_cell(Point { x: rect.left, y: rect.top }, scale)
+  last = to_cell(Point { x: rect.right, y: rect.bottom }, scale)
+  Rect { left: first.x, top: first.y, right: last.x, bottom: last.y }
+}
+
+fn fitting_scale(job: Job, columns: Int, rows: Int) -> Int {
+  for scale in scales {
+    cells = to_cells(extent(job), scale)
+    if cells.width() < columns and cells.depth() < rows { return scale }
+  }
+
+  scales[scales.size - 1]
+}
+
+fn camera_for(rehearsal: Rehearsal, columns: Int, rows: Int, zoom: Zoom) -> Camera {
+  var scale = fitting_scale(rehearsal.job, columns, rows)
+  if zoom is :close {
+    pattern = rehearsal.job.setup.pattern
+    has_small_tiles = pattern.tile_width < stride or pattern.tile_depth < 2 * stride
+    scale = min(scale, if has_small_tiles { stride / 4 } else { stride / 2 })
+  }
+
+  all = to_cells(extent(rehearsal.job), scale)
+  width = min(all.width(), columns - 1)
+  depth = min(all.depth(), rows - 1)
+  her = to_cell(rehearsal.at.center(), scale)
+  left = (her.x - width / 2).clamp(all.left, all.right - width)
+  top = (her.y - depth / 2).clamp(all.top, all.bottom - depth)
+  margin = Point { x: (columns - 1 - width) / 2, y: (rows - 1 - depth) / 2 }
+  Camera { scale, shown: Rect.sized(left, top, width, depth), margin }
+}
+
+fn Camera.put(self, edit frame: Frame, at: Point, text: Str, style: Style) {
+  frame.put(at.x - @shown.left + @margin.x, at.y - @shown.top + @margin.y, text, style)
+}
+
+fn Camera.put_centered(self, edit frame: Frame, at: Point, text: Str, style: Style) {
+  @put(edit frame, Point { ..at, x: at.x - text.char_count() / 2 }, text, style)
+}
+
+fn Cells.new(camera: Camera, job: Job) -> Cells {
+  shown = camera.shown
+  area = Rect.sized(shown.left - 1, shown.top - 1, shown.width() + 2, shown.depth() + 2)
+  var cells = Cells { area, owners: List.filled(area.area(), Owner.nothing) }
+  room = job.setup.room
+  for door in room.doors() {
+    // It's drawn longer than what's shown of it, so that its outer end is open.
+    passage = to_cells(room.passage(door), camera.scale)
+    cells.fill(
+      if door.wall is :left | :right { passage.grown(2, 0) } else { passage.grown(0, 2) },
+      :doorway,
+    )
+  }
+
+  cells.fill(to_cells(room.area(), camera.scale), :fixture)
+  for index, piece in job.pieces {
+    for part in piece.parts { cells.fill(to_cells(part, camera.scale), :piece(index)) }
+  }
+
+  cells
+}
+
+fn Cells.position(self, x: Int, y: Int) -> Int { (y - @area.top) * @area.width() + x - @area.left }
+
+fn Cells.fill(edit self, rect: Rect, owner: Owner) {
+  visible = rect.shared_with(@area)
+  for y in visible.top..visible.bottom {
+    for x in visible.left..visible.right { @owners[@position(x, y)] = owner }
+  }
+}
+
+// The owners of the cells above left, above right, below left and below right of a character.
+fn Cells.around(self, at: Point) -> [Owner; 4] {
+  corners = [(at.x - 1, at.y - 1), (at.x, at.y - 1), (at.x - 1, at.y), (at.x, at.y)]
+  arrays.map(corners, ((x, y)) => @owners[@position(x, y)])
+}
+
+fn arms(around: [Owner; 4], is_divided: fn(Owner, Owner) -> Bool) -> Int {
+  var found = 0
+  for arm, (a, b) in [(0, 1), (2, 3), (0, 2), (1, 3)] {
+    if is_divided(around[a], around[b]) { found += 1 << arm }
+  }
+
+  found
+}
+
+fn draw_floor(edit frame: Frame, camera: Camera, rehearsal: Rehearsal, marks: Marks, zoom: Zoom) {
+  cells = Cells.new(camera, rehearsal.job)
+  pattern = rehearsal.job.setup.pattern
+
+  // Around very small tiles, lines would leave no room to show what state they're in.
+  shows_joints = pattern.tile_width >= 2 * camera.scale and pattern.tile_depth >= 3 * camera.scale
+  for y in camera.shown.top..=camera.shown.bottom {
+    for x in camera.shown.left..=camera.shown.right {
+      at = Point { x, y }
+      around = cells.around(at)
+      wall = arms(around, (a, b) => (a is :nothing) != (b is :nothing))
+      joint =
+        arms(around, (a, b) => a != b and (shows_joints or not (a is :piece(_) and b is :piece(_))))
+      is_aimed = marks.aim is some(index) and around.has(:piece(index))
+      if wall > 0 {
+        camera.put(edit frame, at, "{walls[wall]}", if is_aimed { aim_style } else { Style {} })
+      } else if joint > 0 {
+        camera.put(edit frame, at, "{joints[joint]}", if is_aimed { aim_style } else { faint })
+      } else if around[3] is :fixture {
+        camera.put(edit frame, at, "/", faint)
+      } else if around[3] is :piece(index) and zoom is not :plan {
+        (glyph, style) = surface(rehearsal.condition(index), index, marks)
+        camera.put(edit frame, at, glyph, style)
+      }
+    }
+  }
+}
+
+fn surface(condition: Condition, index: Size, marks: Marks) -> (Str, Style) {
+  if marks.isolated.has(index) { return ("!", alarm_style) }
+  if condition is not :bare or not marks.in_reach.has(index) { return texture(condition) }
+  ("·", if marks.aim == index { aim_style } else { faint })
+}
+
+fn draw_labels(edit frame: Frame, camera: Camera, job: Job, marks: Marks) {
+  room = job.setup.room
+  for number, door in room.doors() {
+    at = to_cell(room.beyond(door).center(), camera.scale)
+    camera.put_centered(edit frame, at, if number == 0 { "exit" } else { "WC" }, Style {
+      color: :green,
+    })
+  }
+
+  for index, number in marks.numbers {
+    piece = job.pieces[index]
+    cells = to_cells(piece.bounds, camera.scale)
+    label = "{number}"
+    if cells.width() > label.size and cells.depth() > 1 {
+      camera.put_centered(edit frame, to_cell(piece.middle(), camera.scale), label, Style {
+        bold: true,
+      })
+    }
+  }
+}
+
+// Draws the outline of a body's worth of floor around a picture, or a letter if that's all that
+// fits.
+fn draw_square(
+  edit frame: Frame,
+  camera: Camera,
+  spot: Spot,
+  picture: [Str],
+  letter: Str,
+  color: tui.Color,
+) {
+  style = Style { color, bold: true }
+  square = to_cells(spot.body(), camera.scale)
+  if square.width() >= 2 and square.depth() >= 2 {
+    inside = square.width() - 1
+    for y in square.top..=square.bottom {
+      line = if y == square.top {
+        "╭{"─".repeat(inside)}╮"
+      } else if y == square.bottom {
+        "╰{"─".repeat(inside)}╯"
+      } else {
+        "│{" ".repeat(inside)}│"
+      }
+
+      camera.put(edit frame, Point { x: square.left, y }, line, style)
+    }
+  }
+
+  middle = square.center()
+  if square.depth() <= picture.size { return camera.put(edit frame, middle, letter, style) }
+  for row, line in picture {
+    camera.put_centered(edit frame, Point { ..middle, y: middle.y - 1 + row }, line, style)
+  }
+}
