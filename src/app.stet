@@ -1,11 +1,28 @@
 // The state of the interface. This module knows nothing about the screen.
-import ./geometry { Rect }
-import ./layout { Offset, Pattern, Piece }
+import ./form { Field, Form, Reading }
+import ./rehearsal { Rehearsal }
 
-pub data App { pattern: Pattern, pieces: List<Piece> }
+pub type App {
+  pub readonly form: Form,
+  pub readonly reading: Reading,
+  // The last job that the form described, so that its picture stays up while she types.
+  pub readonly preview: Frozen<Rehearsal>? = none,
+}
 
 pub fn App.new() -> App {
-  offset = Offset { numerator: 1, denominator: 2 }
-  pattern = Pattern { tile_width: 400, tile_depth: 400, offset }
-  App { pattern, pieces: layout.lay_out(Rect.sized(0, 0, 2400, 1500), [], pattern) }
+  form = Form.sample()
+  var app = App { form, reading: form.read() }
+  app.update_preview()
+  app
+}
+
+pub fn App.set_field(edit self, field: Field, text: Str) {
+  if @form.texts[Int(field)] == text { return }
+  @form.texts[Int(field)] = text
+  @reading = @form.read()
+  @update_preview()
+}
+
+fn App.update_preview(edit self) {
+  if @reading is :job(job) { @preview = Frozen.of(Rehearsal.new(job)) }
 }

@@ -11,6 +11,7 @@ import ./walking { Spot, stride }
 
 // What to point out. A number is a position in the job's list of pieces.
 pub data Marks {
+  shows_figure: Bool = true,
   aim: Size? = none,
   in_reach: Set<Size> = Set(),
   isolated: Set<Size> = Set(),
@@ -56,6 +57,8 @@ pub fn draw(edit frame: Frame, rehearsal: Rehearsal, marks: Marks, zoom: Zoom) {
   if zoom is :plan { return }
 
   draw_square(edit frame, camera, rehearsal.supplies, ["▄▄▄▄▄", "█████", "stock"], "S", :magenta)
+  if not marks.shows_figure { return }
+
   draw_square(edit frame, camera, rehearsal.at, ["  O  ", " /|\\ ", " _Λ_ "], "@", :usual)
   if marks.aim is some(index) {
     camera.put(

@@ -1,13 +1,11 @@
-// What the screen shows, and what each key does.
+// Chooses the screen to show.
 import extra/term_ui as ui
+import extra/tui { Style }
 import ./app { App }
+import ./setup_view
 
+// This runs several times for each key, so the state may only change in response to an event.
 pub fn show(edit app: App) {
-  whole = app.pieces.count(piece => piece.is_whole(app.pattern))
-  ui.panel("Tiling Toward the Door", height: :fill, () => {
-    ui.label("{whole} whole, {app.pieces.size - whole} cut")
-  })
-
-  if ui.is_pressed(:char('q'), help: "quit") { ui.quit() }
-  ui.key_help()
+  ui.label("Tiling Toward the Door", style: Style { bold: true })
+  setup_view.show(edit app)
 }

@@ -1,0 +1,68 @@
+// The screen where she enters the job, beside a picture of it.
+import extra/term_ui as ui
+import extra/tui { Style }
+import ./app { App }
+import ./floor_map { Marks, alarm_style }
+import ./form { Field, Reading }
+import ./job { Job }
+
+pub fn show(edit app: App) {
+  ui.row(height: :fill, () => {
+    ui.panel("The job", width: :fixed(38), () => {
+      ui.scroll("fields", takes_focus: false, () => {
+        for field in Field.all { field_row(edit app, field) }
+      })
+    })
+
+    ui.panel("The floor", width: :fill, () => {
+      if app.preview is some(preview) {
+        marks = Marks { shows_figure: false }
+        ui.canvas((edit frame) => floor_map.draw(edit frame, preview, marks, :whole_room))
+      }
+    })
+  })
+
+  focused = Field.all.first_where(field => ui.has_focus(field.name)) else Field.room
+  ui.column(height: :fixed(2), () => ui.text(focused.hint))
+  verdict(app.reading)
+
+  if ui.is_pressed(:up, help: "previous") { focus_beside(focused, -1) }
+  if ui.is_pressed(:down, help: "next") { focus_beside(focused, 1) }
+  if ui.is_pressed(:escape, help: "quit") { ui.quit() }
+  ui.key_help()
+}
+
+fn field_row(edit app: App, field: Field) {
+  is_wrong = app.reading is :unreadable(wrong) and wrong == field
+  ui.row(() => {
+    style = if is_wrong { alarm_style } else { Style { bold: ui.has_focus(field.name) } }
+    ui.label(field.label, style: style, width: :fixed(14))
+
+    var text = copy app.form.texts[Int(field)]
+    _ = ui.text_input(field.name, edit text)
+    app.set_field(field, text)
+  })
+}
+
+fn focus_beside(field: Field, offset: Int) {
+  ui.focus(Field.all[(Int(field) + offset).floor_mod(Field.all.size)].name)
+}
+
+fn verdict(reading: Reading) {
+  match reading {
+    :job(job) => ui.label(tile_counts(job), style: Style { color: :green })
+    :unreadable(field) => ui.label(
+      "{field.label}: out of range, or not written like {field.sample}",
+      style: alarm_style,
+    )
+    :flawed(flaw) => ui.label(flaw.message, style: alarm_style)
+  }
+}
+
+fn tile_counts(job: Job) -> Text {
+  cut = job.pieces.filter(piece => not piece.is_whole(job.setup.pattern))
+  counts = "{job.pieces.size - cut.size} whole and {cut.size} cut."
+  narrowest =
+    cut.map(piece => min(piece.bounds.width(), piece.bounds.depth())).min() else return counts
+  "{counts} The narrowest cut piece is {narrowest} mm."
+}
