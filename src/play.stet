@@ -1,0 +1,120 @@
+// A rehearsal as she plays it: the piece that she's aiming at, and the warning that she has to
+// answer.
+import ./access { has_way_out }
+import ./job { Job }
+import ./journal { Journal, Risk }
+import ./rehearsal { Action }
+import ./walking { Direction }
+import ./wording
+
+pub type Play {
+  pub readonly journal: Journal,
+  // The untiled pieces that she can work on from where she is, the most pressing first.
+  pub readonly in_reach: List<Size> = [],
+  pub readonly aim: Size? = none,
+  pub readonly risk: Risk? = none,
+  pub readonly notice: Text = "",
+}
+
+pub fn Play.new(job: Job) -> Play {
+  var play = Play { journal: Journal.new(job) }
+  play.look_around()
+  play
+}
+
+// Nothing is done while a warning is waiting for its answer.
+pub fn Play.request(edit self, action: Action) {
+  claim if has_way_out((old @journal).rehearsal) { has_way_out(@journal.rehearsal) }
+  claim if old @risk is not none or @risk is not none { identical(@journal, old @journal) }
+
+  if @risk is not none { return }
+  @notice.clear()
+  @risk = @journal.request(action) catch reason {
+    @notice = wording.refusal(reason, @journal.rehearsal)
+    return
+  }
+
+  if @risk is none { @follow(action) }
+}
+
+pub fn Play.accept_risk(edit self) {
+  risk = @risk.take() else return
+  @journal.insist(risk) catch _ { panic("nothing has changed since this action was previewed") }
+  @follow(risk.action)
+}
+
+pub fn Play.decline_risk(edit self) { @risk = none }
+
+pub fn Play.undo(edit self) {
+  @risk = none
+  @notice = if @journal.undo() { "" } else { "There's nothing to undo." }
+  @look_around()
+}
+
+// What the piece that she's aiming at needs next.
+pub fn Play.next_task(self) -> Action? {
+  index = try @aim
+  match @journal.rehearsal.condition(index) {
+    :bare => :spread(index)
+    :wet => :lay(index)
+    :dried => :scrape(index)
+    :fresh | :set => none
+  }
+}
+
+pub fn Play.work(edit self) {
+  if @next_task() is some(task) { @request(task) } else { @notice = nothing_in_reach }
+}
+
+pub fn Play.scrape(edit self) {
+  if @aim is some(index) { @request(:scrape(index)) } else { @notice = nothing_in_reach }
+}
+
+const nothing_in_reach = "There's nothing to tile within reach. Move with the arrows."
+
+pub fn Play.aim_at_next(edit self) {
+  current = @aim else return
+  position = @in_reach.find(current) else panic("she only aims at what's in reach")
+  @aim = @in_reach[(position + 1) % @in_reach.size]
+  @notice.clear()
+}
+
+pub fn Play.aim_toward(edit self, direction: Direction) {
+  pieces = @journal.rehearsal.job.pieces
+  from = pieces[@aim else return].middle()
+  candidates = @in_reach.filter_map(index => {
+    to = pieces[index].middle()
+    (across, along) = (to.x - from.x, to.y - from.y)
+    ahead = across * direction.across + along * direction.along
+    aside = (across * direction.along - along * direction.across).abs()
+    if ahead > 0 { (ahead + 2 * aside, index) } else { none }
+  })
+
+  if candidates.min() is some((_, nearest)) { @aim = nearest }
+  @notice.clear()
+}
+
+// Her aim stays on a piece until she has tiled it or moved.
+fn Play.follow(edit self, action: Action) {
+  before = copy @aim
+  @look_around()
+  if action is not :step(_) and before is some(index) and @in_reach.has(index) { @aim = index }
+}
+
+// Adhesive comes first, the oldest before the rest, and then the floor furthest from the door.
+fn Play.look_around(edit self) {
+  rehearsal = @journal.rehearsal
+  door = rehearsal.job.setup.room.outside().center()
+  var found = List<Size>()
+  for index, piece in rehearsal.job.pieces {
+    if rehearsal.covers[index] is :tile(_) { continue }
+    if rehearsal.job.can_work_from(rehearsal.at, piece) { found.push(index) }
+  }
+
+  @in_reach = found.sorted_by(index => {
+    since = if rehearsal.covers[index] is :adhesive(spread) { spread } else { rehearsal.now + 1 }
+    (since, -rehearsal.job.pieces[index].middle().squared_distance_to(door))
+  })
+
+  @aim = @in_reach.first()
+}
