@@ -1,12 +1,20 @@
-// The state of the interface. This module knows nothing about the screen.
+// The state of the interface.
+import ./floor_map { Zoom }
 import ./form { Field, Form, Reading }
+import ./play { Play }
 import ./rehearsal { Rehearsal }
+
+// The last two are dialogs over the rehearsal.
+pub type Screen = setup | rehearsal | help | quitting
 
 pub type App {
   pub readonly form: Form,
   pub readonly reading: Reading,
   // The last job that the form described, so that its picture stays up while she types.
   pub readonly preview: Frozen<Rehearsal>? = none,
+  pub play: Play? = none,
+  pub screen: Screen = :setup,
+  pub zoom: Zoom = :close,
 }
 
 pub fn App.new() -> App {
@@ -21,6 +29,17 @@ pub fn App.set_field(edit self, field: Field, text: Str) {
   @form.texts[Int(field)] = text
   @reading = @form.read()
   @update_preview()
+}
+
+// Replaces any rehearsal that's under way. It does nothing if the form has a mistake.
+pub fn App.start(edit self) {
+  :job(job) = @reading else return
+  @play = Play.new(job)
+  @screen = :rehearsal
+}
+
+pub fn App.has_unfinished_work(self) -> Bool {
+  @play is some(play) and not play.journal.entries.is_empty()
 }
 
 fn App.update_preview(edit self) {

@@ -101,7 +101,7 @@ fn Play.follow(edit self, action: Action) {
   if action is not :step(_) and before is some(index) and @in_reach.has(index) { @aim = index }
 }
 
-// Adhesive comes first, the oldest before the rest, and then the floor furthest from the door.
+// Adhesive comes first, the oldest before the rest, and then the free floor furthest from the door.
 fn Play.look_around(edit self) {
   rehearsal = @journal.rehearsal
   door = rehearsal.job.setup.room.outside().center()
@@ -113,7 +113,8 @@ fn Play.look_around(edit self) {
 
   @in_reach = found.sorted_by(index => {
     since = if rehearsal.covers[index] is :adhesive(spread) { spread } else { rehearsal.now + 1 }
-    (since, -rehearsal.job.pieces[index].middle().squared_distance_to(door))
+    piece = rehearsal.job.pieces[index]
+    (since, piece.is_under(rehearsal.supplies), -piece.middle().squared_distance_to(door))
   })
 
   @aim = @in_reach.first()

@@ -26,10 +26,14 @@ pub fn show(edit app: App) {
   ui.column(height: :fixed(2), () => ui.text(focused.hint))
   verdict(app.reading)
 
-  if ui.is_pressed(:up, help: "previous") { focus_beside(focused, -1) }
-  if ui.is_pressed(:down, help: "next") { focus_beside(focused, 1) }
-  if ui.is_pressed(:escape, help: "quit") { ui.quit() }
-  ui.key_help()
+  if ui.is_pressed(:up) { focus_beside(focused, -1) }
+  if ui.is_pressed(:down) { focus_beside(focused, 1) }
+  if ui.is_pressed(:escape) {
+    if app.play is none { ui.quit() } else { app.screen = :rehearsal }
+  }
+
+  keys = if app.play is none { "Enter rehearse   Esc quit" } else { "Enter start again   Esc back" }
+  ui.label("Up/Down choose   Ctrl-U clear   {keys}", style: Style { dim: true })
 }
 
 fn field_row(edit app: App, field: Field) {
@@ -39,8 +43,9 @@ fn field_row(edit app: App, field: Field) {
     ui.label(field.label, style: style, width: :fixed(14))
 
     var text = copy app.form.texts[Int(field)]
-    _ = ui.text_input(field.name, edit text)
+    is_submitted = ui.text_input(field.name, edit text)
     app.set_field(field, text)
+    if is_submitted { app.start() }
   })
 }
 

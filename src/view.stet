@@ -1,11 +1,57 @@
-// Chooses the screen to show.
+// Chooses the screen to show, and handles the keys that lead from one to another.
 import extra/term_ui as ui
 import extra/tui { Style }
 import ./app { App }
+import ./play_view
 import ./setup_view
 
 // This runs several times for each key, so the state may only change in response to an event.
 pub fn show(edit app: App) {
   ui.label("Tiling Toward the Door", style: Style { bold: true })
-  setup_view.show(edit app)
+  if edit app.play is some(play) and app.screen is not :setup {
+    play_view.show(edit play, app.zoom)
+    if play.risk is none { rehearsal_keys(edit app) }
+  } else {
+    setup_view.show(edit app)
+  }
+
+  if app.screen is :help { help_dialog(edit app) }
+  if app.screen is :quitting { quit_dialog(edit app) }
+}
+
+fn rehearsal_keys(edit app: App) {
+  if ui.is_pressed(:char('v')) {
+    app.zoom = if app.zoom is :close { :whole_room } else { :close }
+  }
+
+  if ui.is_pressed(:char('r')) { app.screen = :setup }
+  if ui.is_pressed(:char('?')) { app.screen = :help }
+
+  // The key is next to the ones that aim, so a slip mustn't throw the rehearsal away.
+  if ui.is_pressed(:char('q')) {
+    if app.has_unfinished_work() { app.screen = :quitting } else { ui.quit() }
+  }
+}
+
+fn help_dialog(edit app: App) {
+  ui.dialog("help", "How to rehearse", width: :fixed(66), () => {
+    play_view.help()
+    ui.label("")
+    if ui.is_pressed(:escape, help: "close") or ui.is_pressed(:char('?')) {
+      app.screen = :rehearsal
+    }
+
+    ui.key_help()
+  })
+}
+
+fn quit_dialog(edit app: App) {
+  ui.dialog("quit", "Quit, and lose this rehearsal?", () => {
+    if ui.is_pressed(:char('n'), help: "go on") or ui.is_pressed(:escape) {
+      app.screen = :rehearsal
+    }
+
+    if ui.is_pressed(:char('y'), help: "quit") { ui.quit() }
+    ui.key_help()
+  })
 }

@@ -2,12 +2,14 @@
 
 const up = "\x1b[A"
 const down = "\x1b[B"
+const right = "\x1b[C"
+const escape = "\x1b"
 const clear_line = "\x15"
 
-type Screen { app: App = App.new(), session: ui.Session = ui.Session.new((80, 24)) }
+type Window { app: App = App.new(), session: ui.Session = ui.Session.new((80, 24)) }
 
 // Returns the text on the screen after these keys are typed.
-fn Screen.press(edit self, keys: Str) -> Text {
+fn Window.press(edit self, keys: Str) -> Text {
   @session.send_keys(keys)
   edit app = @app
   frame = @session.render((edit provider) => with ui.View = edit provider { show(edit app) })
@@ -15,7 +17,7 @@ fn Screen.press(edit self, keys: Str) -> Text {
 }
 
 fn screen_after(keys: Str) -> Text {
-  var screen = Screen {}
+  var screen = Window {}
   screen.press(keys)
 }
 
@@ -36,4 +38,67 @@ test "a mistake is explained, and the last picture stays up" {
 
 test "the hint is for the field that she's in, and Up wraps around" {
   expect screen_after(up).contains("How long you spend at the supplies")
+}
+
+test "Enter does nothing while the form has a mistake" {
+  expect screen_after("x\r").contains("Room: out of range")
+}
+
+test "the arrows move her, and Space spreads and then lays" {
+  var window = Window {}
+  expect window.press("\r ").contains("Your bucket is empty")
+  expect window.press("f{up.repeat(10)}{right.repeat(8)} ").contains(each("wet for 20m", "≈◆≈"))
+  expect window.press(" ").contains(each("Laid      1 of 29", "Carrying  7 tiles", "▒▒▒┗"))
+  expect window.press("uu").contains("Time      0:02:42")
+}
+
+// She kneels in the room, has spread one half of the doorway, and aims at the other half.
+fn about_to_block_the_door() -> Window {
+  var window = Window {}
+  _ = window.press("\rf{up.repeat(7)}ssssaaaasd d")
+  window
+}
+
+test "the warning comes before the action, and only y or n gets past it" {
+  var window = about_to_block_the_door()
+  warned = window.press(" ")
+  expect warned.contains(each("Spreading here would cut off the exit", "Adhesive  for 7"))
+  expect window.press("  \r{up}fzuqr") == warned
+  expect window.press("n").contains(each("Exit      open", "Adhesive  for 7"))
+  expect window.press(" y").contains("Exit      CUT OFF")
+  expect window.press("e").contains("You can't get out.")
+  expect window.press("x").contains("Exit      open")
+}
+
+test "she can look at the form and come back, or start again" {
+  var window = Window {}
+  expect window.press("\rzr").contains("Enter start again")
+  expect window.press(escape).contains("0:05:00")
+  expect window.press("r\r").contains("0:00:00")
+}
+
+test "the help takes every key until it's closed" {
+  var window = Window {}
+  expect window.press("\r?z").contains("Scrape its adhesive up")
+  expect window.press(escape).contains("0:00:00")
+}
+
+test "q asks before it throws a rehearsal away" {
+  var window = Window {}
+  expect window.press("\rzq").contains("Quit, and lose this rehearsal?")
+  _ = window.press("ny")
+  expect not window.session.has_quit()
+  _ = window.press("qy")
+  expect window.session.has_quit()
+}
+
+test "no keys crash any screen, at any size" (choices: [u8; 40], columns: u8, rows: u8) {
+  var window = Window { session: ui.Session.new((columns / 2, rows / 4)) }
+  _ = window.press("\rf{up.repeat(6)}")
+  for choice in choices {
+    events = window.session.active_events()
+    if events.is_empty() or window.session.has_quit() { break }
+    window.session.send_event(events[choice % events.size])
+    expect window.press("").lines().size <= rows / 4
+  }
 }
