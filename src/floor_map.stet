@@ -24,6 +24,7 @@ pub type Zoom = close | whole_room | plan
 
 // Millimeters per column. A row is twice as much, which is about the shape of a character.
 const scales = [10, 15, 20, 25, 30, 40, 50, 60, 75, 100, 125, 150, 200, 250, 300, 400, 600, 1000]
+const finest_printed_scale = 25
 
 pub const aim_style = Style { color: :yellow, bold: true }
 pub const alarm_style = Style { color: :red, bold: true }
@@ -70,9 +71,10 @@ pub fn draw(edit frame: Frame, rehearsal: Rehearsal, marks: Marks, zoom: Zoom) {
   }
 }
 
-// How many rows the whole room needs, if it's given this many columns.
+// How many rows the whole room needs on a page, if it's given this many columns.
 pub fn rows_needed(job: Job, columns: Size) -> Int {
-  to_cells(extent(job), fitting_scale(job, columns, columns / 2)).depth() + 1
+  scale = max(fitting_scale(job, columns, columns), finest_printed_scale)
+  to_cells(extent(job), scale).depth() + 1
 }
 
 // The room, and enough of each doorway to show her in it.

@@ -4,11 +4,13 @@ import ./access {
 }
 import ./job { Job }
 import ./rehearsal { Action, Rehearsal }
+import ./walking { Spot }
 
 // Undoing replays from the last checkpoint, so that a large floor isn't copied for every step.
 const entries_per_checkpoint = 32
 
-pub data Entry { action: Action, ended: Int, ignored: List<Warning> }
+// An action that she did, when and where it ended, and what she was warned of.
+pub data Entry { action: Action, ended: Int, at: Spot, ignored: List<Warning> }
 
 // An action that she has been warned about, and the pieces that would be isolated after it.
 pub data Risk { action: Action, warnings: List<Warning>, isolated: Set<Size> }
@@ -41,14 +43,18 @@ pub fn Journal.request(edit self, action: Action) -> Risk? {
   (next, after) = @preview(action)
   warnings = access.warnings(@access, action, after)
   if not warnings.is_empty() { return Risk { action, warnings, isolated: after.isolated } }
-  @record(Entry { action, ended: next.now, ignored: [] }, next, after)
+  @record(Entry { action, ended: next.now, at: next.at, ignored: [] }, next, after)
   none
 }
 
 // Does what she was warned about.
 pub fn Journal.insist(edit self, risk: Risk) {
   (next, after) = @preview(risk.action)
-  @record(Entry { action: risk.action, ended: next.now, ignored: risk.warnings }, next, after)
+  @record(
+    Entry { action: risk.action, ended: next.now, at: next.at, ignored: risk.warnings },
+    next,
+    after,
+  )
 }
 
 fn Journal.preview(self, action: Action) -> (Rehearsal, Access) {

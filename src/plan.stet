@@ -1,0 +1,161 @@
+// Turns a successful rehearsal into a page to work from: a numbered laying order, and the cuts.
+import extra/tui { Frame }
+import ./floor_map { Marks }
+import ./geometry { Rect }
+import ./job { Job }
+import ./journal { Entry, Journal }
+import ./layout { Piece }
+import ./rehearsal { Rehearsal }
+import ./walking { Spot }
+import ./wording
+
+const page_width = 78
+const numbers_per_line = 10
+
+// Returns none unless every tile is down and she's outside.
+pub fn write(journal: Journal) -> Text? {
+  claim (result is not none)
+    == (journal.rehearsal.covers.all(cover => cover is :tile(_)) and journal.rehearsal.is_outside())
+
+  rehearsal = journal.rehearsal
+  if not (rehearsal.covers.all(cover => cover is :tile(_)) and rehearsal.is_outside()) {
+    return none
+  }
+
+  order = laying_order(journal.entries)
+  sections = [
+    summary(rehearsal),
+    numbered_map(rehearsal, order),
+    "LAYING ORDER\n{steps(rehearsal.job, journal.entries)}",
+    "CUT PIECES\n{cut_list(rehearsal.job, order)}",
+  ]
+
+  sections.map(section => "{section.trim_end()}\n").join("\n")
+}
+
+fn laying_order(entries: [Entry]) -> List<Size> {
+  entries.filter_map(entry => if entry.action is :lay(index) { index } else { none })
+}
+
+fn summary(rehearsal: Rehearsal) -> Text {
+  setup = rehearsal.job.setup
+  cut = rehearsal.job.pieces.count(piece => not piece.is_whole(setup.pattern))
+  all_set = rehearsal.all_set_at() else panic("every floor has at least one tile")
+  """
+    LAYING PLAN
+    A room of {setup.room.width} x {setup.room.depth} mm, in tiles of {setup.pattern.tile_width} x {setup.pattern.tile_depth}: {rehearsal.covers.size - cut} whole and {cut} cut.
+    You're out after {wording.span(rehearsal.now)}. The last tile has set after {wording.span(all_set)}.
+    Keep off each tile for {wording.span(setup.adhesive.setting_time)}, even if you work faster than this.
+    Sizes are width x depth as seen from the door, and include one joint.
+    Places are mm from the left wall, and then from the far wall.
+    """
+}
+
+fn numbered_map(rehearsal: Rehearsal, order: [Size]) -> Text {
+  var marks = Marks {}
+  for position, index in order { marks.numbers[index] = position + 1 }
+
+  var frame = Frame.new((page_width, floor_map.rows_needed(rehearsal.job, page_width)))
+  floor_map.draw(edit frame, rehearsal, marks, :plan)
+  frame.text()
+}
+
+// The tiles in order, and between them whatever else that order depends on.
+fn steps(job: Job, entries: [Entry]) -> Text {
+  var page = step_line("No.", "Laid at", "Row", "Far left corner", "Kneel at", "Piece"), number = 0
+  for position, entry in entries {
+    if not entry.ignored.is_empty() {
+      page.add(note("Next, you cut off {wording.losses(entry.ignored)}."))
+    }
+
+    match entry.action {
+      :lay(index) => {
+        number += 1
+        piece = job.pieces[index]
+        page.add(
+          step_line(
+            "{number}",
+            wording.clock(entry.ended),
+            "{piece.row}",
+            "{piece.bounds.left}, {piece.bounds.top}",
+            place(job, entry.at),
+            wording.piece_kind(job, index),
+          )
+        )
+      }
+      :fetch => page.add(note("Fetch tiles and adhesive."))
+      :bring_supplies => page.add(note("Move the supplies to {place(job, entry.at)}."))
+      :wait | :wait_until_set => {
+        waits_more =
+          entries.get(position + 1) is some(next) and next.action is :wait | :wait_until_set
+        if not waits_more { page.add(note("Wait until {wording.clock(entry.ended)}.")) }
+      }
+      :step(_) | :spread(_) | :scrape(_) | :leave => {}
+    }
+  }
+
+  page
+}
+
+fn step_line(number: Str, time: Str, row: Str, corner: Str, kneeling: Str, piece: Str) -> Text {
+  "{number.pad_start(4)} {time.pad_start(9)} {row.pad_start(4)}  {corner.pad_end(16)} {kneeling.pad_end(13)} {piece}\n"
+}
+
+fn note(text: Str) -> Text { "{" ".repeat(7)}{text}\n" }
+
+fn place(job: Job, spot: Spot) -> Text {
+  room = job.setup.room
+  middle = spot.center()
+  if room.area().has(middle) { return "{middle.x}, {middle.y}" }
+  if room.passage(room.exit).encloses(spot.body()) { "the exit" } else { "the bathroom" }
+}
+
+// A piece apart from where it lies. Its notches are measured from its own far left corner.
+data Shape { width: Int, depth: Int, notches: List<Rect> }
+
+fn shape_of(piece: Piece) -> Shape {
+  bounds = piece.bounds
+  notches = piece.notches().map(
+    notch => Rect.sized(
+      notch.left - bounds.left,
+      notch.top - bounds.top,
+      notch.width(),
+      notch.depth(),
+    )
+  )
+  Shape { width: bounds.width(), depth: bounds.depth(), notches }
+}
+
+// Pieces of the same shape are listed together, so that they can be cut together.
+fn cut_list(job: Job, order: [Size]) -> Text {
+  var numbers_by_shape = Map<Shape, List<Text>>()
+  for position, index in order {
+    piece = job.pieces[index]
+    if piece.is_whole(job.setup.pattern) { continue }
+    numbers_by_shape.get_or_insert(shape_of(piece), []).push("{position + 1}")
+  }
+
+  if numbers_by_shape.is_empty() { return "None." }
+
+  var page = cut_line("Count", "Size", "Numbers")
+  for shape, numbers in numbers_by_shape {
+    var count = "{numbers.size}", size = "{shape.width} x {shape.depth}"
+    for some_numbers in numbers.chunks(numbers_per_line) {
+      page.add(cut_line(replace(edit count, ""), replace(edit size, ""), some_numbers.join(", ")))
+    }
+
+    for notch in shape.notches {
+      page.add(
+        note(
+          "Cut out {notch.width()} x {notch.depth()}, at {notch.left} from its left edge and {notch.top} from its far edge."
+        )
+      )
+    }
+  }
+
+  page
+}
+
+fn cut_line(count: Str, size: Str, numbers: Str) -> Text {
+  "{count.pad_start(5)}  {size.pad_end(12)} {numbers}\n"
+}
