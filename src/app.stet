@@ -12,6 +12,7 @@ pub type App {
   pub readonly reading: Reading,
   // The last job that the form described, so that its picture stays up while she types.
   pub readonly preview: Frozen<Rehearsal>? = none,
+  earlier_plan: Text? = none,
   pub play: Play? = none,
   pub screen: Screen = :setup,
   pub zoom: Zoom = :close,
@@ -34,12 +35,16 @@ pub fn App.set_field(edit self, field: Field, text: Str) {
 // Replaces any rehearsal that's under way. It does nothing if the form has a mistake.
 pub fn App.start(edit self) {
   :job(job) = @reading else return
+  @earlier_plan = @latest_plan()
   @play = Play.new(job)
   @screen = :rehearsal
 }
 
+// Starting again doesn't lose a plan, until there's a newer one.
+pub fn App.latest_plan(self) -> Text? { @play?.plan else @earlier_plan }
+
 pub fn App.has_unfinished_work(self) -> Bool {
-  @play is some(play) and not play.journal.entries.is_empty()
+  @play is some(play) and play.plan is none and not play.journal.entries.is_empty()
 }
 
 fn App.update_preview(edit self) {

@@ -1,9 +1,11 @@
 // These tests run the real main on a fake terminal. Time is simulated, so waiting takes no time.
 import sockets { FakeSignals }
-import system { FakeEnv, FakeLog, FakeStdin, FakeStdout }
+import system { FakeDisk, FakeEnv, FakeLog, FakeStdin, FakeStdout }
 import unix { FakeTerminal }
+import ./samples { cupboard_keys }
 
 with Env = FakeEnv.new(),
+  Fs, Disk, FileInfo, FileControl = FakeDisk.new(),
   Log = FakeLog.new(),
   Signals = FakeSignals.new(),
   Stdin = FakeStdin { input: [], stays_open: true },
@@ -34,4 +36,33 @@ test "the terminal is put back after SIGTERM" {
 test "it says so if there's no terminal" {
   Terminal.attached = false
   expect main() == 1 and Log.lines.any(line => line.contains("can't use the terminal"))
+}
+
+test "a finished plan is printed and saved, after a quit, Ctrl-C or a signal" {
+  run_as_written()
+  Env.arguments = ["--save", "plan.txt"]
+  Stdin.after(1s, cupboard_keys)
+  key = each("q", "\x03", "")
+  if key.is_empty() { Signals.after(2s, :term) } else { Stdin.after(2s, key) }
+  _ = main()
+
+  saved = io.read_text("plan.txt")
+  expect saved.starts_with("LAYING PLAN") and saved.contains("CUT PIECES")
+  expect Stdout.out.ends_with(saved)
+}
+
+test "a plan that can't be saved is still printed" {
+  run_as_written()
+  Env.arguments = ["--save", "missing/plan.txt"]
+  Stdin.after(1s, "{cupboard_keys}q")
+  expect main() == 1 and Stdout.out.contains("LAYING ORDER")
+  expect Log.lines.any(line => line.contains("can't save the plan"))
+}
+
+test "an unfinished rehearsal leaves the file alone" {
+  run_as_written()
+  io.save("plan.txt", "an older plan")
+  Env.arguments = ["--save", "plan.txt"]
+  Stdin.after(1s, "\rfqy")
+  expect main() == 0 and io.read_text("plan.txt") == "an older plan"
 }

@@ -3,6 +3,7 @@
 import ./access { has_way_out }
 import ./job { Job }
 import ./journal { Journal, Risk }
+import ./plan
 import ./rehearsal { Action }
 import ./walking { Direction }
 import ./wording
@@ -14,11 +15,12 @@ pub type Play {
   pub readonly aim: Size? = none,
   pub readonly risk: Risk? = none,
   pub readonly notice: Text = "",
+  pub readonly plan: Text? = none,  // once the rehearsal has succeeded
 }
 
 pub fn Play.new(job: Job) -> Play {
   var play = Play { journal: Journal.new(job) }
-  play.look_around()
+  play.refresh()
   play
 }
 
@@ -48,7 +50,7 @@ pub fn Play.decline_risk(edit self) { @risk = none }
 pub fn Play.undo(edit self) {
   @risk = none
   @notice = if @journal.undo() { "" } else { "There's nothing to undo." }
-  @look_around()
+  @refresh()
 }
 
 // What the piece that she's aiming at needs next.
@@ -97,8 +99,13 @@ pub fn Play.aim_toward(edit self, direction: Direction) {
 // Her aim stays on a piece until she has tiled it or moved.
 fn Play.follow(edit self, action: Action) {
   before = copy @aim
-  @look_around()
+  @refresh()
   if action is not :step(_) and before is some(index) and @in_reach.has(index) { @aim = index }
+}
+
+fn Play.refresh(edit self) {
+  @look_around()
+  @plan = plan.write(@journal)
 }
 
 // Adhesive comes first, the oldest before the rest, and then the free floor furthest from the door.

@@ -2,6 +2,7 @@
 import extra/term_ui as ui
 import extra/tui { Style }
 import ./app { App }
+import ./plan_view
 import ./play_view
 import ./setup_view
 
@@ -9,7 +10,11 @@ import ./setup_view
 pub fn show(edit app: App) {
   ui.label("Tiling Toward the Door", style: Style { bold: true })
   if edit app.play is some(play) and app.screen is not :setup {
-    play_view.show(edit play, app.zoom)
+    match play.plan {
+      some(plan) => plan_view.show(edit play, plan)
+      none => play_view.show(edit play, app.zoom)
+    }
+
     if play.risk is none { rehearsal_keys(edit app) }
   } else {
     setup_view.show(edit app)

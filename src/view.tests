@@ -1,5 +1,7 @@
 // A Session runs the view with no terminal.
 
+import ./samples { cupboard_keys }
+
 const up = "\x1b[A"
 const down = "\x1b[B"
 const right = "\x1b[C"
@@ -101,4 +103,17 @@ test "no keys crash any screen, at any size" (choices: [u8; 40], columns: u8, ro
     window.session.send_event(events[choice % events.size])
     expect window.press("").lines().size <= rows / 4
   }
+}
+
+test "a finished floor shows its plan, and undo goes back to the rehearsal" {
+  var window = Window {}
+  expect window.press(cupboard_keys).contains(each("The floor is done", "2 whole and 3 cut"))
+  expect window.press("\x1b[F").contains("CUT PIECES")
+  expect window.press("u").contains("Laid      4 of 5") and window.app.latest_plan() is none
+}
+
+test "starting again keeps the last plan" {
+  var window = Window {}
+  expect window.press("{cupboard_keys}r\r").contains("Laid      0 of 5")
+  expect window.app.latest_plan() is not none
 }
