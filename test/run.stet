@@ -1,6 +1,4 @@
 // Types into the built program, PROGRAM, on a terminal of its own, and checks what it draws.
-//
-// Keep this to starting, a key or two and quitting. Test whole screens with a ui.Session.
 import exec
 import net
 import settings
@@ -10,12 +8,14 @@ import extra/tui
 // Plays the program's output on `screen`, which is a terminal emulator, until that shows `text`.
 fn wait_for(terminal: net.Conn, edit screen: tui.Pane, text: Str) {
   while not screen.frame(0).text().contains(text) {
-    output = tasks.limit_waits(10s, () => terminal.next()) catch _ { none }
+    output = tasks.limit_waits(60s, () => terminal.next()) catch _ { none }
     _ = screen.push(output else panic("it didn't show {text}, but {screen.frame(0).text()}"))
   }
 }
 
-fn main() {
+// Starts the program, and for each step types its keys and waits for its text. The last step has to
+// end the program.
+fn drive(steps: [(Str, Str)]) {
   program = settings.program("PROGRAM") else panic("PROGRAM isn't set")
   options = exec.Start {
     input: :terminal,
@@ -25,14 +25,42 @@ fn main() {
     input_permit: exec.any_input(),
   }
 
-  // To pass arguments, write "{program} ARG" in place of `program`.
   :started(child) = exec.start(program, options) else panic("it didn't start")
   terminal = Exec.stream(child, :input) else panic("it has no terminal")
   var screen = tui.Pane.new(80, 24, 0)
-  wait_for(terminal, edit screen, "whole")
-  terminal.add("\x1b".bytes)
+  wait_for(terminal, edit screen, "22 whole and 7 cut")
+  for (keys, text) in steps {
+    terminal.add(keys.bytes)
+    wait_for(terminal, edit screen, text)
+  }
 
   // Read to the end, since it can't end while the terminal's buffer is full.
-  while tasks.limit_waits(10s, () => terminal.next()) is not none {}
+  while tasks.limit_waits(60s, () => terminal.next()) is not none {}
   if not exec.wait_for_end(child) is :exited(0) { panic("it didn't end cleanly") }
+}
+
+fn tile_a_cupboard() {
+  drive([
+    ("\x15800x500\t\x15800 at 0\t\x15\t\x15\t\t\t\t\t\t\t\x15outside", "2 whole and 3 cut"),
+    ("\rf", "Carrying  8 tiles"),
+    (" ".repeat(10), "The floor is done"),
+    ("q", "CUT PIECES"),
+  ])
+}
+
+fn start_the_largest_room() {
+  drive([
+    (
+      "\t\t\t\t\x1550x50\t\x150\x1b[A\x1b[A\x1b[A\x1b[A\x1b[A\x1520000x20000",
+      "159892 whole and 0 cut",
+    ),
+    ("\rf\x1b[A\x1b[A  ", "Laid      1 of 159892"),
+    ("uvq", "Quit, and lose"),
+    ("y", ""),
+  ])
+}
+
+fn main() {
+  tile_a_cupboard()
+  start_the_largest_room()
 }
