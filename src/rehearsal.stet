@@ -2,7 +2,7 @@
 // Times are in seconds since she started.
 import ./job { Job }
 import ./layout { Piece }
-import ./walking { Direction, Spot, is_connected, touches }
+import ./walking { Direction, Spot, are_neighbors, is_connected, touches }
 
 const stride_time = 1
 const scraping_time = 90
@@ -176,9 +176,9 @@ pub fn Rehearsal.act(edit self, action: Action) {
   claim identical(@job, old @job)
   claim if fails { identical(self, old self) } else { @now > old @now }
 
-  // A walk that she takes by one key is as safe all along as a single stride is.
+  // If she goes further than one stride, even to come straight back, there's a safe way there.
   claim if succeeds and action is :fetch | :bring_supplies { (old self).can_get_to(old @supplies) }
-  claim if succeeds and action is :leave { (old self).can_get_to(@at) }
+  claim @at == old @at or are_neighbors(old @at, @at) or (old self).can_get_to(@at)
 
   // A tile stays where it is, and keeps the time when it was laid.
   claim every index in 0..@covers.size {

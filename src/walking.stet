@@ -58,7 +58,7 @@ pub spec fn touches(spot: Spot, rect: Rect) -> Bool {
     and max(spot.row * stride, rect.top) < min(spot.row * stride + body_size, rect.bottom)
 }
 
-spec fn are_neighbors(a: Spot, b: Spot) -> Bool {
+pub spec fn are_neighbors(a: Spot, b: Spot) -> Bool {
   (a.column - b.column).abs() + (a.row - b.row).abs() == 1
 }
 
