@@ -16,3 +16,24 @@
 5. Every action takes time, and a tile only goes down within my reach, on adhesive that's still wet.
 6. I get a plan only when the floor is finished and I'm outside. It numbers each piece once, in the
    order that I laid them, and lists every cut.
+
+## Other rules
+- The room is a rectangle, less any rectangular fixtures. Tiles stop at the wall line in a doorway.
+- Rows run parallel to the door's wall. The first starts with a whole tile in the far left corner,
+  and each one after it is shifted right by the offset. An offcut is never used for another piece.
+- She takes up 400 x 400 mm. A gap of 500 mm always lets her through, and one of 400 mm or more does
+  if it lines up with her 100 mm strides. She can kneel in either doorway.
+- Reach runs in a straight line from the edge of her body to the middle of a piece, or of its
+  largest part if it's notched. A fixture blocks it, but a door's frame doesn't.
+- A stride takes a second, and scraping takes 90. The other times are on the form. A piece is cut
+  while its adhesive is drying, and a tile's setting time starts once it's down.
+- The supplies never run out and don't block her way, but she can't spread under them.
+- Each loss is warned about once, when it happens. The exit is warned about again for every spread
+  or tile while it's cut off. A warning is about the floor just after the action: it doesn't count
+  on tiles setting later, and doesn't look further ahead.
+- Waiting for tiles to set, or ignoring a warning, doesn't spoil a rehearsal. The plan records both.
+- Undo takes back one action, or a whole run of strides.
+- The form refuses a job that can't be finished, such as one with floor that she could never reach.
+- On quitting, the plan is that of the latest finished rehearsal. If there's none, `--save` leaves
+  its file alone. Nothing else is kept between runs.
+- The plan's picture leaves out a number that doesn't fit on its piece. The list has them all.
