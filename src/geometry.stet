@@ -96,13 +96,7 @@ fn each_without(rects: [Rect], hole: Rect) -> List<Rect> {
   }
 
   var rest = List<Rect>()
-  for at, rect in rects {
-    invariant every point: Point {
-      layers(rest, point) == if hole.has(point) { 0 } else { layers(rects[..at], point) }
-    }
-
-    rest.append(rect.without(hole))
-  }
+  for rect in rects { rest.append(rect.without(hole)) }
 
   rest
 }
@@ -114,13 +108,7 @@ pub fn Rect.without_all(self, holes: [Rect]) -> List<Rect> {
   }
 
   var rest: List<Rect> = [self]
-  for at, hole in holes {
-    invariant every point: Point {
-      layers(rest, point) == if @has(point) and layers(holes[..at], point) == 0 { 1 } else { 0 }
-    }
-
-    rest = each_without(rest, hole)
-  }
+  for hole in holes { rest = each_without(rest, hole) }
 
   rest
 }

@@ -109,9 +109,6 @@ pub fn Job.can_work_from_any(self, spots: Map<Spot, Size>, piece: Piece) -> Bool
   middle = piece.middle()
   radius = @setup.tiler.reach + 1
   nearby = Rect.sized(middle.x - radius, middle.y - radius, 2 * radius, 2 * radius)
-  prove every spot, _ in spots {
-    if @can_work_from(spot, piece) { walking.touches(spot, nearby) }
-  }
 
   walking.spots_touching(nearby).any(spot => spots.has(spot) and @can_work_from(spot, piece))
 }

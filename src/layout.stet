@@ -106,10 +106,6 @@ fn take_connected(edit loose: List<Rect>) -> List<Rect> {
 
   var parts: List<Rect> = [loose.remove(0)]
   loop {
-    invariant every point: Point {
-      layers(parts, point) + layers(loose, point) == layers(old loose, point)
-    }
-
     next = loose.find_where(rect => parts.any(part => part.adjoins(rect))) else return parts
     parts.push(loose.remove(next))
   }

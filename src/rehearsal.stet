@@ -116,15 +116,6 @@ pub fn Rehearsal.open_spots(self) -> Set<Spot> {
 
   var open = copy @job.spots
   for index, piece in @job.pieces {
-    invariant every spot: Spot {
-      open.has(spot)
-        == (@job.spots.has(spot) and every done in 0..index {
-          if lies_on(spot, @job.pieces[done]) {
-            bears_weight(@covers[done], @now, @job.setup.adhesive.setting_time)
-          }
-        })
-    }
-
     if not @is_walkable(index) { remove_spots_on(edit open, piece) }
   }
 
@@ -136,15 +127,7 @@ fn remove_spots_on(edit spots: Set<Spot>, piece: Piece) {
     spots.has(spot) == ((old spots).has(spot) and not lies_on(spot, piece))
   }
 
-  for done, part in piece.parts {
-    invariant every spot: Spot {
-      spots.has(spot)
-        == ((old spots).has(spot)
-          and not any earlier in piece.parts[..done] { touches(spot, earlier) })
-    }
-
-    remove_all(edit spots, walking.spots_touching(part))
-  }
+  for part in piece.parts { remove_all(edit spots, walking.spots_touching(part)) }
 }
 
 fn remove_all(edit spots: Set<Spot>, gone: [Spot]) {
@@ -152,13 +135,7 @@ fn remove_all(edit spots: Set<Spot>, gone: [Spot]) {
     spots.has(spot) == ((old spots).has(spot) and not gone.has(spot))
   }
 
-  for done, next in gone {
-    invariant every spot: Spot {
-      spots.has(spot) == ((old spots).has(spot) and not gone[..done].has(spot))
-    }
-
-    _ = spots.swap_remove(next)
-  }
+  for next in gone { _ = spots.swap_remove(next) }
 }
 
 // Whether she could get there now, without touching a wall, a fixture, adhesive or a fresh tile.

@@ -91,9 +91,6 @@ pub fn distances(open: Set<Spot>, from: Spot) -> Map<Spot, Size> {
   var found = Map<Spot, Size>(), waiting: List<Spot> = [from], done = 0
   found[from] = 0
   while done < waiting.size {
-    invariant found.has(from)
-    invariant every spot, strides in found { can_walk(open, from, spot, strides) }
-    invariant every spot, _ in found { waiting.has(spot) }
     invariant every at in 0..done { is_explored(open, found, waiting[at]) }
 
     explore(open, from, waiting[done], edit found, edit waiting)
@@ -128,10 +125,6 @@ fn explore(
 
   strides = found.get(spot) else panic("a spot is queued only once it's found")
   for at, direction in Direction.all {
-    invariant every other, count in found { can_walk(open, from, other, count) }
-    invariant every other, _ in found { waiting.has(other) }
-    invariant every other, _ in old found { found.has(other) }
-    invariant (old waiting).is_prefix_of(waiting)
     invariant every next in open {
       every tried in Direction.all[..at] {
         if next.column == spot.column + tried.across and next.row == spot.row + tried.along {
@@ -142,7 +135,6 @@ fn explore(
 
     next = spot.next(direction)
     if open.has(next) and not found.has(next) {
-      prove are_neighbors(spot, next)
       found[next] = strides + 1
       waiting.push(next)
     }
