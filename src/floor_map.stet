@@ -2,7 +2,6 @@
 //
 // The floor is divided into cells, and each character stands on the corner where four cells meet.
 // So a character is a line wherever those cells belong to different things.
-import arrays
 import extra/tui { Frame, Style }
 import ./geometry { Point, Rect }
 import ./job { Job }
@@ -161,8 +160,8 @@ fn Cells.fill(edit self, rect: Rect, owner: Owner) {
 
 // The owners of the cells above left, above right, below left and below right of a character.
 fn Cells.around(self, at: Point) -> [Owner; 4] {
-  corners = [(at.x - 1, at.y - 1), (at.x, at.y - 1), (at.x - 1, at.y), (at.x, at.y)]
-  arrays.map(corners, ((x, y)) => @owners[@position(x, y)])
+  (above, below) = (@position(at.x, at.y - 1), @position(at.x, at.y))
+  [@owners[above - 1], @owners[above], @owners[below - 1], @owners[below]]
 }
 
 fn arms(around: [Owner; 4], is_divided: fn(Owner, Owner) -> Bool) -> Int {
