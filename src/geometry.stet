@@ -74,8 +74,17 @@ pub fn Rect.is_between(self, a: Point, b: Point) -> Bool {
 // How many of the rectangles lie on this point.
 pub spec fn layers(rects: [Rect], point: Point) -> Int { rects.count(rect => rect.has(point)) }
 
+// Whether this covers some floor, and none that's outside the other.
+pub spec fn Rect.is_part_of(self, other: Rect) -> Bool {
+  other.left <= @left < @right <= other.right and other.top <= @top < @bottom <= other.bottom
+}
+
 // What's left of a rectangle around a hole.
 fn Rect.without(self, hole: Rect) -> List<Rect> {
+  claim if not @is_empty() {
+    every rect in result { rect.is_part_of(self) }
+  }
+
   claim every point: Point {
     layers(result, point) == if @has(point) and not hole.has(point) { 1 } else { 0 }
   }
@@ -103,6 +112,10 @@ fn each_without(rects: [Rect], hole: Rect) -> List<Rect> {
 
 // What's left of a rectangle around some holes, which may overlap each other.
 pub fn Rect.without_all(self, holes: [Rect]) -> List<Rect> {
+  claim if not @is_empty() {
+    every rect in result { rect.is_part_of(self) }
+  }
+
   claim every point: Point {
     layers(result, point) == if @has(point) and layers(holes, point) == 0 { 1 } else { 0 }
   }
@@ -113,9 +126,19 @@ pub fn Rect.without_all(self, holes: [Rect]) -> List<Rect> {
   rest
 }
 
+// Whether the rectangles are all inside the bounds, and one of them reaches each of its sides.
+pub spec fn Rect.fits_tightly(self, rects: [Rect]) -> Bool {
+  rects.all(rect => rect.is_part_of(self))
+    and rects.any(rect => rect.left == @left)
+    and rects.any(rect => rect.top == @top)
+    and rects.any(rect => rect.right == @right)
+    and rects.any(rect => rect.bottom == @bottom)
+}
+
 // The smallest rectangle around all of these.
 pub fn bounds_of(rects: [Rect]) -> Rect {
   require not rects.is_empty()
+  claim if rects.all(rect => not rect.is_empty()) { result.fits_tightly(rects) }
 
   var bounds = rects[0]
   for rect in rects {

@@ -1,6 +1,6 @@
 // Everything that she has entered, checked to be a job that can be finished.
 import ./geometry { Point, Rect }
-import ./layout { Pattern, Piece, is_floor, tiles_on }
+import ./layout { Pattern, Piece, fits_one_tile, is_floor, tiles_on }
 import ./room { Door, Room }
 import ./walking { Spot }
 
@@ -54,6 +54,7 @@ pub type Job {
     tiles_on(@pieces, point)
       == if is_floor(@setup.room.area(), @setup.room.fixtures, point) { 1 } else { 0 }
   }
+  claim every piece in @pieces { fits_one_tile(piece, @setup.pattern) }
 
 pub fn Job.new(setup: Setup) -> Job {
   check_measurements(setup.room)

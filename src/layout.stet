@@ -11,11 +11,12 @@ pub data Offset { numerator: Int, denominator: Int } where 0 <= numerator < deno
 pub data Pattern { tile_width: TileSide, tile_depth: TileSide, offset: Offset }
 
 // One tile as it's laid. It has several parts if it's cut to go around a fixture.
-pub data Piece {
-  row: Int,  // counted from 1 at the far wall
-  parts: List<Rect>,
-  bounds: Rect,
+pub type Piece {
+  pub readonly row: Int,  // counted from 1 at the far wall
+  pub readonly parts: List<Rect>,
+  pub readonly bounds: Rect,
 }
+  claim @bounds.fits_tightly(@parts)
 
 // How many pieces lie on this point. A piece that overlapped itself would count twice.
 pub spec fn tiles_on(pieces: [Piece], point: Point) -> Int {
@@ -26,8 +27,14 @@ pub spec fn is_floor(area: Rect, fixtures: [Rect], point: Point) -> Bool {
   area.has(point) and layers(fixtures, point) == 0
 }
 
+pub spec fn fits_one_tile(piece: Piece, pattern: Pattern) -> Bool {
+  piece.bounds.right - piece.bounds.left <= pattern.tile_width
+    and piece.bounds.bottom - piece.bounds.top <= pattern.tile_depth
+}
+
 // Rows run from left to right, and the first begins with a whole tile in the far left corner.
 pub fn lay_out(area: Rect, fixtures: [Rect], pattern: Pattern) -> List<Piece> {
+  claim every piece in result { fits_one_tile(piece, pattern) }
   claim every point: Point {
     tiles_on(result, point) == if is_floor(area, fixtures, point) { 1 } else { 0 }
   }
@@ -50,13 +57,15 @@ pub fn lay_out(area: Rect, fixtures: [Rect], pattern: Pattern) -> List<Piece> {
 }
 
 fn lay_out_row(strip: Rect, fixtures: [Rect], pattern: Pattern, row: Int) -> List<Piece> {
+  proved require 0 < strip.bottom - strip.top <= pattern.tile_depth
+  claim every piece in result { fits_one_tile(piece, pattern) }
   claim every point: Point {
     tiles_on(result, point) == if is_floor(strip, fixtures, point) { 1 } else { 0 }
   }
 
   var pieces = List<Piece>(), left = strip.left, width = pattern.first_width(row)
   while left < strip.right {
-    invariant left >= strip.left and width > 0
+    invariant left >= strip.left and 0 < width <= pattern.tile_width
     invariant every point: Point {
       tiles_on(pieces, point)
         == if is_floor(strip, fixtures, point) and point.x < left { 1 } else { 0 }
@@ -73,7 +82,7 @@ fn lay_out_row(strip: Rect, fixtures: [Rect], pattern: Pattern, row: Int) -> Lis
 
 // The width of the tile at a row's left end.
 fn Pattern.first_width(self, row: Int) -> Int {
-  claim result > 0
+  claim 0 < result <= @tile_width
 
   share = ((row - 1) * @offset.numerator) % @offset.denominator
   shift = share * @tile_width / @offset.denominator
@@ -82,6 +91,11 @@ fn Pattern.first_width(self, row: Int) -> Int {
 
 // Gathers what's left of one tile into pieces. A thin wall across it leaves more than one.
 fn join_parts(take loose: List<Rect>, row: Int) -> List<Piece> {
+  proved require every rect in loose { not rect.is_empty() }
+  claim every piece in result {
+    every part in piece.parts { (old loose).has(part) }
+  }
+
   claim every point: Point { tiles_on(result, point) == layers(old loose, point) }
 
   var pieces = List<Piece>()
@@ -100,6 +114,7 @@ fn join_parts(take loose: List<Rect>, row: Int) -> List<Piece> {
 // Removes the first rectangle, and all that are joined to it.
 fn take_connected(edit loose: List<Rect>) -> List<Rect> {
   require not loose.is_empty()
+  claim every rect in result + loose { (old loose).has(rect) }
   claim every point: Point {
     layers(result, point) + layers(loose, point) == layers(old loose, point)
   }
@@ -113,6 +128,8 @@ fn take_connected(edit loose: List<Rect>) -> List<Rect> {
 
 // The point that her hand has to reach. It's on the piece, however that is notched.
 pub fn Piece.middle(self) -> Point {
+  claim layers(@parts, result) > 0
+
   largest = @parts.max_by(part => part.area()) else panic("a piece has at least one part")
   largest.center()
 }

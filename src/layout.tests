@@ -67,3 +67,54 @@ test "every piece can be cut from one tile, and they add up to the floor" (
 
   expect covered == floor
 }
+
+test "the middle of a notched piece is on its largest part, and not in the fixture" {
+  fixture = Rect.sized(0, 0, 200, 220)
+  [piece] = lay_out(Rect.sized(0, 0, 300, 300), [fixture], pattern_of(300, 300, 0, 1))
+    else panic("expected one piece")
+  expect fixture.has(piece.bounds.center())
+  expect piece.middle() == Point { x: 150, y: 260 }
+}
+
+// The row and column of the uncut tile that would lie on this point.
+fn tile_at(pattern: Pattern, point: Point) -> (Int, Int) {
+  row = point.y / pattern.tile_depth
+  shift = row * pattern.tile_width * pattern.offset.numerator / pattern.offset.denominator
+  (row + 1, (point.x - shift).floor_div(pattern.tile_width))
+}
+
+// The claims would allow a floor of tiny pieces, or of rows that ignore the offset.
+test "the joints are where the pattern puts them, and nowhere else" (
+  room: (Small, Small),
+  tile: (Small, Small),
+  shift: Small,
+  blocks: [(Small, Small, Small, Small); 2],
+) {
+  area = Rect.sized(0, 0, room.0 * 30, room.1 * 30)
+  fixtures =
+    blocks.map(((x, y, width, depth)) => Rect.sized(x * 20, y * 20, width * 10, depth * 10))
+  pattern = pattern_of(60 + tile.0 / 4 * 60, 40 + tile.1 * 10, shift % 6, 6)
+
+  // Every edge is on a multiple of 10 mm, so one point stands for each square of that size.
+  var owners = Map<Point, Size>()
+  for index, piece in lay_out(area, fixtures, pattern) {
+    cut_from = tile_at(pattern, piece.middle())
+    expect piece.row == cut_from.0
+    for part in piece.parts {
+      for x in part.left..part.right by 10 {
+        for y in part.top..part.bottom by 10 {
+          expect tile_at(pattern, Point { x, y }) == cut_from
+          owners[Point { x, y }] = index
+        }
+      }
+    }
+  }
+
+  for point, owner in owners {
+    for next in [Point { ..point, x: point.x + 10 }, Point { ..point, y: point.y + 10 }] {
+      if owners.get(next) is some(neighbor) {
+        expect (neighbor == owner) == (tile_at(pattern, next) == tile_at(pattern, point))
+      }
+    }
+  }
+}
