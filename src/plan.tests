@@ -1,6 +1,8 @@
 import random
+import ./geometry { Point }
 import ./layout { Offset }
 import ./rehearsal { Action }
+import ./room { Room }
 import ./samples { plain_setup }
 import ./walking { Direction }
 
@@ -151,4 +153,136 @@ test "any job that's accepted can be finished, and its plan has each piece once"
     expect cut_sizes.get(position + 1)
       == if is_whole { none } else { (piece.bounds.width(), piece.bounds.depth()) }
   }
+}
+
+// The numbers on a line, apart from a time.
+fn numbers_in(line: Str) -> List<Int> {
+  line.replace(",", "").replace(":", "/").words().filter_map(word => word.trim_suffix("/").to_int())
+}
+
+// Cuts each piece as the page says, and puts it where the page says. It reads nothing but the page.
+fn pieces_as_printed(page: Str) -> List<(Rect, List<Rect>)> {
+  (before_cuts, some(cuts)) = page.cut_text("CUT PIECES") else panic("there's no list of cuts")
+  (_, some(listed)) = before_cuts.cut_text("LAYING ORDER") else panic("there's no laying order")
+  [_, _, tile_width, tile_depth, whole, cut] =
+    numbers_in(page.lines()[1]) else panic("there's no summary")
+
+  var groups = List<(Shape, List<Int>)>(), counts = List<Int>()
+  for line in cuts.lines() {
+    row = numbers_in(line)
+    if line.contains("Cut out") {
+      groups[groups.size - 1].0.notches.push(Rect.sized(row[2], row[3], row[0], row[1]))
+    } else if line.contains(" x ") {
+      counts.push(row[0])
+      groups.push((Shape { width: row[1], depth: row[2], notches: [] }, copy row[3..]))
+    } else if not row.is_empty() {
+      groups[groups.size - 1].1.extend(row)
+    }
+  }
+
+  expect groups.map(group => Int(group.1.size)) == counts and counts.sum() == cut
+
+  var pieces = List<(Rect, List<Rect>)>(), uncut = 0
+  for line in listed.lines() {
+    [number, _, left, top, ..] = numbers_in(line) else continue
+    expect number == pieces.size + 1
+    found = groups.first_where(group => group.1.has(number))
+    shape = found?.0 else Shape { width: tile_width, depth: tile_depth, notches: [] }
+    expect shape.width <= tile_width and shape.depth <= tile_depth
+    if found is none { uncut += 1 }
+    kind = if shape.notches.is_empty() { "cut" } else { "notched" }
+    expect line.ends_with(
+      if found is none { "whole tile" } else { "{kind} {shape.width} x {shape.depth}" }
+    )
+
+    notches = shape.notches.map(
+      notch => Rect.sized(left + notch.left, top + notch.top, notch.width(), notch.depth())
+    )
+    outline = Rect.sized(left, top, shape.width, shape.depth)
+    expect notches.all(notch => outline.encloses(notch))
+    pieces.push((outline, notches))
+  }
+
+  expect uncut == whole and pieces.size == whole + cut
+  pieces
+}
+
+// Nothing changes between one edge and the next, so it's enough to look where two edges cross.
+fn expect_to_cover_floor(page: Str, room: Room) {
+  pieces = pieces_as_printed(page)
+  area = Rect.sized(0, 0, room.width, room.depth)
+  var xs = Set<Int>(), ys = Set<Int>()
+  for rect in pieces.flat_map(piece => piece.1 + [piece.0]) + room.fixtures + [area] {
+    xs.extend([rect.left, rect.right])
+    ys.extend([rect.top, rect.bottom])
+  }
+
+  for x in xs {
+    for y in ys {
+      point = Point { x, y }
+      is_floor = area.has(point) and not room.fixtures.any(fixture => fixture.has(point))
+      tiles = pieces.count(
+        ((outline, notches)) => outline.has(point) and not notches.any(notch => notch.has(point))
+      )
+      expect tiles == if is_floor { 1 } else { 0 }
+    }
+  }
+}
+
+// Tiles the floor in a shuffled order, and returns its plan.
+fn plan_for(job: Job, seed: u64) -> Text {
+  var order: List<Size> = List.filled_by(job.pieces.size, index => index), rng = random.new(seed)
+  rng.shuffle(edit order)
+  var journal = Journal.new(job)
+  for index in order { journal.tile_patiently(index) }
+  if not journal.rehearsal.is_outside() { journal.does([:leave]) }
+  write(journal) else panic("there's no plan")
+}
+
+test "a piece with several notches has them all, measured from its own corner" {
+  var setup = plain_setup(1500, 1000)
+  setup.room.fixtures = [Rect.sized(1400, 500, 100, 60), Rect.sized(1420, 900, 80, 100)]
+  setup.tiler.reach = 1500
+  page = plan_for(Job.new(setup), 1)
+  expect page.lines().last_items(2) == [
+    "       Cut out 100 x 60, at 400 from its left edge and 0 from its far edge.",
+    "       Cut out 80 x 100, at 420 from its left edge and 400 from its far edge.",
+  ]
+  expect_to_cover_floor(page, setup.room)
+}
+
+test "every piece of one size is listed, however many lines that takes" {
+  strips = each(10, 11, 20, 23)
+  var setup = plain_setup(strips * 50, 500)
+  setup.pattern.tile_width = 50
+  setup.pattern.tile_depth = 600
+  setup.tiler.reach = 1500
+  page = plan_for(Job.new(setup), 1)
+  expect page.contains("{strips}  50 x 500     1, 2, 3, 4, 5, 6, 7, 8, 9, 10\n")
+  expect_to_cover_floor(page, setup.room)
+}
+
+test "the pieces that are printed fit together into the floor" (
+  size: (Small, Small),
+  tile: (Small, Small),
+  shift: Small,
+  blocks: [(Small, Small, Small, Small); 3],
+  seed: u64,
+) {
+  var setup = plain_setup(1000 + size.0 * 37, 1000 + size.1 * 37)
+  setup.pattern.tile_width = 250 + tile.0 * 61
+  setup.pattern.tile_depth = 250 + tile.1 * 61
+  setup.pattern.offset = Offset { numerator: shift, denominator: 7 }
+  setup.tiler.reach = 1500
+
+  // They keep to the right of the doorway, so that most of these jobs can be done.
+  setup.room.fixtures = blocks.map(
+    ((x, y, width, depth)) => Rect.sized(510 + x * 55, y * 135, 20 + width * 23, 20 + depth * 27)
+  )
+  job = Job.new(setup) catch flaw {
+    expect flaw is :floor_out_of_reach
+    return
+  }
+
+  expect_to_cover_floor(plan_for(job, seed), setup.room)
 }
