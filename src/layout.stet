@@ -140,9 +140,29 @@ pub fn Piece.is_under(self, spot: Spot) -> Bool {
 }
 
 // What has to be cut out of the piece's bounding rectangle.
-pub fn Piece.notches(self) -> List<Rect> { @bounds.without_all(@parts) }
+pub fn Piece.notches(self) -> List<Rect> {
+  claim every notch in result { notch.is_part_of(@bounds) }
+  claim every point: Point {
+    layers(result, point) == if @bounds.has(point) and layers(@parts, point) == 0 { 1 } else { 0 }
+  }
+
+  @bounds.without_all(@parts)
+}
+
+// Whether an uncut tile would cover just the floor that this piece does.
+pub spec fn needs_no_cut(piece: Piece, pattern: Pattern) -> Bool {
+  piece.bounds.right - piece.bounds.left == pattern.tile_width
+    and piece.bounds.bottom - piece.bounds.top == pattern.tile_depth
+    and every point: Point { piece.bounds.has(point) == (layers(piece.parts, point) > 0) }
+}
 
 pub fn Piece.is_whole(self, pattern: Pattern) -> Bool {
+  claim result == needs_no_cut(self, pattern)
+
+  prove if @notches().first() is some(notch) {
+    layers(@notches(), Point { x: notch.left, y: notch.top }) > 0
+  }
+
   @bounds.width() == pattern.tile_width
     and @bounds.depth() == pattern.tile_depth
     and @notches().is_empty()

@@ -1,10 +1,9 @@
 // Turns a successful rehearsal into a page to work from: a numbered laying order, and the cuts.
 import extra/tui { Frame }
+import ./cuts
 import ./floor_map { Marks }
-import ./geometry { Rect }
 import ./job { Job }
 import ./journal { Entry, Journal }
-import ./layout { Piece }
 import ./rehearsal { Rehearsal }
 import ./walking { Spot }
 import ./wording
@@ -110,38 +109,16 @@ fn place(job: Job, spot: Spot) -> Text {
   if room.passage(room.exit).encloses(spot.body()) { "the exit" } else { "the bathroom" }
 }
 
-// A piece apart from where it lies. Its notches are measured from its own far left corner.
-data Shape { width: Int, depth: Int, notches: List<Rect> }
-
-fn shape_of(piece: Piece) -> Shape {
-  bounds = piece.bounds
-  notches = piece.notches().map(
-    notch => Rect.sized(
-      notch.left - bounds.left,
-      notch.top - bounds.top,
-      notch.width(),
-      notch.depth(),
-    )
-  )
-  Shape { width: bounds.width(), depth: bounds.depth(), notches }
-}
-
-// Pieces of the same shape are listed together, so that they can be cut together.
 fn cut_list(job: Job, order: [Size]) -> Text {
-  var numbers_by_shape = Map<Shape, List<Text>>()
-  for position, index in order {
-    piece = job.pieces[index]
-    if piece.is_whole(job.setup.pattern) { continue }
-    numbers_by_shape.get_or_insert(shape_of(piece), []).push("{position + 1}")
-  }
-
+  numbers_by_shape = cuts.by_shape(order.map(index => job.pieces[index]), job.setup.pattern)
   if numbers_by_shape.is_empty() { return "None." }
 
   var page = cut_line("Count", "Size", "Numbers")
   for shape, numbers in numbers_by_shape {
     var count = "{numbers.size}", size = "{shape.width} x {shape.depth}"
     for some_numbers in numbers.chunks(numbers_per_line) {
-      page.add(cut_line(replace(edit count, ""), replace(edit size, ""), some_numbers.join(", ")))
+      listed = some_numbers.map(number => "{number}").join(", ")
+      page.add(cut_line(replace(edit count, ""), replace(edit size, ""), listed))
     }
 
     for notch in shape.notches {

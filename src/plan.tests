@@ -1,5 +1,6 @@
 import random
-import ./geometry { Point }
+import ./cuts { Shape }
+import ./geometry { Point, Rect }
 import ./layout { Offset }
 import ./rehearsal { Action }
 import ./room { Room }
@@ -279,10 +280,6 @@ test "the pieces that are printed fit together into the floor" (
   setup.room.fixtures = blocks.map(
     ((x, y, width, depth)) => Rect.sized(510 + x * 55, y * 135, 20 + width * 23, 20 + depth * 27)
   )
-  job = Job.new(setup) catch flaw {
-    expect flaw is :floor_out_of_reach
-    return
-  }
-
+  job = Job.new(setup) catch :floor_out_of_reach { return }
   expect_to_cover_floor(plan_for(job, seed), setup.room)
 }
