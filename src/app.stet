@@ -17,6 +17,7 @@ pub type App {
   pub screen: Screen = :setup,
   pub zoom: Zoom = :close,
 }
+  claim if @reading is :job(job) { @form.has_times_of(job.setup) }
 
 pub fn App.new() -> App {
   form = Form.sample()
@@ -26,6 +27,8 @@ pub fn App.new() -> App {
 }
 
 pub fn App.set_field(edit self, field: Field, text: Str) {
+  claim @form.texts == (old @form).texts.with_item_at(Int(field), text)
+
   if @form.texts[Int(field)] == text { return }
   @form.texts[Int(field)] = text
   @reading = @form.read()
@@ -34,6 +37,11 @@ pub fn App.set_field(edit self, field: Field, text: Str) {
 
 // Replaces any rehearsal that's under way. It does nothing if the form has a mistake.
 pub fn App.start(edit self) {
+  // The rehearsal runs on the times that she typed.
+  claim if old @reading is :job(_) {
+    @play is some(play) and (old @form).has_times_of(play.journal.rehearsal.job.setup)
+  }
+
   :job(job) = @reading else return
   @earlier_plan = @latest_plan()
   @play = Play.new(job)

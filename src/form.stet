@@ -33,7 +33,23 @@ pub fn Form.sample() -> Form { Form { texts: Field.all.map(field => copy field.s
 // The job that the form describes, or else what's wrong with it.
 pub type Reading = job(Frozen<Job>) | unreadable(Field) | flawed(Flaw)
 
+// Whether she typed exactly this length of time, in any of the ways that std can read one.
+spec fn Form.says(self, field: Field, seconds: Int) -> Bool {
+  time.parse_duration(@text(field)) is some(typed) and typed.micros() == seconds * 1_000_000
+}
+
+pub spec fn Form.has_times_of(self, setup: Setup) -> Bool {
+  @says(:setting_time, setup.adhesive.setting_time)
+    and @says(:open_time, setup.adhesive.open_time)
+    and @says(:spreading, setup.tiler.spreading)
+    and @says(:laying, setup.tiler.laying)
+    and @says(:cutting, setup.tiler.cutting)
+    and @says(:loading, setup.tiler.loading)
+}
+
 pub fn Form.read(self) -> Reading {
+  claim if result is :job(job) { @has_times_of(job.setup) }
+
   setup = @setup() catch e { return :unreadable(e.field) }
   job = Job.new(setup) catch flaw { return :flawed(flaw) }
   :job(Frozen.of(job))
@@ -77,8 +93,11 @@ fn Form.pattern(self) -> Pattern {
 }
 
 fn Form.parse<T: Owned>(self, field: Field, parser: fn(Str) -> T?) -> T {
-  text = @texts[Int(field)].trim().lower_ascii().replace("×", "x")
-  parser(text) else fail Unreadable { field }
+  parser(@text(field)) else fail Unreadable { field }
+}
+
+fn Form.text(self, field: Field) -> Text {
+  @texts[Int(field)].trim().lower_ascii().replace("×", "x")
 }
 
 fn parse_length(text: Str) -> Position? {

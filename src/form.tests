@@ -62,3 +62,49 @@ test "a size that's out of range is refused" {
 }
 
 test "no text crashes the form" (field: Field, text: Text) { _ = form_with(field, text).read() }
+
+type Side = Int where 1 <= it <= 20_000
+type Block = (Position, Position, Side, Side)
+
+fn typed_time(seconds: Int) -> Text {
+  "{seconds / 86_400}d {seconds / 3600 % 24}h {seconds / 60 % 60}m {seconds % 60}s"
+}
+
+test "every field is read as it's typed, over the whole of its range" (
+  size: (Span, Span),
+  exit: (Position, Span),
+  bathroom: Door,
+  blocks: List<Block>,
+  pattern: Pattern,
+  adhesive: Adhesive,
+  tiler: Tiler,
+  supplies: SupplyPlace,
+) {
+  texts = Field.all.map(field => match field {
+    :room => "{size.0} x {size.1}"
+    :door => "{exit.1} at {exit.0}"
+    :bathroom => "{bathroom.width} at {bathroom.start} {bathroom.wall.name}"
+    :fixtures => blocks.map(((x, y, width, depth)) => "{width} x {depth} at {x}, {y}").join("; ")
+    :tile => "{pattern.tile_width} x {pattern.tile_depth}"
+    :offset => "{pattern.offset.numerator}/{pattern.offset.denominator}"
+    :setting_time => typed_time(adhesive.setting_time)
+    :open_time => typed_time(adhesive.open_time)
+    :reach => "{tiler.reach}"
+    :load => "{tiler.load}"
+    :supplies => "{supplies.name}"
+    :spreading => typed_time(tiler.spreading)
+    :laying => typed_time(tiler.laying)
+    :cutting => typed_time(tiler.cutting)
+    :loading => typed_time(tiler.loading)
+  })
+
+  room = Room {
+    width: size.0,
+    depth: size.1,
+    exit: Door { wall: :near, start: exit.0, width: exit.1 },
+    bathroom,
+    fixtures: blocks.map(((x, y, width, depth)) => Rect.sized(x, y, width, depth)),
+  }
+
+  expect Form { texts }.setup() == Setup { room, pattern, adhesive, tiler, supplies }
+}

@@ -57,6 +57,8 @@ pub type Job {
   claim every piece in @pieces { fits_one_tile(piece, @setup.pattern) }
 
 pub fn Job.new(setup: Setup) -> Job {
+  claim if succeeds { result.setup == setup }
+
   check_measurements(setup.room)
   pieces = layout.lay_out(setup.room.area(), setup.room.fixtures, setup.pattern)
   job = Job { setup, pieces, spots: setup.room.spots() }

@@ -22,8 +22,13 @@ pub type Journal {
   checkpoints: List<Frozen<Rehearsal>> = [],
 }
   claim describes(@access, @rehearsal)
+  // The job, and so the setting time, is the same from start to finish, even after an undo.
+  claim every checkpoint in @checkpoints { identical(checkpoint.job, @rehearsal.job) }
+  claim every pub method { identical(@rehearsal.job, (old @rehearsal).job) }
 
 pub fn Journal.new(job: Job) -> Journal {
+  claim identical(result.rehearsal.job, Frozen.of(job))
+
   rehearsal = Rehearsal.new(job)
   Journal { rehearsal, access: access.survey(rehearsal) }
 }
@@ -64,7 +69,7 @@ fn Journal.preview(self, action: Action) -> (Rehearsal, Access) {
 }
 
 fn Journal.record(edit self, take entry: Entry, take next: Rehearsal, take after: Access) {
-  proved require describes(after, next)
+  proved require describes(after, next) and identical(next.job, @rehearsal.job)
 
   if @entries.size % entries_per_checkpoint == 0 { @checkpoints.push(Frozen.of(@rehearsal)) }
   @entries.push(entry)
@@ -92,6 +97,8 @@ pub fn Journal.undo(edit self) -> Bool {
 }
 
 fn replayed(start: Rehearsal, entries: [Entry]) -> Rehearsal {
+  claim identical(result.job, start.job)
+
   var rehearsal = copy start
   for entry in entries {
     rehearsal.act(entry.action) catch _ { panic("an action that was done once can be done again") }

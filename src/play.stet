@@ -17,8 +17,13 @@ pub type Play {
   pub readonly notice: Text = "",
   pub readonly plan: Text? = none,  // once the rehearsal has succeeded
 }
+  claim every method {
+    identical(@journal.rehearsal.job, (old @journal).rehearsal.job)
+  }
 
 pub fn Play.new(job: Job) -> Play {
+  claim identical(result.journal.rehearsal.job, Frozen.of(job))
+
   var play = Play { journal: Journal.new(job) }
   play.refresh()
   play

@@ -74,6 +74,7 @@ pub spec fn is_safe(job: Job, covers: [Cover], now: Int, spot: Spot) -> Bool {
 
 // She starts outside the door, with empty hands.
 pub fn Rehearsal.new(job: Job) -> Rehearsal {
+  claim identical(result.job, Frozen.of(job))
   claim result.covers.all(cover => cover is :bare)
 
   Rehearsal {

@@ -117,3 +117,14 @@ test "starting again keeps the last plan" {
   expect window.press("{cupboard_keys}r\r").contains("Laid      0 of 5")
   expect window.app.latest_plan() is not none
 }
+
+test "the setting time that she types keeps her off a tile, and is in the plan" {
+  (typed, hours, before) = each(("1h", 1, ""), ("72h", 72, "71h "), ("30d", 720, "719h "))
+  var window = Window {}
+  _ = window.press("{down.repeat(6)}{clear_line}{typed}{up.repeat(6)}{cupboard_keys}")
+  expect (window.app.latest_plan() else "").contains("Keep off each tile for {hours}h,")
+
+  // With the last piece undone, the tile to the right of it has only just gone down, at 0:18:00.
+  expect window.press("uu{right}{up}").contains("walked on for another {before}59m 59s.")
+  expect window.press("Z{up}").contains("Time      {hours}:18:01")
+}
