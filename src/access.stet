@@ -39,6 +39,28 @@ pub spec fn describes(access: Access, rehearsal: Rehearsal) -> Bool {
     and every index: Size { access.isolated.has(index) == is_isolated(rehearsal, index) }
 }
 
+pub spec fn cuts_nothing_off(before: Rehearsal, after: Rehearsal) -> Bool {
+  (has_way_out(after) or not has_way_out(before))
+    and (has_way_to_supplies(after) or not has_way_to_supplies(before))
+    and (has_way_to_bathroom(after) or not has_way_to_bathroom(before))
+    and every index: Size { is_isolated(before, index) or not is_isolated(after, index) }
+}
+
+// Whether these name all that the action cuts off, and nothing else. How many pieces is left out.
+pub spec fn are_warnings_for(
+  warnings: [Warning],
+  before: Rehearsal,
+  action: Action,
+  after: Rehearsal,
+) -> Bool {
+  warnings.has(:exit)
+      == (not has_way_out(after) and (has_way_out(before) or action is :spread(_) | :lay(_)))
+    and warnings.has(:supplies) == (has_way_to_supplies(before) and not has_way_to_supplies(after))
+    and warnings.has(:bathroom) == (has_way_to_bathroom(before) and not has_way_to_bathroom(after))
+    and warnings.any(warning => warning is :floor(_))
+      == any index: Size { is_isolated(after, index) and not is_isolated(before, index) }
+}
+
 pub fn survey(rehearsal: Rehearsal) -> Access {
   claim describes(result, rehearsal)
 
@@ -71,6 +93,13 @@ pub fn survey(rehearsal: Rehearsal) -> Access {
 // Each loss is reported when it happens, and not again. The exit is the exception: adhesive can be
 // scraped up and older tiles set sooner, so each further spread or tile may keep her in for longer.
 pub fn warnings(before: Access, action: Action, after: Access) -> List<Warning> {
+  claim result.has(:exit)
+    == (not after.has_exit and (before.has_exit or action is :spread(_) | :lay(_)))
+  claim result.has(:supplies) == (before.has_supplies and not after.has_supplies)
+  claim result.has(:bathroom) == (before.has_bathroom and not after.has_bathroom)
+  claim result.any(warning => warning is :floor(_))
+    == any index in after.isolated { not before.isolated.has(index) }
+
   var found = List<Warning>()
   if not after.has_exit and (before.has_exit or action is :spread(_) | :lay(_)) {
     found.push(:exit)

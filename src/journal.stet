@@ -1,6 +1,7 @@
 // A rehearsal with its history. Every action goes through here, and so is warned about first.
 import ./access {
-  Access, Warning, describes, has_way_out, has_way_to_bathroom, has_way_to_supplies, is_isolated,
+  Access, Warning, are_warnings_for, describes, has_way_out, has_way_to_bathroom,
+  has_way_to_supplies, is_isolated,
 }
 import ./job { Job }
 import ./rehearsal { Action, Rehearsal }
@@ -14,6 +15,14 @@ pub data Entry { action: Action, ended: Int, at: Spot, ignored: List<Warning> }
 
 // An action that she has been warned about, and the pieces that would be isolated after it.
 pub data Risk { action: Action, warnings: List<Warning>, isolated: Set<Size> }
+
+pub spec fn Risk.is_true_of(self, rehearsal: Rehearsal) -> Bool {
+  opaque
+
+  not @warnings.is_empty()
+    and rehearsal.after(@action) returns next
+    and are_warnings_for(@warnings, rehearsal, @action, next)
+}
 
 pub type Journal {
   pub readonly rehearsal: Rehearsal,
@@ -37,6 +46,17 @@ pub fn Journal.new(job: Job) -> Journal {
 pub fn Journal.request(edit self, action: Action) -> Risk? {
   claim if fails or result is not none { identical(self, old self) }
 
+  // An action that the rules allow is either rightly warned about, or needs no warning and is done.
+  claim if (old @rehearsal).after(action) returns _ { succeeds }
+  claim if succeeds and result is some(risk) {
+    risk.action == action and risk.is_true_of(@rehearsal)
+  }
+
+  claim if succeeds and result is none {
+    identical(@rehearsal, (old @rehearsal).after(action))
+      and are_warnings_for([], old @rehearsal, action, @rehearsal)
+  }
+
   // Nothing is cut off without a warning.
   claim if has_way_out(old @rehearsal) { has_way_out(@rehearsal) }
   claim if has_way_to_supplies(old @rehearsal) { has_way_to_supplies(@rehearsal) }
@@ -54,6 +74,8 @@ pub fn Journal.request(edit self, action: Action) -> Risk? {
 
 // Does what she was warned about.
 pub fn Journal.insist(edit self, risk: Risk) {
+  claim if succeeds { identical(@rehearsal, (old @rehearsal).after(risk.action)) }
+
   (next, after) = @preview(risk.action)
   @record(
     Entry { action: risk.action, ended: next.now, at: next.at, ignored: risk.warnings },
@@ -63,8 +85,7 @@ pub fn Journal.insist(edit self, risk: Risk) {
 }
 
 fn Journal.preview(self, action: Action) -> (Rehearsal, Access) {
-  var next = copy @rehearsal
-  next.act(action)
+  next = @rehearsal.after(action)
   (next, access.survey(next))
 }
 

@@ -1,6 +1,6 @@
 // A rehearsal as she plays it: the piece that she's aiming at, and the warning that she has to
 // answer.
-import ./access { has_way_out }
+import ./access { cuts_nothing_off, has_way_out }
 import ./job { Job }
 import ./journal { Journal, Risk }
 import ./plan
@@ -20,6 +20,16 @@ pub type Play {
   claim every method {
     identical(@journal.rehearsal.job, (old @journal).rehearsal.job)
   }
+  // A warning that's showing is true of the floor as it is now.
+  claim if @risk is some(risk) { risk.is_true_of(@journal.rehearsal) }
+  // While it waits for its answer, nothing else changes.
+  claim every pub method except [accept_risk, decline_risk] {
+    if old @risk is not none { identical(self, old self) }
+  }
+  // Only saying yes cuts anything off, or undoing back to a time when it was.
+  claim every pub method except [accept_risk, undo] {
+    cuts_nothing_off((old @journal).rehearsal, @journal.rehearsal)
+  }
 
 pub fn Play.new(job: Job) -> Play {
   claim identical(result.journal.rehearsal.job, Frozen.of(job))
@@ -29,10 +39,14 @@ pub fn Play.new(job: Job) -> Play {
   play
 }
 
-// Nothing is done while a warning is waiting for its answer.
 pub fn Play.request(edit self, action: Action) {
   claim if has_way_out((old @journal).rehearsal) { has_way_out(@journal.rehearsal) }
   claim if old @risk is not none or @risk is not none { identical(@journal, old @journal) }
+
+  // What she asked for is what's done, or what she's warned about.
+  claim if old @risk is none and (old @journal).rehearsal.after(action) returns next {
+    if @risk is some(risk) { risk.action == action } else { identical(@journal.rehearsal, next) }
+  }
 
   if @risk is not none { return }
   @notice.clear()
@@ -45,15 +59,25 @@ pub fn Play.request(edit self, action: Action) {
 }
 
 pub fn Play.accept_risk(edit self) {
+  claim @risk is none
+  claim match old @risk {
+    some(risk) => identical(@journal.rehearsal, (old @journal).rehearsal.after(risk.action))
+    none => identical(self, old self)
+  }
+
   risk = @risk.take() else return
   @journal.insist(risk) catch _ { panic("nothing has changed since this action was previewed") }
   @follow(risk.action)
 }
 
-pub fn Play.decline_risk(edit self) { @risk = none }
+pub fn Play.decline_risk(edit self) {
+  claim @risk is none and identical(@journal, old @journal)
+
+  @risk = none
+}
 
 pub fn Play.undo(edit self) {
-  @risk = none
+  if @risk is not none { return }
   @notice = if @journal.undo() { "" } else { "There's nothing to undo." }
   @refresh()
 }
@@ -70,16 +94,19 @@ pub fn Play.next_task(self) -> Action? {
 }
 
 pub fn Play.work(edit self) {
+  if @risk is not none { return }
   if @next_task() is some(task) { @request(task) } else { @notice = nothing_in_reach }
 }
 
 pub fn Play.scrape(edit self) {
+  if @risk is not none { return }
   if @aim is some(index) { @request(:scrape(index)) } else { @notice = nothing_in_reach }
 }
 
 const nothing_in_reach = "There's nothing to tile within reach. Move with the arrows."
 
 pub fn Play.aim_at_next(edit self) {
+  if @risk is not none { return }
   current = @aim else return
   position = @in_reach.find(current) else panic("she only aims at what's in reach")
   @aim = @in_reach[(position + 1) % @in_reach.size]
@@ -87,6 +114,7 @@ pub fn Play.aim_at_next(edit self) {
 }
 
 pub fn Play.aim_toward(edit self, direction: Direction) {
+  if @risk is not none { return }
   pieces = @journal.rehearsal.job.pieces
   from = pieces[@aim else return].middle()
   candidates = @in_reach.filter_map(index => {

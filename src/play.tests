@@ -56,9 +56,14 @@ test "a warning holds everything up until it's answered" {
   expect play.risk?.warnings == [:exit, :supplies]
 
   before = copy play.journal
+  warned = copy play
   play.request(:wait)
   play.work()
-  expect play.journal == before
+  play.scrape()
+  play.undo()
+  play.aim_at_next()
+  play.aim_toward(:left)
+  expect play == warned
 
   var declined = copy play
   declined.decline_risk()

@@ -189,6 +189,13 @@ pub fn Rehearsal.act(edit self, action: Action) {
   }
 }
 
+// How things would stand if she did this.
+pub fn Rehearsal.after(self, action: Action) -> Rehearsal {
+  var next = copy self
+  next.act(action)
+  next
+}
+
 fn Rehearsal.step(edit self, direction: Direction) {
   next = @at.next(direction)
   if not @job.spots.has(next) { fail Refusal.no_room }

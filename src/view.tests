@@ -66,6 +66,7 @@ test "the warning comes before the action, and only y or n gets past it" {
   warned = window.press(" ")
   expect warned.contains(each("Spreading here would cut off the exit", "Adhesive  for 7"))
   expect window.press("  \r{up}fzuqr") == warned
+  expect window.press("Y\twasdxmeZv?{down}{right}") == warned
   expect window.press("n").contains(each("Exit      open", "Adhesive  for 7"))
   expect window.press(" y").contains("Exit      CUT OFF")
   expect window.press("e").contains("You can't get out.")
