@@ -4,7 +4,7 @@ import ./access {
   has_way_to_supplies, is_isolated,
 }
 import ./job { Job }
-import ./rehearsal { Action, Rehearsal }
+import ./rehearsal { Action, Cover, Rehearsal }
 import ./walking { Spot }
 
 // Undoing replays from the last checkpoint, so that a large floor isn't copied for every step.
@@ -24,6 +24,14 @@ pub spec fn Risk.is_true_of(self, rehearsal: Rehearsal) -> Bool {
     and are_warnings_for(@warnings, rehearsal, @action, next)
 }
 
+// Whether these entries lay each tile that's on the floor once, and lay no other.
+pub spec fn account_for(entries: [Entry], covers: [Cover]) -> Bool {
+  every index in 0..covers.size {
+    entries.count(entry => entry.action == :lay(index))
+      == if covers[index] is :tile(_) { 1 } else { 0 }
+  }
+}
+
 pub type Journal {
   pub readonly rehearsal: Rehearsal,
   pub readonly access: Access,
@@ -31,9 +39,24 @@ pub type Journal {
   checkpoints: List<Frozen<Rehearsal>> = [],
 }
   claim describes(@access, @rehearsal)
+  claim account_for(@entries, @rehearsal.covers)
+  claim @checkpoints.size == @entries.size.ceil_div(entries_per_checkpoint)
+  claim every at, checkpoint in @checkpoints {
+    account_for(@entries[..at * entries_per_checkpoint], checkpoint.covers)
+  }
   // The job, and so the setting time, is the same from start to finish, even after an undo.
   claim every checkpoint in @checkpoints { identical(checkpoint.job, @rehearsal.job) }
   claim every pub method { identical(@rehearsal.job, (old @rehearsal).job) }
+
+// Whether the entries are the earlier ones, and then this action as it has just ended.
+pub spec fn Journal.has_added(self, action: Action, ignored: [Warning], earlier: [Entry]) -> Bool {
+  @entries.last() is some(last)
+    and @entries == earlier + [last]
+    and last.action == action
+    and last.ignored == ignored
+    and last.ended == @rehearsal.now
+    and last.at == @rehearsal.at
+}
 
 pub fn Journal.new(job: Job) -> Journal {
   claim identical(result.rehearsal.job, Frozen.of(job))
@@ -54,6 +77,7 @@ pub fn Journal.request(edit self, action: Action) -> Risk? {
 
   claim if succeeds and result is none {
     identical(@rehearsal, (old @rehearsal).after(action))
+      and @has_added(action, [], old @entries)
       and are_warnings_for([], old @rehearsal, action, @rehearsal)
   }
 
@@ -75,6 +99,7 @@ pub fn Journal.request(edit self, action: Action) -> Risk? {
 // Does what she was warned about.
 pub fn Journal.insist(edit self, risk: Risk) {
   claim if succeeds { identical(@rehearsal, (old @rehearsal).after(risk.action)) }
+  claim if succeeds { @has_added(risk.action, risk.warnings, old @entries) }
 
   (next, after) = @preview(risk.action)
   @record(
@@ -91,6 +116,8 @@ fn Journal.preview(self, action: Action) -> (Rehearsal, Access) {
 
 fn Journal.record(edit self, take entry: Entry, take next: Rehearsal, take after: Access) {
   proved require describes(after, next) and identical(next.job, @rehearsal.job)
+  proved require account_for(@entries + [entry], next.covers)
+  claim @entries == old @entries + [old entry]
 
   if @entries.size % entries_per_checkpoint == 0 { @checkpoints.push(Frozen.of(@rehearsal)) }
   @entries.push(entry)
@@ -100,6 +127,8 @@ fn Journal.record(edit self, take entry: Entry, take next: Rehearsal, take after
 
 // Takes back the last action, or the whole of the last walk. Returns false if there's none.
 pub fn Journal.undo(edit self) -> Bool {
+  claim @entries.is_prefix_of(old @entries) and result == (@entries.size < old @entries.size)
+
   last = @entries.last() else return false
   kept = if last.action is :step(_) {
     before_walk = @entries.find_last_where(entry => entry.action is not :step(_))
@@ -119,11 +148,23 @@ pub fn Journal.undo(edit self) -> Bool {
 
 fn replayed(start: Rehearsal, entries: [Entry]) -> Rehearsal {
   claim identical(result.job, start.job)
+  claim lay_the_difference(entries, start.covers, result.covers)
 
   var rehearsal = copy start
-  for entry in entries {
+  for at, entry in entries {
+    invariant identical(rehearsal.job, start.job)
+    invariant lay_the_difference(entries[..at], start.covers, rehearsal.covers)
+
     rehearsal.act(entry.action) catch _ { panic("an action that was done once can be done again") }
   }
 
   rehearsal
+}
+
+spec fn lay_the_difference(entries: [Entry], before: [Cover], after: [Cover]) -> Bool {
+  before.size == after.size and every index in 0..after.size {
+    entries.count(entry => entry.action == :lay(index))
+        + (if before[index] is :tile(_) { 1 } else { 0 })
+      == if after[index] is :tile(_) { 1 } else { 0 }
+  }
 }

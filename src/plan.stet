@@ -21,7 +21,7 @@ pub fn write(journal: Journal) -> Text? {
     return none
   }
 
-  order = laying_order(journal.entries)
+  order = laying_order(journal)
   sections = [
     summary(rehearsal),
     numbered_map(rehearsal, order),
@@ -32,8 +32,21 @@ pub fn write(journal: Journal) -> Text? {
   sections.map(section => "{section.trim_end()}\n").join("\n")
 }
 
-fn laying_order(entries: [Entry]) -> List<Size> {
-  entries.filter_map(entry => if entry.action is :lay(index) { index } else { none })
+fn laying_order(journal: Journal) -> List<Size> {
+  claim every index, cover in journal.rehearsal.covers {
+    result.count_of(index) == if cover is :tile(_) { 1 } else { 0 }
+  }
+
+  var order = List<Size>()
+  for at, entry in journal.entries {
+    invariant every index: Size {
+      order.count_of(index) == journal.entries[..at].count(earlier => earlier.action == :lay(index))
+    }
+
+    if entry.action is :lay(index) { order.push(index) }
+  }
+
+  order
 }
 
 fn summary(rehearsal: Rehearsal) -> Text {

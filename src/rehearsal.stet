@@ -163,6 +163,12 @@ pub fn Rehearsal.act(edit self, action: Action) {
     if (old @covers)[index] is :tile(_) { @covers[index] == (old @covers)[index] }
   }
 
+  // Laying puts down the one tile that it names, and nothing else puts down any.
+  claim every index in 0..@covers.size {
+    (@covers[index] is :tile(_) and (old @covers)[index] is not :tile(_))
+      == (succeeds and action == :lay(index))
+  }
+
   // Adhesive and tiles go down within her reach, and a tile only on adhesive that's still wet.
   claim every index in 0..@covers.size {
     if @covers[index] != (old @covers)[index] {
