@@ -53,6 +53,8 @@ pub spec fn are_warnings_for(
   action: Action,
   after: Rehearsal,
 ) -> Bool {
+  opaque
+
   warnings.has(:exit)
       == (not has_way_out(after) and (has_way_out(before) or action is :spread(_) | :lay(_)))
     and warnings.has(:supplies) == (has_way_to_supplies(before) and not has_way_to_supplies(after))
@@ -93,12 +95,7 @@ pub fn survey(rehearsal: Rehearsal) -> Access {
 // Each loss is reported when it happens, and not again. The exit is the exception: adhesive can be
 // scraped up and older tiles set sooner, so each further spread or tile may keep her in for longer.
 pub fn warnings(before: Access, action: Action, after: Access) -> List<Warning> {
-  claim result.has(:exit)
-    == (not after.has_exit and (before.has_exit or action is :spread(_) | :lay(_)))
-  claim result.has(:supplies) == (before.has_supplies and not after.has_supplies)
-  claim result.has(:bathroom) == (before.has_bathroom and not after.has_bathroom)
-  claim result.any(warning => warning is :floor(_))
-    == any index in after.isolated { not before.isolated.has(index) }
+  claim name_each_loss(result, before, action, after)
 
   var found = List<Warning>()
   if not after.has_exit and (before.has_exit or action is :spread(_) | :lay(_)) {
@@ -110,4 +107,31 @@ pub fn warnings(before: Access, action: Action, after: Access) -> List<Warning> 
   if before.has_supplies and not after.has_supplies { found.push(:supplies) }
   if before.has_bathroom and not after.has_bathroom { found.push(:bathroom) }
   found
+}
+
+pub spec fn name_each_loss(
+  warnings: [Warning],
+  before: Access,
+  action: Action,
+  after: Access,
+) -> Bool {
+  warnings.has(:exit)
+      == (not after.has_exit and (before.has_exit or action is :spread(_) | :lay(_)))
+    and warnings.has(:supplies) == (before.has_supplies and not after.has_supplies)
+    and warnings.has(:bathroom) == (before.has_bathroom and not after.has_bathroom)
+    and warnings.any(warning => warning is :floor(_))
+      == any index in after.isolated { not before.isolated.has(index) }
+}
+
+// What holds for the surveys of two floors holds for the floors themselves.
+pub proof fn surveys_suffice(
+  warnings: [Warning],
+  had: Access,
+  has: Access,
+  before: Rehearsal,
+  action: Action,
+  after: Rehearsal,
+) {
+  require describes(had, before), describes(has, after), name_each_loss(warnings, had, action, has)
+  claim are_warnings_for(warnings, before, action, after)
 }

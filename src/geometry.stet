@@ -51,10 +51,17 @@ pub fn Rect.adjoins(self, other: Rect) -> Bool {
 
 pub fn Rect.encloses(self, other: Rect) -> Bool { @shared_with(other) == other }
 
+pub spec fn Rect.squared_gap_to(self, point: Point) -> Int {
+  across = max(max(@left - point.x, point.x - @right), 0)
+  along = max(max(@top - point.y, point.y - @bottom), 0)
+  across * across + along * along
+}
+
 // Whether a point is no further than this from the rectangle's edge, in a straight line.
 pub fn Rect.is_within(self, distance: Size, point: Point) -> Bool {
   claim if result { @left - distance <= point.x <= @right + distance }
   claim if result { @top - distance <= point.y <= @bottom + distance }
+  claim result == (not @is_empty() and @squared_gap_to(point) <= distance * distance)
 
   if @is_empty() { return false }
   nearest = Point { x: min(max(point.x, @left), @right), y: min(max(point.y, @top), @bottom) }

@@ -55,6 +55,8 @@ pub type Job {
       == if is_floor(@setup.room.area(), @setup.room.fixtures, point) { 1 } else { 0 }
   }
   claim every piece in @pieces { fits_one_tile(piece, @setup.pattern) }
+  claim every spot: Spot { @spots.has(spot) == @setup.room.has_space_at(spot) }
+  claim @spots.has(@setup.room.outside())
 
 pub fn Job.new(setup: Setup) -> Job {
   claim if succeeds { result.setup == setup }
@@ -98,6 +100,10 @@ pub fn Job.laying_time(self, piece: Piece) -> Int {
 }
 
 pub fn Job.can_reach(self, spot: Spot, piece: Piece) -> Bool {
+  claim if result {
+    spot.body().squared_gap_to(piece.middle()) <= @setup.tiler.reach * @setup.tiler.reach
+  }
+
   @setup.room.can_reach(spot, piece.middle(), @setup.tiler.reach)
 }
 

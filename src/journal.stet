@@ -91,6 +91,7 @@ pub fn Journal.request(edit self, action: Action) -> Risk? {
 
   (next, after) = @preview(action)
   warnings = access.warnings(@access, action, after)
+  proof access.surveys_suffice(warnings, @access, after, @rehearsal, action, next)
   if not warnings.is_empty() { return Risk { action, warnings, isolated: after.isolated } }
   @record(Entry { action, ended: next.now, at: next.at, ignored: [] }, next, after)
   none

@@ -55,6 +55,8 @@ pub type Rehearsal {
   claim @covers.size == @job.pieces.size
   // She's never on adhesive, or on a tile that hasn't had its setting time.
   claim is_safe(@job, @covers, @now, @at)
+  // Nor is she ever in a wall or a fixture.
+  claim @job.spots.has(@at)
 
 pub spec fn bears_weight(cover: Cover, now: Int, setting_time: Int) -> Bool {
   cover is :bare or (cover is :tile(laid) and now - laid >= setting_time)
@@ -99,6 +101,10 @@ fn Rehearsal.is_walkable(self, index: Size) -> Bool { @condition(index) is :bare
 pub fn Rehearsal.laid_count(self) -> Size { @covers.count(cover => cover is :tile(_)) }
 
 pub fn Rehearsal.is_outside(self) -> Bool {
+  claim result
+    == (@job.setup.room.is_in_doorway(@job.setup.room.exit, @at)
+      and not touches(@at, @job.setup.room.area()))
+
   room = @job.setup.room
   room.passage(room.exit).encloses(@at.body()) and not room.area().overlaps(@at.body())
 }

@@ -1,6 +1,6 @@
 // The room as it is before any work: its walls, its doors and what's fixed to the floor.
 import ./geometry { Point, Rect }
-import ./walking { Spot, body_size, stride }
+import ./walking { Spot, body_size, stride, touches }
 
 // Her body fits any gap this wide, wherever the gap falls between two strides.
 pub const narrowest_gap = body_size + stride
@@ -43,8 +43,36 @@ pub fn Room.passage(self, door: Door) -> Rect {
   }
 }
 
+// Whether her whole body is between the door's posts, and no further than a narrow gap from its
+// wall.
+pub spec fn Room.is_in_doorway(self, door: Door, spot: Spot) -> Bool {
+  (x, y) = (spot.column * stride, spot.row * stride)
+  (along_wall, from_wall) = match door.wall {
+    :left => (y, x)
+    :right => (y, x - @width)
+    :far => (x, y)
+    :near => (x, y - @depth)
+  }
+
+  door.start <= along_wall <= door.start + door.width - body_size
+    and -narrowest_gap <= from_wall <= narrowest_gap - body_size
+}
+
+// Whether her body would be clear of every wall and fixture.
+pub spec fn Room.has_space_at(self, spot: Spot) -> Bool {
+  opaque
+
+  is_on_floor =
+    0 <= spot.column * stride <= @width - body_size and 0 <= spot.row * stride <= @depth - body_size
+  is_at_bathroom = @bathroom is some(door) and @is_in_doorway(door, spot)
+  (is_on_floor or is_at_bathroom or @is_in_doorway(@exit, spot))
+    and not any fixture in @fixtures { touches(spot, fixture) }
+}
+
 // The spot just beyond the middle of a door, clear of the room's floor.
 pub fn Room.beyond(self, door: Door) -> Spot {
+  claim @is_in_doorway(door, result) and not touches(result, @area())
+
   middle = (door.start + (door.width - body_size + stride) / 2) / stride
   match door.wall {
     :left => Spot { column: -body_size / stride, row: middle }
@@ -58,21 +86,44 @@ pub fn Room.outside(self) -> Spot { @beyond(@exit) }
 
 // Every spot where her body fits between the walls and the fixtures.
 pub fn Room.spots(self) -> Set<Spot> {
+  claim every spot: Spot { result.has(spot) == @has_space_at(spot) }
+
   var spots = Set<Spot>()
-  for region in @doors().map(door => @passage(door)) + [@area()] {
-    for spot in walking.spots_touching(region) {
-      body = spot.body()
-      if region.encloses(body) and not @fixtures.any(fixture => fixture.overlaps(body)) {
-        spots.add(spot)
-      }
-    }
+  @add_spots_in(@passage(@exit), edit spots)
+  if @bathroom is some(door) { @add_spots_in(@passage(door), edit spots) }
+  @add_spots_in(@area(), edit spots)
+  spots
+}
+
+fn Room.add_spots_in(self, region: Rect, edit spots: Set<Spot>) {
+  claim every spot: Spot {
+    spots.has(spot) == ((old spots).has(spot) or @is_free_in(region, spot))
   }
 
-  spots
+  candidates = walking.spots_touching(region)
+  for at, spot in candidates {
+    invariant every other: Spot {
+      spots.has(other)
+        == ((old spots).has(other) or (candidates[..at].has(other) and @is_free_in(region, other)))
+    }
+
+    body = spot.body()
+    if region.encloses(body) and not @fixtures.any(fixture => fixture.overlaps(body)) {
+      spots.add(spot)
+    }
+  }
+}
+
+spec fn Room.is_free_in(self, region: Rect, spot: Spot) -> Bool {
+  region.left <= spot.column * stride <= region.right - body_size
+    and region.top <= spot.row * stride <= region.bottom - body_size
+    and not any fixture in @fixtures { touches(spot, fixture) }
 }
 
 // Whether a point is within `reach` of her body's edge, with no fixture in between.
 pub fn Room.can_reach(self, from: Spot, point: Point, reach: Size) -> Bool {
+  claim if result { from.body().squared_gap_to(point) <= reach * reach }
+
   from.body().is_within(reach, point)
     and not @fixtures.any(fixture => fixture.is_between(from.center(), point))
 }
