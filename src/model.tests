@@ -1,63 +1,72 @@
 // Plays generated rehearsals, and compares each warning with a slow model that shares no code with
-// the rules. The claims say that no warning is missed. This also shows that none is a false alarm.
+// the rules. It takes only the pieces' parts from the program.
 import ./access { Warning }
-import ./geometry { Rect }
-import ./job { Job }
+import ./geometry { Point, Rect }
+import ./job { Job, Setup }
 import ./journal { Journal }
-import ./layout { Offset }
+import ./layout { Offset, Piece }
 import ./rehearsal { Action, Rehearsal }
-import ./room { Door }
+import ./room { Door, Room, Wall }
 import ./samples { plain_setup }
 import ./walking { Direction, Spot }
 
 // Her left and top edges, in millimeters.
 type Place = (Int, Int)
 
-// The room is 1300 by 1200, with a door at the near left and a bathroom door at the far right.
-const outside: Place = (0, 1200)
-const in_bathroom: Place = (1300, 0)
-const setting_time = 400
-
-fn small_job() -> Job {
-  var setup = plain_setup(1300, 1200)
-  setup.room.bathroom = Door { wall: :right, start: 0, width: 500 }
-  setup.pattern.tile_depth = 300
-  setup.pattern.offset = Offset { numerator: 1, denominator: 2 }
-  setup.adhesive.setting_time = setting_time
-  setup.tiler.reach = 300
-  setup.tiler.load = 20
-  setup.supplies = :inside
-  Job.new(setup)
-}
-
-fn fits(place: Place) -> Bool {
-  (x, y) = place
-  (0 <= x <= 900 and 0 <= y <= 800)
-    or (0 <= x <= 100 and 800 < y <= 1300)
-    or (900 < x <= 1400 and 0 <= y <= 100)
-}
+fn place_of(spot: Spot) -> Place { (spot.column * 100, spot.row * 100) }
 
 fn is_on(place: Place, rect: Rect) -> Bool {
   (x, y) = place
   x < rect.right and rect.left < x + 400 and y < rect.bottom and rect.top < y + 400
 }
 
-fn is_clear(state: Rehearsal, place: Place) -> Bool {
-  for index, cover in state.covers {
-    is_hard = cover is :bare or (cover is :tile(laid) and state.now >= laid + setting_time)
-    if not is_hard and is_on(place, state.job.pieces[index].bounds) { return false }
+fn is_on_piece(place: Place, piece: Piece) -> Bool { piece.parts.any(part => is_on(place, part)) }
+
+// How far she sticks out of the room through a door, or none if she isn't between its posts.
+fn depth_in(room: Room, door: Door, place: Place) -> Int? {
+  (x, y) = place
+  (side, out) = match door.wall {
+    :left => (y, -x)
+    :right => (y, x + 400 - room.width)
+    :far => (x, -y)
+    :near => (x, y + 400 - room.depth)
   }
 
-  fits(place)
+  if door.start <= side and side + 400 <= door.start + door.width { out } else { none }
 }
 
-fn places_from(state: Rehearsal, start: Place) -> Set<Place> {
-  var seen = Set.of([start]), pending: List<Place> = [start]
-  while pending.pop() is some((x, y)) {
+fn fits(room: Room, place: Place) -> Bool {
+  (x, y) = place
+  if room.fixtures.any(fixture => is_on(place, fixture)) { return false }
+  if 0 <= x <= room.width - 400 and 0 <= y <= room.depth - 400 { return true }
+  [room.exit, room.bathroom else room.exit].any(
+    door => 0 < (depth_in(room, door, place) else 0) <= 500
+  )
+}
+
+fn is_through(room: Room, door: Door, place: Place) -> Bool {
+  (depth_in(room, door, place) else 0) >= 400
+}
+
+fn is_clear(state: Rehearsal, place: Place) -> Bool {
+  setting_time = state.job.setup.adhesive.setting_time
+  for index, cover in state.covers {
+    is_hard = cover is :bare or (cover is :tile(laid) and state.now >= laid + setting_time)
+    if not is_hard and is_on_piece(place, state.job.pieces[index]) { return false }
+  }
+
+  fits(state.job.setup.room, place)
+}
+
+// The number of strides to each place that she can get to.
+fn walk(start: Place, is_open: fn(Place) -> Bool) -> Map<Place, Int> {
+  var seen = Map.of_pairs([(start, 0)]), pending = Deque<Place>()
+  pending.push_back(start)
+  while pending.pop_front() is some((x, y)) {
     for next in [(x - 100, y), (x + 100, y), (x, y - 100), (x, y + 100)] {
-      if not seen.has(next) and is_clear(state, next) {
-        seen.add(next)
-        pending.push(next)
+      if not seen.has(next) and is_open(next) {
+        seen[next] = seen[(x, y)] + 1
+        pending.push_back(next)
       }
     }
   }
@@ -65,38 +74,80 @@ fn places_from(state: Rehearsal, start: Place) -> Set<Place> {
   seen
 }
 
-fn can_tile(place: Place, rect: Rect) -> Bool {
-  (x, y) = place
-  across = max((((rect.left + rect.right) / 2) - (x + 200)).abs() - 200, 0)
-  along = max((((rect.top + rect.bottom) / 2) - (y + 200)).abs() - 200, 0)
-  across * across + along * along <= 300 * 300 and not is_on(place, rect)
+fn places_from(state: Rehearsal, start: Place) -> Map<Place, Int> {
+  walk(start, place => is_clear(state, place))
 }
 
-fn place_of(spot: Spot) -> Place { (spot.column * 100, spot.row * 100) }
+// A line is inside the rectangle for the part of its length that's inside both pairs of its sides.
+// That part is counted in steps that are fine enough to make every crossing a whole number.
+fn passes_through(rect: Rect, from: (Int, Int), to: (Int, Int)) -> Bool {
+  steps = max((to.0 - from.0).abs(), 1) * max((to.1 - from.1).abs(), 1)
+  var enters = 0, leaves = steps
+  for (start, end, low, high) in [
+    (from.0, to.0, rect.left, rect.right),
+    (from.1, to.1, rect.top, rect.bottom),
+  ] {
+    if start == end {
+      if not (low < start < high) { return false }
+    } else {
+      (first, second) =
+        ((low - start) * steps / (end - start), (high - start) * steps / (end - start))
+      enters = max(enters, min(first, second))
+      leaves = min(leaves, max(first, second))
+    }
+  }
+
+  enters < leaves
+}
+
+fn area_of(rect: Rect) -> Int { (rect.right - rect.left) * (rect.bottom - rect.top) }
+
+fn can_tile(setup: Setup, place: Place, piece: Piece) -> Bool {
+  var largest = piece.parts[0]
+  for part in piece.parts {
+    if area_of(part) > area_of(largest) { largest = part }
+  }
+
+  middle = ((largest.left + largest.right) / 2, (largest.top + largest.bottom) / 2)
+  her = (place.0 + 200, place.1 + 200)
+  across = max((middle.0 - her.0).abs() - 200, 0)
+  along = max((middle.1 - her.1).abs() - 200, 0)
+  across * across + along * along <= setup.tiler.reach * setup.tiler.reach
+    and not is_on_piece(place, piece)
+    and not setup.room.fixtures.any(fixture => passes_through(fixture, her, middle))
+}
+
+// Where each rehearsal starts.
+fn outside(room: Room) -> Place {
+  (((room.exit.start + room.exit.width / 2 - 150) / 100) * 100, (room.depth + 99) / 100 * 100)
+}
+
+fn can_use_bathroom(state: Rehearsal) -> Bool {
+  room = state.job.setup.room
+  door = room.bathroom else return true
+  places_from(state, outside(room)).any((place, _) => is_through(room, door, place))
+}
 
 fn expected_warnings(before: Rehearsal, action: Action, after: Rehearsal) -> List<Warning> {
+  setup = before.job.setup
   had = places_from(before, place_of(before.at))
   has = places_from(after, place_of(after.at))
   var lost = 0, expected = List<Warning>()
   for index, piece in after.job.pieces {
-    if after.covers[index] is :tile(_) or has.any(place => can_tile(place, piece.bounds)) {
+    if after.covers[index] is :tile(_) or has.any((place, _) => can_tile(setup, place, piece)) {
       continue
     }
 
-    if had.any(place => can_tile(place, piece.bounds)) { lost += 1 }
+    if had.any((place, _) => can_tile(setup, place, piece)) { lost += 1 }
   }
 
-  if action is :spread(_) | :lay(_) and not has.has(outside) { expected.push(:exit) }
+  if action is :spread(_) | :lay(_) and not has.has(outside(setup.room)) { expected.push(:exit) }
   if lost > 0 { expected.push(:floor(lost)) }
   if had.has(place_of(before.supplies)) and not has.has(place_of(after.supplies)) {
     expected.push(:supplies)
   }
 
-  if places_from(before, outside).has(in_bathroom)
-      and not places_from(after, outside).has(in_bathroom) {
-    expected.push(:bathroom)
-  }
-
+  if can_use_bathroom(before) and not can_use_bathroom(after) { expected.push(:bathroom) }
   expected
 }
 
@@ -123,15 +174,15 @@ type Move =
   | wait
   | undo
 
-test "she's warned exactly when the model says" (moves: [Move; 16]) {
-  var journal = Journal.new(small_job())
+fn rehearse(job: Job, moves: [Move]) {
+  var journal = Journal.new(job)
   play(edit journal, :fetch)
   for _ in 0..8 { play(edit journal, :step(:up)) }
   for move in moves {
     state = copy journal.rehearsal
     in_reach = List
       .filled_by(state.covers.size, index => index)
-      .filter(index => can_tile(place_of(state.at), state.job.pieces[index].bounds))
+      .filter(index => can_tile(job.setup, place_of(state.at), job.pieces[index]))
 
     match move {
       :walk(direction, strides) => for _ in 0..strides { play(edit journal, :step(direction)) }
@@ -145,6 +196,103 @@ test "she's warned exactly when the model says" (moves: [Move; 16]) {
       :leave => play(edit journal, :leave)
       :wait => play(edit journal, :wait)
       :undo => _ = journal.undo()
+    }
+  }
+}
+
+// A room of 1300 by 1200, with a door at the near left and a bathroom door at the far right.
+fn small_setup() -> Setup {
+  var setup = plain_setup(1300, 1200)
+  setup.room.bathroom = Door { wall: :right, start: 0, width: 500 }
+  setup.pattern.tile_depth = 300
+  setup.pattern.offset = Offset { numerator: 1, denominator: 2 }
+  setup.adhesive.setting_time = 400
+  setup.tiler.reach = 300
+  setup.tiler.load = 20
+  setup.supplies = :inside
+  setup
+}
+
+test "she's warned exactly when the model says" (moves: [Move; 16]) {
+  rehearse(Job.new(small_setup()), moves)
+}
+
+type Small = Int where 0 <= it <= 6
+
+// The numbers that vary the small room. Its fixtures notch some of the tiles.
+data Variation {
+  size: (Small, Small),
+  tile: (Small, Small),
+  shift: Small,
+  exit: Small,
+  bathroom: (Wall, Small)?,
+  blocks: [(Small, Small, Small, Small); 2],
+  reach: Small,
+}
+
+fn Variation.setup(self) -> Setup {
+  var setup = small_setup()
+  setup.room = Room {
+    width: 1300 + @size.0 * 35,
+    depth: 1200 + @size.1 * 35,
+    exit: Door { wall: :near, start: @exit * 15, width: 500 + @exit % 3 * 50 },
+    bathroom: @bathroom.map(((wall, start)) => Door {
+      wall,
+      start: if wall is :near { 700 + start * 15 } else { start * 115 },
+      width: 500,
+    }),
+    fixtures: @blocks.map(
+      ((x, y, width, depth)) => Rect.sized(
+        550 + x * 80,
+        450 - y * 75,
+        30 + width * 40,
+        30 + depth * 55,
+      )
+    ),
+  }
+
+  setup.pattern.tile_width = 300 + @tile.0 * 35
+  setup.pattern.tile_depth = 300 + @tile.1 * 35
+  setup.pattern.offset = Offset { numerator: @shift, denominator: 7 }
+  setup.tiler.reach = 700 - @reach * 60
+  setup
+}
+
+test "she's warned exactly when the model says, in rooms with fixtures" (
+  variation: Variation,
+  moves: [Move; 16],
+) {
+  job = Job.new(variation.setup()) catch :floor_out_of_reach | :bathroom_blocked { return }
+  rehearse(job, moves)
+}
+
+// This also shows that the test above can't pass by having all of its jobs refused.
+test "a job is accepted exactly when the model can get to all of it" (variation: Variation) {
+  setup = variation.setup()
+  room = setup.room
+  places = walk(outside(room), place => fits(room, place)).keys()
+  pieces = layout.lay_out(room.area(), room.fixtures, setup.pattern)
+  if room.bathroom is some(door) and not places.any(place => is_through(room, door, place)) {
+    expect Job.new(setup) fails :bathroom_blocked
+  } else if not pieces.all(piece => places.any(place => can_tile(setup, place, piece))) {
+    expect Job.new(setup) fails :floor_out_of_reach
+  } else {
+    job = Job.new(setup)
+    for spot in job.spots {
+      for piece in job.pieces {
+        expect job.can_work_from(spot, piece) == can_tile(setup, place_of(spot), piece)
+      }
+    }
+  }
+}
+
+test "a fixture blocks a line exactly when the model says, even one that grazes it" {
+  fixture = Rect.sized(2, 2, 3, 2)
+  points = List.filled_by(8 * 7, index => Point { x: index % 8, y: index / 8 })
+  for from in points {
+    for to in points {
+      if from == to { continue }
+      expect fixture.is_between(from, to) == passes_through(fixture, (from.x, from.y), (to.x, to.y))
     }
   }
 }
