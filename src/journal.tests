@@ -93,3 +93,22 @@ test "undo restores each earlier state, on both sides of a checkpoint" {
     for _ in 0..50 + round * 40 { expect journal.undo() and journal == states.pop() }
   }
 }
+
+test "undo takes back a walk that was the first thing she did" {
+  start = Journal.new(Job.new(plain_setup(500, 2000)))
+  var journal = copy start
+  for _ in 0..3 {
+    journal.walk(:up, 8)
+    journal.walk(:down, 7)
+  }
+
+  expect journal.undo() and journal == start
+}
+
+test "undo takes back what she insisted on, and she's warned of it again" {
+  var journal = in_corridor()
+  before = copy journal
+  journal.insist(journal.request(:spread(3)) else panic("there was no warning"))
+  expect journal.undo() and journal == before
+  expect journal.warnings_for(:spread(3)) == [:exit, :supplies]
+}

@@ -1,11 +1,11 @@
-// Plays generated rehearsals, and compares each warning with a slow model that shares no code with
-// the rules. It takes only the pieces' parts from the program.
+// Plays generated rehearsals, and compares each action and warning with a slow model that shares no
+// code with the rules. It takes only the pieces' parts from the program.
 import ./access { Warning }
 import ./geometry { Point, Rect }
 import ./job { Job, Setup }
 import ./journal { Journal }
 import ./layout { Offset, Piece }
-import ./rehearsal { Action, Rehearsal }
+import ./rehearsal { Action, Cover, Rehearsal }
 import ./room { Door, Room, Wall }
 import ./samples { plain_setup }
 import ./walking { Direction, Spot }
@@ -151,11 +151,105 @@ fn expected_warnings(before: Rehearsal, action: Action, after: Rehearsal) -> Lis
   expected
 }
 
+// All that an action can change.
+data Scene { covers: List<Cover>, now: Int, at: Place, supplies: Place, tiles: Int, adhesive: Int }
+
+fn scene_of(state: Rehearsal) -> Scene {
+  Scene {
+    covers: state.covers,
+    now: state.now,
+    at: place_of(state.at),
+    supplies: place_of(state.supplies),
+    tiles: state.tiles_in_hand,
+    adhesive: state.adhesive_in_hand,
+  }
+}
+
+table stride_to(direction: Direction) -> (Int, Int) {
+  :left  => (-100, 0)
+  :right => (100, 0)
+  :up    => (0, -100)
+  :down  => (0, 100)
+}
+
+// Returns none if she can't do it.
+fn expected_scene(state: Rehearsal, action: Action) -> Scene? {
+  setup = state.job.setup
+  tiler = setup.tiler
+  var scene = scene_of(state)
+  if action is :spread(index) | :lay(index) | :scrape(index)
+      and not can_tile(setup, scene.at, state.job.pieces[index]) {
+    return none
+  }
+
+  match action {
+    :step(direction) => {
+      (across, along) = stride_to(direction)
+      scene.at = (scene.at.0 + across, scene.at.1 + along)
+      if not is_clear(state, scene.at) { return none }
+      scene.now += 1
+    }
+    :spread(index) => {
+      if scene.covers[index] is not :bare or scene.adhesive == 0 { return none }
+      if is_on_piece(scene.supplies, state.job.pieces[index]) { return none }
+      scene.adhesive -= 1
+      scene.now += tiler.spreading
+      scene.covers[index] = :adhesive(scene.now)
+    }
+    :lay(index) => {
+      :adhesive(spread) = scene.covers[index] else return none
+      tile_area = setup.pattern.tile_width * setup.pattern.tile_depth
+      if state.job.pieces[index].parts.sum(area_of) < tile_area { scene.now += tiler.cutting }
+      scene.now += tiler.laying
+      if scene.tiles == 0 or scene.now > spread + setup.adhesive.open_time { return none }
+      scene.tiles -= 1
+      scene.covers[index] = :tile(scene.now)
+    }
+    :scrape(index) => {
+      if scene.covers[index] is not :adhesive(_) { return none }
+      scene.now += 90
+      scene.covers[index] = :bare
+    }
+    :fetch => {
+      if min(scene.tiles, scene.adhesive) == tiler.load { return none }
+      scene.now += tiler.loading + 2 * (try places_from(state, scene.at).get(scene.supplies))
+      scene.tiles = tiler.load
+      scene.adhesive = tiler.load
+    }
+    :bring_supplies => {
+      if scene.supplies == scene.at { return none }
+      scene.now += tiler.loading + 2 * (try places_from(state, scene.at).get(scene.supplies))
+      scene.supplies = scene.at
+    }
+    :leave => {
+      if is_through(setup.room, setup.room.exit, scene.at) { return none }
+      scene.now += try places_from(state, scene.at).get(outside(setup.room))
+      scene.at = outside(setup.room)
+    }
+    :wait => scene.now += 300
+    :wait_until_set => {
+      for cover in state.covers {
+        if cover is :tile(laid) {
+          scene.now = max(scene.now, laid + setup.adhesive.setting_time)
+        }
+      }
+
+      if scene.now == state.now { return none }
+    }
+  }
+
+  scene
+}
+
 fn play(edit journal: Journal, action: Action) {
   before = copy journal.rehearsal
-  var after = copy before
-  after.act(action) catch _ { return }
+  scene = expected_scene(before, action)
+  after = before.after(action) catch _ {
+    expect scene is none
+    return
+  }
 
+  expect scene == scene_of(after)
   risk = journal.request(action)
   expect (risk?.warnings else []) == expected_warnings(before, action, after)
   if risk is some(known) { journal.insist(known) }
@@ -169,9 +263,12 @@ type Move =
   | spread(u8)
   | tile(u8)
   | scrape(u8)
+  | lay(u8)
+  | fetch
   | bring
   | leave
   | wait
+  | wait_until_set
   | undo
 
 fn rehearse(job: Job, moves: [Move]) {
@@ -192,6 +289,12 @@ fn rehearse(job: Job, moves: [Move]) {
         play(edit journal, if move is :scrape(_) { :scrape(index) } else { :spread(index) })
         if move is :tile(_) { play(edit journal, :lay(index)) }
       }
+      :lay(choice) => {
+        started = state.covers.find_where(cover => cover is :adhesive(_))
+        play(edit journal, :lay(started else choice % state.covers.size))
+      }
+      :fetch => play(edit journal, :fetch)
+      :wait_until_set => play(edit journal, :wait_until_set)
       :bring => play(edit journal, :bring_supplies)
       :leave => play(edit journal, :leave)
       :wait => play(edit journal, :wait)
@@ -213,7 +316,7 @@ fn small_setup() -> Setup {
   setup
 }
 
-test "she's warned exactly when the model says" (moves: [Move; 16]) {
+test "she's warned exactly when the model says" (moves: [Move; 24]) {
   rehearse(Job.new(small_setup()), moves)
 }
 
@@ -228,6 +331,7 @@ data Variation {
   bathroom: (Wall, Small)?,
   blocks: [(Small, Small, Small, Small); 2],
   reach: Small,
+  load: Small,
 }
 
 fn Variation.setup(self) -> Setup {
@@ -255,12 +359,13 @@ fn Variation.setup(self) -> Setup {
   setup.pattern.tile_depth = 300 + @tile.1 * 35
   setup.pattern.offset = Offset { numerator: @shift, denominator: 7 }
   setup.tiler.reach = 700 - @reach * 60
+  setup.tiler.load = 7 - @load
   setup
 }
 
 test "she's warned exactly when the model says, in rooms with fixtures" (
   variation: Variation,
-  moves: [Move; 16],
+  moves: [Move; 24],
 ) {
   job = Job.new(variation.setup()) catch :floor_out_of_reach | :bathroom_blocked { return }
   rehearse(job, moves)

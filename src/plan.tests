@@ -3,7 +3,7 @@ import ./cuts { Shape }
 import ./geometry { Point, Rect }
 import ./layout { Offset }
 import ./rehearsal { Action }
-import ./room { Room }
+import ./room { Door, Room, Wall }
 import ./samples { plain_setup }
 import ./walking { Direction }
 
@@ -282,4 +282,18 @@ test "the pieces that are printed fit together into the floor" (
   )
   job = Job.new(setup) catch :floor_out_of_reach { return }
   expect_to_cover_floor(plan_for(job, seed), setup.room)
+}
+
+test "there's no plan if she has finished the floor from the bathroom" {
+  var setup = plain_setup(1000, 500)
+  setup.room.bathroom = Door { wall: each(Wall.all), start: 0, width: 500 }
+  setup.room.exit.start = 500
+  setup.tiler.reach = 1500
+  var journal = Journal.new(Job.new(setup))
+  journal.does([:fetch])
+  journal.walk_to(setup.room.beyond(setup.room.bathroom else panic("it has a bathroom")))
+  journal.does([:spread(0), :lay(0), :spread(1), :lay(1), :wait_until_set])
+  expect write(journal) is none
+  journal.does([:leave])
+  expect write(journal) is not none
 }
