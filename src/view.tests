@@ -5,6 +5,7 @@ import ./samples { cupboard_keys }
 const up = "\x1b[A"
 const down = "\x1b[B"
 const right = "\x1b[C"
+const left = "\x1b[D"
 const escape = "\x1b"
 const clear_line = "\x15"
 
@@ -66,7 +67,6 @@ test "the warning comes before the action, and only y or n gets past it" {
   warned = window.press(" ")
   expect warned.contains(each("Spreading here would cut off the exit", "Adhesive  for 7"))
   expect window.press("  \r{up}fzuqr") == warned
-  expect window.press("Y\twasdxmeZv?{down}{right}") == warned
   expect window.press("n").contains(each("Exit      open", "Adhesive  for 7"))
   expect window.press(" y").contains("Exit      CUT OFF")
   expect window.press("e").contains("You can't get out.")
@@ -128,4 +128,46 @@ test "the setting time that she types keeps her off a tile, and is in the plan" 
   // With the last piece undone, the tile to the right of it has only just gone down, at 0:18:00.
   expect window.press("uu{right}{up}").contains("walked on for another {before}59m 59s.")
   expect window.press("Z{up}").contains("Time      {hours}:18:01")
+}
+
+test "only y says yes to a warning, and only n or Esc says no" {
+  var warned = about_to_block_the_door()
+  screen = warned.press(" ")
+  before = warned.app.play else panic("there's no rehearsal")
+
+  // A bare Esc, and Ctrl-C, which ends the program, aren't among these.
+  var keys: List<Text> = [up, down, right, left, "\r", "\t", "\x7f", "\x1b[3~", "\x1b[F"]
+  for code in 32..127 { keys.push("{Char(u8(code))}") }
+
+  for key in keys {
+    if key != "y" and key != "n" { expect warned.press(key) == screen }
+  }
+
+  expect warned.app.play == before
+  expect not warned.press(each("n", escape)).contains("would cut off")
+  expect warned.app.play?.journal == before.journal
+}
+
+test "a warning names every loss, and the status then shows each one" {
+  var window = Window {}
+  _ = window.press("{clear_line}500x2500\t{clear_line}500 at 0\t{clear_line}500 at 0 far")
+  _ = window.press("\t{clear_line}\t{clear_line}500x500\t{clear_line}0\rf{up.repeat(15)}")
+  expect window.press("m{up.repeat(5)}s ").contains("Your supplies are on it.")
+
+  // She leaves the supplies by the door, and spreads between herself and them.
+  _ = window.press("{down.repeat(20)}m{up.repeat(20)}s")
+  expect window.press(" ")
+    .words()
+    .list()
+    .join(" ")
+    .contains(
+      "Spreading here would cut off the exit, 2 pieces of bare floor, your supplies and the bathroom."
+    )
+  expect window.press("y").contains(
+    each("Exit      CUT OFF", "Supplies  CUT OFF", "Bathroom  CUT OFF", "Floor     2 CUT OFF")
+  )
+
+  // From the door's side of it, only the bathroom and the far floor are lost.
+  _ = window.press("u{down.repeat(10)}w ")
+  expect window.press("y").contains(each("Exit      open", "Supplies  open", "Bathroom  CUT OFF"))
 }
