@@ -297,3 +297,22 @@ test "there's no plan if she has finished the floor from the bathroom" {
   journal.does([:leave])
   expect write(journal) is not none
 }
+
+test "each step has its time, its row and where she kneels, and the picture has its number" {
+  var setup = plain_setup(500, 1500)
+  setup.room.bathroom = Door { wall: :far, start: 0, width: 500 }
+  setup.adhesive.setting_time = 72 * 3600
+  var journal = Journal.new(Job.new(setup))
+  journal.does([:fetch, :spread(2), :lay(2), :wait_until_set])
+  journal.does(List.filled(19, Action.step(:up)) + [:spread(0), :lay(0), :wait_until_set])
+  journal.does(List.filled(14, Action.step(:down)) + [:spread(1), :lay(1), :leave])
+
+  page = write(journal) else panic("there's no plan")
+  lines = page.lines()
+  expect lines.filter(line => line.ends_with("whole tile")) == [
+    "   1   0:02:10    3  0, 1000          the exit      whole tile",
+    "   2  72:03:39    1  0, 0             the bathroom  whole tile",
+    "   3 144:05:03    2  0, 500           300, 1200     whole tile",
+  ]
+  expect lines.filter(line => line.contains("┃")).flat_map(numbers_in) == [2, 3, 1]
+}

@@ -30,8 +30,15 @@ pub type Play {
   claim every pub method except [accept_risk, undo] {
     cuts_nothing_off((old @journal).rehearsal, @journal.rehearsal)
   }
+  // The plan that she's given is never out of date.
+  claim every pub method {
+    if (old self).has_current_plan() { @has_current_plan() }
+  }
+
+pub spec fn Play.has_current_plan(self) -> Bool { @plan == plan.write(@journal) }
 
 pub fn Play.new(job: Job) -> Play {
+  claim result.has_current_plan()
   claim identical(result.journal.rehearsal.job, Frozen.of(job))
 
   var play = Play { journal: Journal.new(job) }

@@ -171,3 +171,9 @@ test "a warning names every loss, and the status then shows each one" {
   _ = window.press("u{down.repeat(10)}w ")
   expect window.press("y").contains(each("Exit      open", "Supplies  open", "Bathroom  CUT OFF"))
 }
+
+test "a newer plan replaces the last one" {
+  var window = Window {}
+  _ = window.press("{cupboard_keys}r\rzf{" ".repeat(10)}")
+  expect (window.app.latest_plan() else "").contains("Wait until 0:05:00.")
+}
