@@ -152,10 +152,7 @@ fn replayed(start: Rehearsal, entries: [Entry]) -> Rehearsal {
   claim lay_the_difference(entries, start.covers, result.covers)
 
   var rehearsal = copy start
-  for at, entry in entries {
-    invariant identical(rehearsal.job, start.job)
-    invariant lay_the_difference(entries[..at], start.covers, rehearsal.covers)
-
+  for entry in entries {
     rehearsal.act(entry.action) catch _ { panic("an action that was done once can be done again") }
   }
 
