@@ -1,6 +1,6 @@
 // A rehearsal as she plays it: the piece that she's aiming at, and the warning that she has to
 // answer.
-import ./access { cuts_nothing_off, has_way_out }
+import ./access { are_warnings_for, cuts_nothing_off, has_way_out }
 import ./job { Job }
 import ./journal { Journal, Risk }
 import ./plan
@@ -52,8 +52,14 @@ pub fn Play.request(edit self, action: Action) {
 
   // What she asked for is what's done, or what she's warned about.
   claim if old @risk is none and (old @journal).rehearsal.after(action) returns next {
-    if @risk is some(risk) { risk.action == action } else { identical(@journal.rehearsal, next) }
+    match @risk {
+      some(risk) => risk.action == action
+      none => identical(@journal.rehearsal, next)
+        and are_warnings_for([], (old @journal).rehearsal, action, next)
+    }
   }
+
+  claim if (old @journal).rehearsal.after(action) fails { identical(@journal, old @journal) }
 
   if @risk is not none { return }
   @notice.clear()
