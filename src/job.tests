@@ -33,6 +33,14 @@ test "fixtures have to leave her a way to everything" {
   expect Job.new(divided) fails Flaw.bathroom_blocked
 }
 
+test "floor behind a partition is out of reach, even if that's entered as two fixtures" {
+  var setup = plain_setup(1200, 1500)
+  setup.pattern.tile_width = 1200
+  setup.pattern.tile_depth = 300
+  setup.room.fixtures = [Rect.sized(0, 300, 600, 100), Rect.sized(600, 300, 600, 100)]
+  expect Job.new(setup) fails Flaw.floor_out_of_reach
+}
+
 test "she has to be able to reach the middle of a tile without kneeling on it" {
   var setup = plain_setup(2000, 2000)
   setup.tiler.reach = 249
