@@ -43,3 +43,55 @@ test "she can reach past a fixture, but not through it" {
   expect not room.can_reach(Spot { column: 0, row: 0 }, Point { x: 700, y: 200 }, 600)
   expect room.can_reach(Spot { column: 0, row: 4 }, Point { x: 700, y: 300 }, 600)
 }
+
+type Small = Int where 0 <= it <= 3
+
+// Everything is on a coarse grid, so that many lines run along an edge or through a corner.
+fn on_grid(x: Int, y: Int) -> Point { Point { x: 600 + x * 100, y: 600 + y * 100 } }
+
+fn expect_same_reach(first: [Rect], second: [Rect]) {
+  (one, other) = (room_with(first), room_with(second))
+  points = List.filled_by(8 * 8, index => on_grid(index % 8 - 2, index / 8 - 2))
+  for spot in one.spots() {
+    for point in points {
+      if first.any(fixture => fixture.has(point)) { continue }
+      expect one.can_reach(spot, point, 1500) == other.can_reach(spot, point, 1500)
+    }
+  }
+}
+
+test "what she can reach doesn't depend on how a fixture is divided up" (
+  before: (Small, Small),
+  after: (Small, Small),
+) {
+  corner = on_grid(0, 0)
+  cut = on_grid(before.0, before.1)
+  end = on_grid(before.0 + after.0 + 1, before.1 + after.1 + 1)
+  whole = Rect { left: corner.x, top: corner.y, right: end.x, bottom: end.y }
+  quarters = [
+    Rect { ..whole, right: cut.x, bottom: cut.y },
+    Rect { ..whole, left: cut.x, bottom: cut.y },
+    Rect { ..whole, right: cut.x, top: cut.y },
+    Rect { ..whole, left: cut.x, top: cut.y },
+  ]
+
+  expect_same_reach([whole], quarters.filter(quarter => not quarter.is_empty()))
+}
+
+// Each fixture shares an edge with the next, or meets it only at a corner.
+test "she can't reach across an unbroken row of fixtures" (drops: [Small; 5]) {
+  var fixtures = List<Rect>(), top = 800
+  for at, drop in drops {
+    top += [-100, 0, 0, 100][drop]
+    fixtures.push(Rect.sized(at * 400, top, 400, 100))
+  }
+
+  room = Room { ..room_with(fixtures), depth: 2000 }
+  for spot, _ in walking.distances(room.spots(), room.outside()) {
+    for fixture in fixtures {
+      for x in fixture.left + 100..fixture.right by 100 {
+        expect not room.can_reach(spot, Point { x, y: fixture.top - 100 }, 1500)
+      }
+    }
+  }
+}
