@@ -24,7 +24,8 @@
 - She takes up 400 x 400 mm. A gap of 500 mm always lets her through, and one of 400 mm or more does
   if it lines up with her 100 mm strides. She can kneel in either doorway.
 - Reach runs in a straight line from the edge of her body to the middle of a piece, or of its
-  largest part if it's notched. A fixture blocks it, but a door's frame doesn't.
+  largest part if it's notched. Fixtures block it, but a door's frame doesn't. It may graze fixtures
+  on one side, but not on both, so it never passes between two that touch.
 - A stride takes a second, and scraping takes 90. The other times are on the form. A piece is cut
   while its adhesive is drying, and a tile's setting time starts once it's down.
 - The supplies never run out and don't block her way, but she can't spread under them.

@@ -68,14 +68,26 @@ pub fn Rect.is_within(self, distance: Size, point: Point) -> Bool {
   nearest.squared_distance_to(point) <= distance * distance
 }
 
-// Whether the straight line between two points passes through this. Grazing it doesn't count.
-pub fn Rect.is_between(self, a: Point, b: Point) -> Bool {
-  if max(a.x, b.x) <= @left or min(a.x, b.x) >= @right { return false }
-  if max(a.y, b.y) <= @top or min(a.y, b.y) >= @bottom { return false }
+// Whether these leave no room on either side of the straight line between two points. It may graze
+// them on one side, but it can't go through one, or between two that touch.
+pub fn are_between(rects: [Rect], a: Point, b: Point) -> Bool {
+  rects.any(rect => rect.touches_left_of(a, b)) and rects.any(rect => rect.touches_left_of(b, a))
+}
+
+// Whether this meets the line anywhere but at its ends, and lies at least partly on its left.
+fn Rect.touches_left_of(self, from: Point, to: Point) -> Bool {
+  if not (meets(from.x, to.x, @left, @right) and meets(from.y, to.y, @top, @bottom)) {
+    return false
+  }
 
   corners = [(@left, @top), (@right, @top), (@left, @bottom), (@right, @bottom)]
-  sides = corners.map(((x, y)) => (b.x - a.x) * (y - a.y) - (b.y - a.y) * (x - a.x))
-  sides.any(side => side < 0) and sides.any(side => side > 0)
+  sides = corners.map(((x, y)) => (to.x - from.x) * (y - from.y) - (to.y - from.y) * (x - from.x))
+  sides.any(side => side < 0) and sides.any(side => side >= 0)
+}
+
+// Whether a number is from low to high at some time while it goes from start to end.
+fn meets(start: Int, end: Int, low: Int, high: Int) -> Bool {
+  if start == end { low <= start <= high } else { low < max(start, end) and min(start, end) < high }
 }
 
 // How many of the rectangles lie on this point.

@@ -1,7 +1,7 @@
 // Plays generated rehearsals, and compares each action and warning with a slow model that shares no
 // code with the rules. It takes only the pieces' parts from the program.
 import ./access { Warning }
-import ./geometry { Point, Rect }
+import ./geometry { Point, Rect, are_between }
 import ./job { Job, Setup }
 import ./journal { Journal }
 import ./layout { Offset, Piece }
@@ -100,6 +100,27 @@ fn passes_through(rect: Rect, from: (Int, Int), to: (Int, Int)) -> Bool {
   enters < leaves
 }
 
+// A line is blocked if it still goes through a fixture when it's bent a little to either side. The
+// floor is stretched in that direction first, so that the bend is too small to pass any corner.
+fn is_blocked(fixtures: [Rect], from: (Int, Int), to: (Int, Int)) -> Bool {
+  is_level = from.1 == to.1
+  wide = if is_level { 2 } else { 4 * (to.1 - from.1).abs() }
+  start = (from.0 * wide, from.1 * 2)
+  end = (to.0 * wide, to.1 * 2)
+  (x, y) = ((start.0 + end.0) / 2, (start.1 + end.1) / 2)
+  [-1, 1].all(side => fixtures.any(fixture => {
+    bend = if is_level { (x, y + side) } else { (x + side, y) }
+    rect = Rect {
+      left: fixture.left * wide,
+      top: fixture.top * 2,
+      right: fixture.right * wide,
+      bottom: fixture.bottom * 2,
+    }
+
+    passes_through(rect, start, bend) or passes_through(rect, bend, end)
+  }))
+}
+
 fn area_of(rect: Rect) -> Int { (rect.right - rect.left) * (rect.bottom - rect.top) }
 
 fn can_tile(setup: Setup, place: Place, piece: Piece) -> Bool {
@@ -114,7 +135,7 @@ fn can_tile(setup: Setup, place: Place, piece: Piece) -> Bool {
   along = max((middle.1 - her.1).abs() - 200, 0)
   across * across + along * along <= setup.tiler.reach * setup.tiler.reach
     and not is_on_piece(place, piece)
-    and not setup.room.fixtures.any(fixture => passes_through(fixture, her, middle))
+    and not is_blocked(setup.room.fixtures, her, middle)
 }
 
 // Where each rehearsal starts.
@@ -391,13 +412,23 @@ test "a job is accepted exactly when the model can get to all of it" (variation:
   }
 }
 
-test "a fixture blocks a line exactly when the model says, even one that grazes it" {
-  fixture = Rect.sized(2, 2, 3, 2)
+test "fixtures block a line exactly when the model says, even one that grazes them" {
+  // A second one shares an edge with the first, meets it at a corner or stands apart.
+  var fixtures: List<Rect> = [Rect.sized(2, 2, 3, 2)]
+  others: [Rect?; 5] = [
+    none,
+    Rect.sized(5, 1, 1, 2),
+    Rect.sized(3, 4, 3, 1),
+    Rect.sized(5, 4, 1, 1),
+    Rect.sized(6, 1, 1, 1),
+  ]
+
+  if each(others) is some(other) { fixtures.push(other) }
   points = List.filled_by(8 * 7, index => Point { x: index % 8, y: index / 8 })
   for from in points {
     for to in points {
       if from == to { continue }
-      expect fixture.is_between(from, to) == passes_through(fixture, (from.x, from.y), (to.x, to.y))
+      expect are_between(fixtures, from, to) == is_blocked(fixtures, (from.x, from.y), (to.x, to.y))
     }
   }
 }

@@ -1,5 +1,5 @@
 // The room as it is before any work: its walls, its doors and what's fixed to the floor.
-import ./geometry { Point, Rect }
+import ./geometry { Point, Rect, are_between }
 import ./walking { Spot, body_size, stride, touches }
 
 // Her body fits any gap this wide, wherever the gap falls between two strides.
@@ -124,6 +124,5 @@ spec fn Room.is_free_in(self, region: Rect, spot: Spot) -> Bool {
 pub fn Room.can_reach(self, from: Spot, point: Point, reach: Size) -> Bool {
   claim if result { from.body().squared_gap_to(point) <= reach * reach }
 
-  from.body().is_within(reach, point)
-    and not @fixtures.any(fixture => fixture.is_between(from.center(), point))
+  from.body().is_within(reach, point) and not are_between(@fixtures, from.center(), point)
 }
