@@ -76,6 +76,13 @@ test "the middle of a notched piece is on its largest part, and not in the fixtu
   expect piece.middle() == Point { x: 150, y: 260 }
 }
 
+test "a plain cut beside two fixtures is reached for at its own middle" {
+  cabinets = [Rect.sized(400, 0, 100, 240), Rect.sized(400, 240, 100, 260)]
+  [piece] = lay_out(Rect.sized(0, 0, 500, 500), cabinets, pattern_of(500, 500, 0, 1))
+    else panic("expected one piece")
+  expect piece.notches().is_empty() and piece.middle() == Point { x: 200, y: 250 }
+}
+
 // The row and column of the uncut tile that would lie on this point.
 fn tile_at(pattern: Pattern, point: Point) -> (Int, Int) {
   row = point.y / pattern.tile_depth
