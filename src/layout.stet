@@ -126,9 +126,14 @@ fn take_connected(edit loose: List<Rect>) -> List<Rect> {
   }
 }
 
+spec fn is_rectangular(piece: Piece) -> Bool {
+  every point: Point { piece.bounds.has(point) == (layers(piece.parts, point) > 0) }
+}
+
 // The point that her hand has to reach. It's on the piece, however that is notched.
 pub fn Piece.middle(self) -> Point {
   claim layers(@parts, result) > 0
+  claim if is_rectangular(self) { result == @bounds.center() }
 
   largest = @parts.max_by(part => part.area()) else panic("a piece has at least one part")
   largest.center()
@@ -153,7 +158,7 @@ pub fn Piece.notches(self) -> List<Rect> {
 pub spec fn needs_no_cut(piece: Piece, pattern: Pattern) -> Bool {
   piece.bounds.right - piece.bounds.left == pattern.tile_width
     and piece.bounds.bottom - piece.bounds.top == pattern.tile_depth
-    and every point: Point { piece.bounds.has(point) == (layers(piece.parts, point) > 0) }
+    and is_rectangular(piece)
 }
 
 pub fn Piece.is_whole(self, pattern: Pattern) -> Bool {
