@@ -135,6 +135,8 @@ pub fn Piece.middle(self) -> Point {
   claim layers(@parts, result) > 0
   claim if is_rectangular(self) { result == @bounds.center() }
 
+  // Fixtures that stand side by side can divide a piece into parts without notching it.
+  if @parts.size > 1 and not @is_notched() { return @bounds.center() }
   largest = @parts.max_by(part => part.area()) else panic("a piece has at least one part")
   largest.center()
 }
@@ -154,6 +156,16 @@ pub fn Piece.notches(self) -> List<Rect> {
   @bounds.without_all(@parts)
 }
 
+pub fn Piece.is_notched(self) -> Bool {
+  claim result == not is_rectangular(self)
+
+  prove if @notches().first() is some(notch) {
+    layers(@notches(), Point { x: notch.left, y: notch.top }) > 0
+  }
+
+  not @notches().is_empty()
+}
+
 // Whether an uncut tile would cover just the floor that this piece does.
 pub spec fn needs_no_cut(piece: Piece, pattern: Pattern) -> Bool {
   piece.bounds.right - piece.bounds.left == pattern.tile_width
@@ -164,11 +176,7 @@ pub spec fn needs_no_cut(piece: Piece, pattern: Pattern) -> Bool {
 pub fn Piece.is_whole(self, pattern: Pattern) -> Bool {
   claim result == needs_no_cut(self, pattern)
 
-  prove if @notches().first() is some(notch) {
-    layers(@notches(), Point { x: notch.left, y: notch.top }) > 0
-  }
-
   @bounds.width() == pattern.tile_width
     and @bounds.depth() == pattern.tile_depth
-    and @notches().is_empty()
+    and not @is_notched()
 }

@@ -1,5 +1,5 @@
 // Plays generated rehearsals, and compares each action and warning with a slow model that shares no
-// code with the rules. It takes only the pieces' parts from the program.
+// code with the rules. It takes only the pieces' shapes from the program.
 import ./access { Warning }
 import ./geometry { Point, Rect, are_between }
 import ./job { Job, Setup }
@@ -124,7 +124,12 @@ fn is_blocked(fixtures: [Rect], from: (Int, Int), to: (Int, Int)) -> Bool {
 fn area_of(rect: Rect) -> Int { (rect.right - rect.left) * (rect.bottom - rect.top) }
 
 fn can_tile(setup: Setup, place: Place, piece: Piece) -> Bool {
-  var largest = piece.parts[0]
+  var largest = if piece.parts.sum(area_of) == area_of(piece.bounds) {
+    piece.bounds
+  } else {
+    piece.parts[0]
+  }
+
   for part in piece.parts {
     if area_of(part) > area_of(largest) { largest = part }
   }

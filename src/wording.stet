@@ -19,7 +19,7 @@ pub fn piece_kind(job: Job, index: Size) -> Text {
   piece = job.pieces[index]
   if piece.is_whole(job.setup.pattern) { return "whole tile" }
   size = "{piece.bounds.width()} x {piece.bounds.depth()}"
-  if piece.notches().is_empty() { "cut {size}" } else { "notched {size}" }
+  if piece.is_notched() { "notched {size}" } else { "cut {size}" }
 }
 
 pub fn refusal(reason: Refusal, rehearsal: Rehearsal) -> Text {
