@@ -80,6 +80,20 @@ test "a tile that was undone isn't in the plan, and a warning that she ignored i
   )
 }
 
+test "a warning about adhesive that she scraped up isn't blamed on the next tile" {
+  var journal = Journal.new(Job.new(plain_setup(500, 1500)))
+  journal.does([:fetch] + List.filled(10, Action.step(:up)) + [:spread(2), :scrape(2)])
+  journal.does([:spread(0), :lay(0)] + List.filled(5, Action.step(:down)) + [:spread(1), :lay(1)])
+  journal.does([:leave, :fetch, :spread(2), :lay(2)])
+
+  page = write(journal) else panic("there's no plan")
+  expect page.lines().last_items(9)[..3] == [
+    "       Spreading for no. 3 cuts off the exit and your supplies.",
+    "       Scrape up the adhesive for no. 3.",
+    "   1   0:04:20    1  0, 0             300, 700      whole tile",
+  ]
+}
+
 fn Journal.walk_to(edit self, goal: Spot) {
   strides = walking.distances(@rehearsal.open_spots(), goal)
   while @rehearsal.at != goal {
