@@ -330,3 +330,93 @@ test "each step has its time, its row and where she kneels, and the picture has 
   ]
   expect lines.filter(line => line.contains("┃")).flat_map(numbers_in) == [2, 3, 1]
 }
+
+// What the laying order says that she did, in order, and what it says that each action cut off.
+fn actions_as_printed(page: Str, job: Job) -> List<(Action, Text)> {
+  (before_cuts, _) = page.cut_text("CUT PIECES")
+  (_, some(listed)) = before_cuts.cut_text("LAYING ORDER") else panic("there's no laying order")
+  var pieces = Map<Int, Size>()
+  for line in listed.lines() {
+    [number, _, left, top, ..] = numbers_in(line) else continue
+    pieces[number] = job.pieces.find_where(
+      piece => (piece.bounds.left, piece.bounds.top) == (left, top)
+    ) else panic("no piece is there")
+  }
+
+  var actions = List<(Action, Text)>(), by_laying: (Int, Text)? = none
+  for line in listed.lines() {
+    text = line.trim().trim_suffix(".")
+    [number, ..] = numbers_in(text) else continue
+    lost: Text = text.cut_text(" cuts off ").1 else ""
+    if text.starts_with("Spreading") {
+      actions.push((:spread(pieces[number]), lost))
+    } else if text.starts_with("Scrape") {
+      actions.push((:scrape(pieces[number]), lost))
+    } else if text.starts_with("Laying") {
+      by_laying = (number, lost)
+    } else if text.ends_with("whole tile") {
+      (named, losses) = by_laying.take() else (number, "")
+      expect named == number
+      actions.push((:lay(pieces[number]), losses))
+    }
+  }
+
+  actions
+}
+
+// She kneels in the middle of nine tiles, and spreads, lays and scrapes around herself in any
+// order.
+test "the plan ties each loss to what caused it, and says what became of that adhesive" (
+  moves: [(Small, Bool); 16],
+) {
+  var setup = plain_setup(1500, 1500)
+  setup.room.bathroom = Door { wall: :far, start: 0, width: 500 }
+  setup.adhesive.open_time = 3600
+  setup.tiler.load = 30
+  var journal = Journal.new(Job.new(setup))
+  journal.does([:fetch])
+  journal.walk_to(Spot { column: 5, row: 5 })
+  for (choice, is_kept) in moves {
+    index = [0, 1, 2, 3, 5, 6, 7][choice]
+    match journal.rehearsal.covers[index] {
+      :bare => journal.does([:spread(index)])
+      :adhesive(_) => journal.does([if is_kept { :lay(index) } else { :scrape(index) }])
+      :tile(_) => {}
+    }
+  }
+
+  for index, cover in copy journal.rehearsal.covers {
+    if cover is :adhesive(_) { journal.does([:lay(index)]) }
+  }
+
+  journal.does([:wait_until_set])
+  for index, cover in copy journal.rehearsal.covers {
+    if cover is :bare { journal.tile_patiently(index) }
+  }
+
+  if not journal.rehearsal.is_outside() { journal.does([:leave]) }
+  printed = actions_as_printed(write(journal) else panic("there's no plan"), journal.rehearsal.job)
+  done = journal.entries.map(
+    entry => (
+      entry.action,
+      if entry.ignored.is_empty() { "" } else { wording.losses(entry.ignored) },
+    )
+  )
+  expect printed.filter(step => step.0 is :lay(_) or step.1 != "")
+    == done.filter(step => step.0 is :lay(_) or step.1 != "")
+
+  // What comes next for each spread that she was warned of is the same on the page as it was for
+  // her.
+  for index in 0..9 {
+    ends: [Action; 2] = [:lay(index), :scrape(index)]
+    fates = [printed, done].map(steps => {
+      own = steps.filter(step => step.0 == :spread(index) or ends.has(step.0))
+      List
+        .filled_by(own.size, at => at)
+        .filter(at => own[at].0 is :spread(_) and own[at].1 != "")
+        .map(at => own[at + 1].0)
+    })
+
+    expect fates[0] == fates[1]
+  }
+}
