@@ -1,5 +1,6 @@
 // Turns a successful rehearsal into a page to work from: a numbered laying order, and the cuts.
 import extra/tui { Frame }
+import ./access { Warning }
 import ./cuts
 import ./floor_map { Marks }
 import ./job { Job }
@@ -22,10 +23,13 @@ pub fn write(journal: Journal) -> Text? {
   }
 
   order = laying_order(journal)
+  var numbers = Map<Size, Int>()
+  for position, index in order { numbers[index] = position + 1 }
+
   sections = [
     summary(rehearsal),
-    numbered_map(rehearsal, order),
-    "LAYING ORDER\n{steps(rehearsal.job, journal.entries)}",
+    numbered_map(rehearsal, numbers),
+    "LAYING ORDER\n{steps(rehearsal.job, journal.entries, numbers)}",
     "CUT PIECES\n{cut_list(rehearsal.job, order)}",
   ]
 
@@ -63,30 +67,37 @@ fn summary(rehearsal: Rehearsal) -> Text {
     """
 }
 
-fn numbered_map(rehearsal: Rehearsal, order: [Size]) -> Text {
-  var marks = Marks {}
-  for position, index in order { marks.numbers[index] = position + 1 }
-
+fn numbered_map(rehearsal: Rehearsal, numbers: Map<Size, Int>) -> Text {
   var frame = Frame.new((page_width, floor_map.rows_needed(rehearsal.job, page_width)))
-  floor_map.draw(edit frame, rehearsal, marks, :plan)
+  floor_map.draw(edit frame, rehearsal, Marks { numbers }, :plan)
   frame.text()
 }
 
 // The tiles in order, and between them whatever else that order depends on.
-fn steps(job: Job, entries: [Entry]) -> Text {
-  var page = step_line("No.", "Laid at", "Row", "Far left corner", "Kneel at", "Piece"), number = 0
-  for position, entry in entries {
-    if not entry.ignored.is_empty() {
-      page.add(note("Next, you cut off {wording.losses(entry.ignored)}."))
-    }
+fn steps(job: Job, entries: [Entry], numbers: Map<Size, Int>) -> Text {
+  var page = step_line("No.", "Laid at", "Row", "Far left corner", "Kneel at", "Piece")
 
+  // Only adhesive or a tile can cut anything off. Adhesive is mentioned if it does, and then so is
+  // scraping it up.
+  var mentioned = Set<Size>()
+  for position, entry in entries {
     match entry.action {
+      :spread(index) => if not entry.ignored.is_empty() {
+        mentioned.add(index)
+        page.add(loss_note("Spreading for no. {numbers[index]}", entry.ignored))
+      }
+      :scrape(index) => if mentioned.swap_remove(index) {
+        page.add(note("Scrape up the adhesive for no. {numbers[index]}."))
+      }
       :lay(index) => {
-        number += 1
+        if not entry.ignored.is_empty() {
+          page.add(loss_note("Laying no. {numbers[index]}", entry.ignored))
+        }
+
         piece = job.pieces[index]
         page.add(
           step_line(
-            "{number}",
+            "{numbers[index]}",
             wording.clock(entry.ended),
             "{piece.row}",
             "{piece.bounds.left}, {piece.bounds.top}",
@@ -102,7 +113,7 @@ fn steps(job: Job, entries: [Entry]) -> Text {
           entries.get(position + 1) is some(next) and next.action is :wait | :wait_until_set
         if not waits_more { page.add(note("Wait until {wording.clock(entry.ended)}.")) }
       }
-      :step(_) | :spread(_) | :scrape(_) | :leave => {}
+      :step(_) | :leave => {}
     }
   }
 
@@ -114,6 +125,10 @@ fn step_line(number: Str, time: Str, row: Str, corner: Str, kneeling: Str, piece
 }
 
 fn note(text: Str) -> Text { "{" ".repeat(7)}{text}\n" }
+
+fn loss_note(cause: Str, losses: [Warning]) -> Text {
+  note("{cause} cuts off {wording.losses(losses)}.")
+}
 
 fn place(job: Job, spot: Spot) -> Text {
   room = job.setup.room

@@ -73,7 +73,8 @@ test "a tile that was undone isn't in the plan, and a warning that she ignored i
   page = write(journal) else panic("there's no plan")
   expect page.contains(
     each(
-      "Next, you cut off the exit, 1 piece of bare floor and your supplies.",
+      "Spreading for no. 1 cuts off the exit, 1 piece of bare floor and your supplies.",
+      "Laying no. 1 cuts off the exit.",
       "   1   0:02:20    2  0, 500           300, 200      whole tile\n       Wait until 1:02:20.",
       "   2   1:03:35    1  0, 0             300, 700      whole tile\n\nCUT PIECES\nNone.\n",
     )
@@ -389,7 +390,7 @@ test "the plan ties each loss to what caused it, and says what became of that ad
     if cover is :adhesive(_) { journal.does([:lay(index)]) }
   }
 
-  journal.does([:wait_until_set])
+  if journal.rehearsal.laid_count() > 0 { journal.does([:wait_until_set]) }
   for index, cover in copy journal.rehearsal.covers {
     if cover is :bare { journal.tile_patiently(index) }
   }
