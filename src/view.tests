@@ -177,3 +177,16 @@ test "a newer plan replaces the last one" {
   _ = window.press("{cupboard_keys}r\rzf{" ".repeat(10)}")
   expect (window.app.latest_plan() else "").contains("Wait until 0:05:00.")
 }
+
+test "the plan on the screen names every loss, however long that line is" {
+  var window = Window {}
+  _ = window.press("{clear_line}500x2000\t{clear_line}500 at 0\t{clear_line}500 at 0 far")
+  _ = window.press("\t{clear_line}\t{clear_line}500x500\t{clear_line}0{down.repeat(5)}")
+  _ = window.press("{clear_line}outside\rf{up.repeat(15)}s yxw y ")
+  _ = window.press("{down.repeat(5)}  ".repeat(3))
+  screen = window.press("\x1b[F")
+  expect screen.contains(
+    each("The floor is done", "   4   0:15:00    4  0, 1500          the exit")
+  )
+  expect screen.words().list().join(" ").contains("of bare floor, your supplies and the bathroom.")
+}
