@@ -9,7 +9,7 @@ pub fn show(edit play: Play, plan: Str) {
     color: :green,
   })
 
-  ui.scroll_list("plan", lines.size, line => ui.label(lines[line]))
+  ui.scroll_list("plan", lines.size, line => ui.text(lines[line]))
   ui.label("Up/Down/PgDn scroll   u undo   r room   q quit and print this plan", style: Style {
     dim: true,
   })
