@@ -1,4 +1,5 @@
 import ./form { Form }
+import ./room { Door }
 import ./samples { plain_setup }
 
 fn picture(rehearsal: Rehearsal, size: (Int, Int), zoom: Zoom, marks: Marks = Marks {}) -> Text {
@@ -54,4 +55,11 @@ test "the doors, the fixture and the supplies are shown, but a plan leaves out w
 test "any size of screen can be drawn on" {
   size = (each(0, 1, 2, 9, 400), each(0, 1, 2, 5, 150))
   expect picture(sample(), size, each(Zoom.all), Marks { aim: 0 }).lines().size <= size.1
+}
+
+test "the far wall of a hallway is whole, opposite its door" {
+  var setup = plain_setup(6000, 900)
+  setup.room.exit = Door { wall: :near, start: 2000, width: 800 }
+  shown = picture(Rehearsal.new(Job.new(setup)), (40, 15), :whole_room)
+  expect shown.contains("┏{"━".repeat(29)}┓")
 }
