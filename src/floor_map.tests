@@ -1,5 +1,5 @@
 import ./form { Form }
-import ./room { Door }
+import ./room { Door, Span, Wall }
 import ./samples { plain_setup }
 
 fn picture(rehearsal: Rehearsal, size: (Int, Int), zoom: Zoom, marks: Marks = Marks {}) -> Text {
@@ -62,4 +62,45 @@ test "the far wall of a hallway is whole, opposite its door" {
   setup.room.exit = Door { wall: :near, start: 2000, width: 800 }
   shown = picture(Rehearsal.new(Job.new(setup)), (40, 15), :whole_room)
   expect shown.contains("┏{"━".repeat(29)}┓")
+}
+
+test "a wall is drawn wherever there's no door, in a room of any shape" (
+  size: (Span, Span),
+  bathroom: Wall,
+  columns: u8,
+) {
+  var setup = plain_setup(size.0, size.1)
+  if bathroom is not :near {
+    setup.room.bathroom = Door { wall: bathroom, start: 0, width: 500 }
+  }
+
+  setup.pattern.tile_width = 1000
+  setup.tiler.reach = 1500
+  rehearsal = Rehearsal.new(Job.new(setup))
+  screen = (40 + columns / 4, 20)
+  lines = picture(rehearsal, screen, :plan).lines().map(line => line.char_list())
+  camera = camera_for(rehearsal, screen.0, screen.1, :plan)
+
+  floor = to_cells(setup.room.area(), camera.scale)
+  post = to_cell(Point { x: 500, y: 500 }, camera.scale)
+  for y in floor.top..=floor.bottom {
+    for x in floor.left..=floor.right {
+      is_wall = Wall.all.any(wall => {
+        (is_on_it, is_at_door) = match wall {
+          :left => (x == floor.left, y <= post.y)
+          :right => (x == floor.right, y <= post.y)
+          :far => (y == floor.top, x <= post.x)
+          :near => (y == floor.bottom, x <= post.x)
+        }
+
+        is_on_it and not (is_at_door and (wall == bathroom or wall is :near))
+      })
+
+      if not is_wall { continue }
+      drawn = lines[y - camera.shown.top + camera.margin.y][x - camera.shown.left + camera.margin.x]
+
+      // At a coarse scale, a door's label may be written over the wall.
+      expect "┃━┛┓┫┗┏┣┻┳╋exitWC".contains("{drawn}")
+    }
+  }
 }
