@@ -134,11 +134,15 @@ fn Cells.new(camera: Camera, job: Job) -> Cells {
   room = job.setup.room
   for door in room.doors() {
     // It's drawn longer than what's shown of it, so that its outer end is open.
-    passage = to_cells(room.passage(door), camera.scale)
-    cells.fill(
-      if door.wall is :left | :right { passage.grown(2, 0) } else { passage.grown(0, 2) },
-      :doorway,
-    )
+    var passage = to_cells(room.passage(door), camera.scale)
+    match door.wall {
+      :left => passage.left -= 2
+      :right => passage.right += 2
+      :far => passage.top -= 2
+      :near => passage.bottom += 2
+    }
+
+    cells.fill(passage, :doorway)
   }
 
   cells.fill(to_cells(room.area(), camera.scale), :fixture)

@@ -26,10 +26,6 @@ pub fn Rect.has(self, point: Point) -> Bool {
   @left <= point.x < @right and @top <= point.y < @bottom
 }
 
-pub fn Rect.grown(self, across: Int, along: Int) -> Rect {
-  Rect { left: @left - across, top: @top - along, right: @right + across, bottom: @bottom + along }
-}
-
 // The part that's in both, which may be empty.
 pub fn Rect.shared_with(self, other: Rect) -> Rect {
   Rect {
