@@ -104,3 +104,22 @@ test "a wall is drawn wherever there's no door, in a room of any shape" (
     }
   }
 }
+
+// Each piece is numbered by its position, counting from `first`.
+fn numbered(job: Job, first: Int) -> Marks {
+  Marks { numbers: Map.of_pairs(List.filled_by(job.pieces.size, index => (index, first + index))) }
+}
+
+test "a number isn't written over a joint, even on a narrow or a notched piece" {
+  var setup = plain_setup(4300, 800)
+  setup.pattern.tile_width = 200
+  setup.pattern.tile_depth = 400
+  var job = Job.new(setup)
+  expect picture(Rehearsal.new(job), (78, 20), :plan, numbered(job, 1)).contains("│10│11 │12│13│")
+
+  // This leaves an L whose arms are 20 mm wide.
+  setup = plain_setup(1500, 1000)
+  setup.room.fixtures = [Rect.sized(1020, 0, 480, 480)]
+  job = Job.new(setup)
+  expect not picture(Rehearsal.new(job), (78, 40), :plan, numbered(job, 1)).contains("3")
+}
