@@ -1,4 +1,5 @@
 import ./form { Form }
+import ./layout { Offset }
 import ./room { Door, Span, Wall }
 import ./samples { plain_setup }
 
@@ -122,4 +123,48 @@ test "a number isn't written over a joint, even on a narrow or a notched piece" 
   setup.room.fixtures = [Rect.sized(1020, 0, 480, 480)]
   job = Job.new(setup)
   expect not picture(Rehearsal.new(job), (78, 40), :plan, numbered(job, 1)).contains("3")
+}
+
+type Small = Int where 0 <= it <= 6
+
+test "each number in the picture is wholly on its own piece, and is there if a plain piece has room" (
+  size: (Small, Small),
+  tile: (Small, Small),
+  shift: Small,
+  block: (Small, Small),
+  digits: Small,
+) {
+  var setup = plain_setup(1500 + size.0 * 470, 1500 + size.1 * 130)
+  setup.pattern.tile_width = 130 + tile.0 * 70
+  setup.pattern.tile_depth = 170 + tile.1 * 70
+  setup.pattern.offset = Offset { numerator: shift, denominator: 7 }
+  setup.room.fixtures = [Rect.sized(600 + block.0 * 43, 0, 610, 300 + block.1 * 47)]
+  setup.tiler.reach = 1500
+  rehearsal = Rehearsal.new(Job.new(setup))
+  marks = numbered(rehearsal.job, [1, 10, 100, 1000][digits % 4])
+  screen = (78, rows_needed(rehearsal.job, 78))
+  camera = camera_for(rehearsal, screen.0, screen.1, :plan)
+  plain = picture(rehearsal, screen, :plan).lines().map(line => line.char_list())
+
+  var written = Map<Size, Text>()
+  for row, line in picture(rehearsal, screen, :plan, marks).lines() {
+    for column, char in line.char_list() {
+      if char == plain[row].get(column) { continue }
+      expect plain[row].get(column) == ' '
+      point = Point {
+        x: (column + camera.shown.left - camera.margin.x) * camera.scale,
+        y: (row + camera.shown.top - camera.margin.y) * 2 * camera.scale,
+      }
+
+      owner = rehearsal.job.pieces.find_where(piece => piece.parts.any(part => part.has(point)))
+      written.get_or_insert(owner else panic("it's on no piece"), "").push_char(char)
+    }
+  }
+
+  for index, piece in rehearsal.job.pieces {
+    label = "{marks.numbers[index]}"
+    cells = to_cells(piece.bounds, camera.scale)
+    has_room = piece.parts.size == 1 and cells.width() > label.size and cells.depth() > 1
+    if has_room or written.has(index) { expect written.get(index) == label }
+  }
 }
