@@ -52,8 +52,9 @@ data Cells { area: Rect, owners: List<Owner> }
 
 pub fn draw(edit frame: Frame, rehearsal: Rehearsal, marks: Marks, zoom: Zoom) {
   camera = camera_for(rehearsal, frame.columns, frame.rows, zoom)
-  draw_floor(edit frame, camera, rehearsal, marks, zoom)
-  draw_labels(edit frame, camera, rehearsal.job, marks)
+  cells = Cells.new(camera, rehearsal.job)
+  draw_floor(edit frame, camera, cells, rehearsal, marks, zoom)
+  draw_labels(edit frame, camera, cells, rehearsal.job, marks)
   if zoom is :plan { return }
 
   draw_square(edit frame, camera, rehearsal.supplies, ["▄▄▄▄▄", "█████", "stock"], "S", :magenta)
@@ -168,6 +169,21 @@ fn Cells.around(self, at: Point) -> [Owner; 4] {
   [@owners[above - 1], @owners[above], @owners[below - 1], @owners[below]]
 }
 
+// Where a text of this size could start within the bounds, and touch only this owner's cells.
+fn Cells.places_on(self, owner: Owner, bounds: Rect, size: Size) -> List<Point> {
+  visible = bounds.shared_with(@area)
+  var places = List<Point>()
+  for y in visible.top + 1..visible.bottom {
+    var run = 0
+    for x in visible.left + 1..visible.right {
+      run = if @around(Point { x, y }).all(cell => cell == owner) { run + 1 } else { 0 }
+      if run >= size { places.push(Point { x: x + 1 - size, y }) }
+    }
+  }
+
+  places
+}
+
 fn arms(around: [Owner; 4], is_divided: fn(Owner, Owner) -> Bool) -> Int {
   var found = 0
   for arm, (a, b) in [(0, 1), (2, 3), (0, 2), (1, 3)] {
@@ -177,8 +193,14 @@ fn arms(around: [Owner; 4], is_divided: fn(Owner, Owner) -> Bool) -> Int {
   found
 }
 
-fn draw_floor(edit frame: Frame, camera: Camera, rehearsal: Rehearsal, marks: Marks, zoom: Zoom) {
-  cells = Cells.new(camera, rehearsal.job)
+fn draw_floor(
+  edit frame: Frame,
+  camera: Camera,
+  cells: Cells,
+  rehearsal: Rehearsal,
+  marks: Marks,
+  zoom: Zoom,
+) {
   pattern = rehearsal.job.setup.pattern
 
   // Around very small tiles, lines would leave no room to show what state they're in.
@@ -211,7 +233,7 @@ fn surface(condition: Condition, index: Size, marks: Marks) -> (Str, Style) {
   ("·", if marks.aim == index { aim_style } else { faint })
 }
 
-fn draw_labels(edit frame: Frame, camera: Camera, job: Job, marks: Marks) {
+fn draw_labels(edit frame: Frame, camera: Camera, cells: Cells, job: Job, marks: Marks) {
   room = job.setup.room
   for number, door in room.doors() {
     at = to_cell(room.beyond(door).center(), camera.scale)
@@ -222,12 +244,12 @@ fn draw_labels(edit frame: Frame, camera: Camera, job: Job, marks: Marks) {
 
   for index, number in marks.numbers {
     piece = job.pieces[index]
-    cells = to_cells(piece.bounds, camera.scale)
     label = "{number}"
-    if cells.width() > label.size and cells.depth() > 1 {
-      camera.put_centered(edit frame, to_cell(piece.middle(), camera.scale), label, Style {
-        bold: true,
-      })
+    middle = to_cell(piece.middle(), camera.scale)
+    centered = Point { ..middle, x: middle.x - label.size / 2 }
+    places = cells.places_on(:piece(index), to_cells(piece.bounds, camera.scale), label.size)
+    if places.min_by(place => place.squared_distance_to(centered)) is some(place) {
+      camera.put(edit frame, place, label, Style { bold: true })
     }
   }
 }

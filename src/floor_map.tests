@@ -140,9 +140,10 @@ test "each number in the picture is wholly on its own piece, and is there if a p
   setup.pattern.offset = Offset { numerator: shift, denominator: 7 }
   setup.room.fixtures = [Rect.sized(600 + block.0 * 43, 0, 610, 300 + block.1 * 47)]
   setup.tiler.reach = 1500
-  rehearsal = Rehearsal.new(Job.new(setup))
-  marks = numbered(rehearsal.job, [1, 10, 100, 1000][digits % 4])
-  screen = (78, rows_needed(rehearsal.job, 78))
+  job = Job.new(setup) catch :floor_out_of_reach { return }
+  rehearsal = Rehearsal.new(job)
+  marks = numbered(job, [1, 10, 100, 1000][digits % 4])
+  screen = (78, rows_needed(job, 78))
   camera = camera_for(rehearsal, screen.0, screen.1, :plan)
   plain = picture(rehearsal, screen, :plan).lines().map(line => line.char_list())
 
@@ -156,12 +157,12 @@ test "each number in the picture is wholly on its own piece, and is there if a p
         y: (row + camera.shown.top - camera.margin.y) * 2 * camera.scale,
       }
 
-      owner = rehearsal.job.pieces.find_where(piece => piece.parts.any(part => part.has(point)))
+      owner = job.pieces.find_where(piece => piece.parts.any(part => part.has(point)))
       written.get_or_insert(owner else panic("it's on no piece"), "").push_char(char)
     }
   }
 
-  for index, piece in rehearsal.job.pieces {
+  for index, piece in job.pieces {
     label = "{marks.numbers[index]}"
     cells = to_cells(piece.bounds, camera.scale)
     has_room = piece.parts.size == 1 and cells.width() > label.size and cells.depth() > 1
