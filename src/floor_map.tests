@@ -65,6 +65,11 @@ test "the far wall of a hallway is whole, opposite its door" {
   expect shown.contains("┏{"━".repeat(29)}┓")
 }
 
+test "a room that's thinner than one row of the picture is still drawn" {
+  shown = picture(Rehearsal.new(Job.new(plain_setup(16_000, 500))), (40, 20), :whole_room)
+  expect shown.contains("━┓") and shown.contains("━┛")
+}
+
 test "a wall is drawn wherever there's no door, in a room of any shape" (
   size: (Span, Span),
   bathroom: Wall,
