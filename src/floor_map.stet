@@ -146,7 +146,9 @@ fn Cells.new(camera: Camera, job: Job) -> Cells {
     cells.fill(passage, :doorway)
   }
 
-  cells.fill(to_cells(room.area(), camera.scale), :fixture)
+  // At the coarsest scales, a shallow room would round to no rows at all.
+  floor = to_cells(room.area(), camera.scale)
+  cells.fill(Rect { ..floor, bottom: max(floor.bottom, 1) }, :fixture)
   for index, piece in job.pieces {
     for part in piece.parts { cells.fill(to_cells(part, camera.scale), :piece(index)) }
   }
