@@ -190,3 +190,9 @@ test "the plan on the screen names every loss, however long that line is" {
   )
   expect screen.words().list().join(" ").contains("of bare floor, your supplies and the bathroom.")
 }
+
+test "she can see the plank that she's about to spread for" {
+  var window = Window {}
+  _ = window.press("{clear_line}3000x3000{down.repeat(4)}{clear_line}600x150")
+  expect window.press("\rf{up.repeat(12)} ").contains(each("≈◆≈", "_Λ_"))
+}
