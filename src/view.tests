@@ -196,3 +196,27 @@ test "she can see the plank that she's about to spread for" {
   _ = window.press("{clear_line}3000x3000{down.repeat(4)}{clear_line}600x150")
   expect window.press("\rf{up.repeat(12)} ").contains(each("≈◆≈", "_Λ_"))
 }
+
+type Small = Int where 0 <= it <= 6
+
+test "the map always shows both her and her aim, whatever her tiles and reach" (
+  tile: (Small, Small),
+  reach: Small,
+  strides: (Small, Small),
+  extra: (Small, Small),
+) {
+  var window = Window { session: ui.Session.new((80 + extra.0, 24 + extra.1)) }
+  sides = [50, 90, 100, 150, 200, 300, 450]
+  window.app.set_field(:fixtures, "")
+  window.app.set_field(:tile, "{sides[6 - tile.0]} x {sides[6 - tile.1]}")
+  window.app.set_field(:reach, "{[350, 600, 650, 700, 800, 1100, 1500][reach]}")
+  window.app.set_field(:room, "3500 x 3500")
+
+  // After a walk, she aims further and further in each direction.
+  walk = "\r{up.repeat(4 + strides.0 * 3)}{right.repeat(strides.1 * 2)}"
+  for keys in [walk] + ["w", "d", "s", "a"].flat_map(key => List.filled(3, key.repeat(6))) {
+    screen = window.press(keys)
+    expect screen.count("◆") == 2  // The other is in the status.
+    expect screen.contains(`/|\`)
+  }
+}
