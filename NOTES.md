@@ -34,6 +34,8 @@
   on tiles setting later, and doesn't look further ahead.
 - Waiting for tiles to set, or ignoring a warning, doesn't spoil a rehearsal. The plan records both.
   It names the piece that each warning was about, and says if she then scraped its adhesive up.
+- The map scrolls to show both her and her aim. Small tiles are drawn twice as large, unless her
+  reach would then run off the screen.
 - Undo takes back one action, or a whole run of strides.
 - The form refuses a job that can't be finished, such as one with floor that she could never reach.
 - On quitting, the plan is that of the latest finished rehearsal. If there's none, `--save` leaves

@@ -6,7 +6,7 @@ import extra/tui { Frame, Style }
 import ./geometry { Point, Rect }
 import ./job { Job }
 import ./rehearsal { Condition, Rehearsal }
-import ./walking { Spot, stride }
+import ./walking { Spot, body_size, stride }
 
 // What to point out. A number is a position in the job's list of pieces.
 pub data Marks {
@@ -17,13 +17,16 @@ pub data Marks {
   numbers: Map<Size, Int> = Map(),
 }
 
-// `close` keeps every stride visible, and scrolls with her if the room doesn't fit. `plan` is the
-// whole room, with nothing on it but the numbers.
+// `close` keeps every stride visible, and scrolls with her and her aim if the room doesn't fit.
+// `plan` is the whole room, with nothing on it but the numbers.
 pub type Zoom = close | whole_room | plan
 
 // Millimeters per column. A row is twice as much, which is about the shape of a character.
 const scales = [10, 15, 20, 25, 30, 40, 50, 60, 75, 100, 125, 150, 200, 250, 300, 400, 600, 1000]
 const finest_printed_scale = 25
+
+// How many characters the map keeps between its edge and the middle of her, or of her aim.
+const clearance = 1
 
 pub const aim_style = Style { color: :yellow, bold: true }
 pub const alarm_style = Style { color: :red, bold: true }
@@ -51,7 +54,7 @@ type Owner = nothing | doorway | fixture | piece(Size)
 data Cells { area: Rect, owners: List<Owner> }
 
 pub fn draw(edit frame: Frame, rehearsal: Rehearsal, marks: Marks, zoom: Zoom) {
-  camera = camera_for(rehearsal, frame.columns, frame.rows, zoom)
+  camera = camera_for(rehearsal, marks.aim, frame.columns, frame.rows, zoom)
   cells = Cells.new(camera, rehearsal.job)
   draw_floor(edit frame, camera, cells, rehearsal, marks, zoom)
   draw_labels(edit frame, camera, cells, rehearsal.job, marks)
@@ -102,20 +105,41 @@ fn fitting_scale(job: Job, columns: Int, rows: Int) -> Int {
   scales[scales.size - 1]
 }
 
-fn camera_for(rehearsal: Rehearsal, columns: Int, rows: Int, zoom: Zoom) -> Camera {
+// Small tiles are drawn twice as large, if she and all that she could aim at would still fit.
+fn close_scale(job: Job, columns: Int, rows: Int) -> Int {
+  pattern = job.setup.pattern
+  has_small_tiles = pattern.tile_width < stride or pattern.tile_depth < 2 * stride
+  fine = stride / 4
+  furthest = job.setup.tiler.reach + body_size / 2
+  would_fit = furthest.ceil_div(fine) + 2 * clearance < columns
+    and furthest.ceil_div(2 * fine) + 2 * clearance < rows
+  if has_small_tiles and would_fit { fine } else { stride / 2 }
+}
+
+// Centers her in a span of columns or rows, and then slides that just far enough to show her aim.
+// If it can't hold both, it keeps her.
+fn first_shown(her: Int, aim: Int, span: Int) -> Int {
+  var first = her - span / 2
+  for kept in [aim, her] {
+    first = min(max(first, kept + clearance - span), kept - clearance)
+  }
+
+  first
+}
+
+fn camera_for(rehearsal: Rehearsal, aim: Size?, columns: Int, rows: Int, zoom: Zoom) -> Camera {
   var scale = fitting_scale(rehearsal.job, columns, rows)
   if zoom is :close {
-    pattern = rehearsal.job.setup.pattern
-    has_small_tiles = pattern.tile_width < stride or pattern.tile_depth < 2 * stride
-    scale = min(scale, if has_small_tiles { stride / 4 } else { stride / 2 })
+    scale = min(scale, close_scale(rehearsal.job, columns, rows))
   }
 
   all = to_cells(extent(rehearsal.job), scale)
   width = min(all.width(), columns - 1)
   depth = min(all.depth(), rows - 1)
   her = to_cell(rehearsal.at.center(), scale)
-  left = (her.x - width / 2).clamp(all.left, all.right - width)
-  top = (her.y - depth / 2).clamp(all.top, all.bottom - depth)
+  aimed = aim.map(index => to_cell(rehearsal.job.pieces[index].middle(), scale)) else her
+  left = first_shown(her.x, aimed.x, width).clamp(all.left, all.right - width)
+  top = first_shown(her.y, aimed.y, depth).clamp(all.top, all.bottom - depth)
   margin = Point { x: (columns - 1 - width) / 2, y: (rows - 1 - depth) / 2 }
   Camera { scale, shown: Rect.sized(left, top, width, depth), margin }
 }

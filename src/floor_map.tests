@@ -85,7 +85,7 @@ test "a wall is drawn wherever there's no door, in a room of any shape" (
   rehearsal = Rehearsal.new(Job.new(setup))
   screen = (40 + columns / 4, 20)
   lines = picture(rehearsal, screen, :plan).lines().map(line => line.char_list())
-  camera = camera_for(rehearsal, screen.0, screen.1, :plan)
+  camera = camera_for(rehearsal, none, screen.0, screen.1, :plan)
 
   floor = to_cells(setup.room.area(), camera.scale)
   post = to_cell(Point { x: 500, y: 500 }, camera.scale)
@@ -149,7 +149,7 @@ test "each number in the picture is wholly on its own piece, and is there if a p
   rehearsal = Rehearsal.new(job)
   marks = numbered(job, [1, 10, 100, 1000][digits % 4])
   screen = (78, rows_needed(job, 78))
-  camera = camera_for(rehearsal, screen.0, screen.1, :plan)
+  camera = camera_for(rehearsal, none, screen.0, screen.1, :plan)
   plain = picture(rehearsal, screen, :plan).lines().map(line => line.char_list())
 
   var written = Map<Size, Text>()
