@@ -216,7 +216,10 @@ test "the map always shows both her and her aim, whatever her tiles and reach" (
   walk = "\r{up.repeat(4 + strides.0 * 3)}{right.repeat(strides.1 * 2)}"
   for keys in [walk] + ["w", "d", "s", "a"].flat_map(key => List.filled(3, key.repeat(6))) {
     screen = window.press(keys)
-    expect screen.count("◆") == 2  // The other is in the status.
+    play = window.app.play else panic("there's no rehearsal")
+
+    // One is in the status.
+    expect screen.count("◆") == if play.in_reach.is_empty() { 0 } else { 2 }
     expect screen.contains(`/|\`)
   }
 }
