@@ -7,6 +7,15 @@
   bathroom door, and there's a fourth warning for it.
 - **May she ignore a warning?** Yes, by a second key. Every finished floor cuts off the bathroom for
   a while, and a rehearsal is the place to see what a mistake costs.
+- **Should a wall block her reach?** It doesn't, so from a doorway she can lean around the frame to
+  the last tiles. But she can also tile a sealed closet beside the door, through its wall. If walls
+  blocked her, more rooms would need a wait before they could be finished.
+- **Should she be warned when a loss gets longer?** Only for the exit. If the bathroom would open
+  again in minutes, a new tile can shut it for another day with no second warning.
+- **Should the form say when every order needs a wait?** It doesn't. With a short reach, it accepts
+  jobs that can only be finished by ignoring a warning, and she finds that out as she goes.
+- **Should starting again ask first?** Enter on the form drops an unfinished rehearsal at once, with
+  no undo, though `q` asks.
 
 ## Rules that must always hold
 1. Whole and cut tiles cover my floor exactly, with no gap and no overlap.
@@ -40,4 +49,5 @@
 - The form refuses a job that can't be finished, such as one with floor that she could never reach.
 - On quitting, the plan is that of the latest finished rehearsal. If there's none, `--save` leaves
   its file alone. Nothing else is kept between runs.
+- A piece that's thinner than one character may not show on the map, except while she aims at it.
 - The plan's picture leaves out a number that doesn't fit on its piece. The list has them all.
