@@ -1,19 +1,9 @@
 # Notes
 
 ## Open questions about the spec
-- **Grout joints.** The spec says that tiles cover the floor exactly, and doesn't mention joints. So
-  a tile's size is taken to include one joint, and so is each size in the list of cut pieces.
-- **The bathroom.** The spec names it as a danger, but not among the warnings. A room may have a
-  bathroom door, and there's a fourth warning for it.
-- **May she ignore a warning?** Yes, by a second key. Every finished floor cuts off the bathroom for
-  a while, and a rehearsal is the place to see what a mistake costs.
 - **Should a wall block her reach?** It doesn't, so from a doorway she can lean around the frame to
   the last tiles. But she can also tile a sealed closet beside the door, through its wall. If walls
   blocked her, more rooms would need a wait before they could be finished.
-- **Should she be warned when a loss gets longer?** Only for the exit. If the bathroom would open
-  again in minutes, a new tile can shut it for another day with no second warning.
-- **Should the form say when every order needs a wait?** It doesn't. With a short reach, it accepts
-  jobs that can only be finished by ignoring a warning, and she finds that out as she goes.
 - **Should starting again ask first?** Enter on the form drops an unfinished rehearsal at once, with
   no undo, though `q` asks.
 
@@ -25,9 +15,12 @@
 5. Every action takes time, and a tile only goes down within my reach, on adhesive that's still wet.
 6. I get a plan only when the floor is finished and I'm outside. It numbers each piece once, in the
    order that I laid them, and lists every cut.
+7. The bathroom opens again just when the plan says, and no sooner.
 
 ## Other rules
 - The room is a rectangle, less any rectangular fixtures. Tiles stop at the wall line in a doorway.
+- A tile's size includes one joint, and so does each size in the list of cut pieces.
+- The bathroom is an optional second door, with a warning of its own.
 - Rows run parallel to the door's wall. The first starts with a whole tile in the far left corner,
   and each one after it is shifted right by the offset. An offcut is never used for another piece.
 - She takes up 400 x 400 mm. A gap of 500 mm always lets her through, and one of 400 mm or more does
@@ -41,12 +34,20 @@
 - Each loss is warned about once, when it happens. The exit is warned about again for every spread
   or tile while it's cut off. A warning is about the floor just after the action: it doesn't count
   on tiles setting later, and doesn't look further ahead.
-- Waiting for tiles to set, or ignoring a warning, doesn't spoil a rehearsal. The plan records both.
-  It names the piece that each warning was about, and says if she then scraped its adhesive up.
+- She may ignore any warning with `y`. That doesn't spoil a rehearsal, and nor does waiting for
+  tiles to set. The plan records both. It names the piece that each warning was about, and says if
+  she then scraped its adhesive up.
+- The bathroom is warned about once each time that it's cut off, however long later tiles keep it
+  shut. Directly under each such line, the plan says when it opens again. That's the first second
+  after that action with a way from the door to the bathroom, given all that she did afterwards. It
+  may fall during an action, or after she's out.
+- For that time, adhesive blocks the way from the start of its spreading to the end of its scraping.
+  At the very second when a spread starts, the way is still open.
 - The map scrolls to show both her and her aim. Small tiles are drawn twice as large, unless her
   reach would then run off the screen.
 - Undo takes back one action, or a whole run of strides.
 - The form refuses a job that can't be finished, such as one with floor that she could never reach.
+  It needn't say that a job can only be finished by ignoring a warning.
 - On quitting, the plan is that of the latest finished rehearsal. If there's none, `--save` leaves
   its file alone. Nothing else is kept between runs.
 - A piece that's thinner than one character may not show on the map, except while she aims at it.
