@@ -1,5 +1,6 @@
 // A Session runs the view with no terminal.
 
+import ./form { Field }
 import ./samples { cupboard_keys }
 
 const up = "\x1b[A"
@@ -222,4 +223,60 @@ test "the map always shows both her and her aim, whatever her tiles and reach" (
     expect screen.count("◆") == if play.in_reach.is_empty() { 0 } else { 2 }
     expect screen.contains(`/|\`)
   }
+}
+
+// The sample form with straight rows, the supplies outside, and no bathroom or fixtures, and then
+// with these changes.
+fn plain_form(changes: [(Field, Str)]) -> Window {
+  var window = Window {}
+  plain = [(Field.offset, "0"), (:supplies, "outside"), (:bathroom, ""), (:fixtures, "")]
+  for (field, text) in plain { window.app.set_field(field, text) }
+  for (field, text) in changes { window.app.set_field(field, text) }
+  window
+}
+
+// The far left corner of each piece that she can aim at, row by row.
+fn Window.corners_in_reach(self) -> List<(Int, Int)> {
+  play = @app.play else panic("there's no rehearsal")
+  pieces = play.journal.rehearsal.job.pieces
+  play.in_reach.sorted().map(index => (pieces[index].bounds.left, pieces[index].bounds.top))
+}
+
+fn beside_the_door(tile: Str, fixtures: Str) -> Window {
+  plain_form([(:room, "2000 x 1500"), (:door, "800 at 500"), (:tile, tile), (:fixtures, fixtures)])
+}
+
+test "the form refuses a sealed closet beside the door, even with its corner at the post" {
+  (tile, fixtures) = each(
+    ("400 x 300", "50 x 300 at 400, 1200; 450 x 50 at 0, 1150"),
+    ("500 x 300", "50 x 300 at 500, 1200; 550 x 50 at 0, 1150"),
+  )
+  var window = beside_the_door(tile, fixtures)
+  expect window.press("")
+    .contains("Some of the floor is out of reach from anywhere that you can kneel.")
+}
+
+test "a warning counts the floor that she could only reach through a wall" {
+  var window = beside_the_door("400 x 300", "50 x 300 at 400, 1200")
+  expect window.press("").contains("24 whole and 1 cut.")
+  _ = window.press("\rf")
+  for _ in window.corners_in_reach() {
+    play = window.app.play else panic("there's no rehearsal")
+    aim = play.journal.rehearsal.job.pieces[play.aim else panic("she has no aim")]
+    if (aim.bounds.left, aim.bounds.top) == (800, 1200) { break }
+    _ = window.press("\t")
+  }
+
+  expect window.press(" ").contains("Spreading here would cut off 18 pieces of bare floor.")
+}
+
+test "she can aim around the door's frame, but not behind a partition there" {
+  var window = beside_the_door("400 x 300", "50 x 300 at 400, 1200")
+  _ = window.press("\r{left}{left}{down}")
+  expect window.corners_in_reach()
+    == [(400, 900), (800, 900), (450, 1200), (800, 1200), (1200, 1200)]
+
+  var open = beside_the_door("400 x 300", "")
+  _ = open.press("\r{left}{left}{down}")
+  expect open.corners_in_reach().has((0, 1200))
 }
