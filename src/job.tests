@@ -41,6 +41,17 @@ test "floor behind a partition is out of reach, even if that's entered as two fi
   expect Job.new(setup) fails Flaw.floor_out_of_reach
 }
 
+test "a speck of floor is out of reach if the fixtures around it meet at their corners" {
+  var setup = plain_setup(2000, 2000)
+  setup.room.fixtures = [
+    Rect.sized(600, 700, 100, 1),
+    Rect.sized(700, 600, 1, 100),
+    Rect.sized(701, 700, 100, 1),
+    Rect.sized(700, 701, 1, 100),
+  ]
+  expect Job.new(setup) fails Flaw.floor_out_of_reach
+}
+
 test "she has to be able to reach the middle of a tile without kneeling on it" {
   var setup = plain_setup(2000, 2000)
   setup.tiler.reach = 249
