@@ -1,3 +1,5 @@
+import ./samples { Closet }
+
 fn room_with(fixtures: [Rect]) -> Room {
   Room { width: 2000, depth: 1500, exit: Door { wall: :near, start: 0, width: 800 }, fixtures }
 }
@@ -94,4 +96,52 @@ test "she can't reach across an unbroken row of fixtures" (drops: [Small; 5]) {
       }
     }
   }
+}
+
+// Divides the room along the edges of its fixtures and doors, and returns the cells of floor that
+// have no way to a doorway, however narrow. It knows nothing of how she reaches.
+fn sealed_floor(room: Room) -> List<Rect> {
+  passages = room.doors().map(door => room.passage(door))
+  edged = (room.fixtures + passages + [room.area()]).map(rect => rect.shared_with(room.area()))
+  xs = Set.of(edged.flat_map(rect => [rect.left, rect.right])).keys().sorted()
+  ys = Set.of(edged.flat_map(rect => [rect.top, rect.bottom])).keys().sorted()
+  var sealed = List<Rect>()
+  for row in 1..ys.size {
+    for column in 1..xs.size {
+      cell = Rect { left: xs[column - 1], top: ys[row - 1], right: xs[column], bottom: ys[row] }
+      if not room.fixtures.any(fixture => fixture.overlaps(cell)) { sealed.push(cell) }
+    }
+  }
+
+  var open = passages.flat_map(passage => passage.without_all([room.area()]))
+  while open.pop() is some(from) {
+    open.append(sealed.filter(cell => cell.adjoins(from)))
+    sealed.retain(cell => not cell.adjoins(from))
+  }
+
+  sealed
+}
+
+test "she never reaches floor that walls and fixtures seal off from every doorway" (
+  closet: Closet,
+) {
+  set_time_limit(120s)
+  room = closet.room(each(Wall.all))
+  sealed = sealed_floor(room)
+  var spots = Set<Spot>()
+  for door in room.doors() {
+    spots.extend(walking.distances(room.spots(), room.beyond(door)).keys())
+  }
+
+  for cell in sealed {
+    for point in corners_and_middle(cell) {
+      for spot in spots { expect not room.can_reach(spot, point, 1500) }
+    }
+  }
+}
+
+fn corners_and_middle(cell: Rect) -> List<Point> {
+  corners =
+    [cell.left, cell.right - 1].flat_map(x => [cell.top, cell.bottom - 1].map(y => Point { x, y }))
+  corners + [cell.center()]
 }

@@ -1,7 +1,8 @@
 // Rooms for the tests of several modules.
+import ./geometry { Rect }
 import ./job { Adhesive, Setup, Tiler }
 import ./layout { Offset, Pattern }
-import ./room { Door, Room, Span }
+import ./room { Door, Room, Span, Wall }
 
 // A room of 500 mm tiles in straight rows, with its door and the supplies at the near left corner.
 // Its pieces are numbered from 0, row by row from the far left.
@@ -22,3 +23,56 @@ pub fn plain_setup(width: Span, depth: Span) -> Setup {
 // Keys that enter an 800 x 500 cupboard on the form, and tile its five pieces from the doorway.
 pub const cupboard_keys =
   "\x15800x500\t\x15800 at 0\t\x15\t\x15\t\t\t\t\t\t\t\x15outside\rf          "
+
+type Choice = Int where 0 <= it <= 3
+
+// A closet beside a door, made of thin fixtures. Its edges are often on a wall or a post, or a
+// millimeter from one. It's described as if the door were in the far wall, from 600 to 1200.
+pub data Closet {
+  is_mirrored: Bool,
+  from_post: Choice,
+  from_wall: Choice,
+  width: Choice,
+  depth: Choice,
+  has_corners: Bool,  // or else its sides only just touch each other
+  missing_side: Choice?,
+}
+
+// A square room with that door in this wall. It's the bathroom's, unless the wall is the near one.
+pub fn Closet.room(self, wall: Wall) -> Room {
+  side = 1800
+  right = 600 - [0, 1, 100, -50][@from_post]
+  top = [0, 0, 1, 100][@from_wall]
+  left = max(right - [600, 300, 2, 1][@width], 0)
+  bottom = top + [300, 100, 2, 1][@depth]
+  overlap = if @has_corners { 50 } else { 0 }
+  var sides: List<Rect> = [
+    Rect { left: right, top, right: right + 50, bottom },
+    Rect { left: left - overlap, top: bottom, right: right + overlap, bottom: bottom + 50 },
+    Rect { left: left - 50, top, right: left, bottom },
+    Rect { left: left - overlap, top: top - 50, right: right + overlap, bottom: top },
+  ]
+
+  if @missing_side is some(index) { sides.remove(index) }
+  fixtures = sides.map(rect => {
+    (start, end) =
+      if @is_mirrored { (side - rect.right, side - rect.left) } else { (rect.left, rect.right) }
+    (near, far) =
+      if wall is :far | :left { (rect.top, rect.bottom) } else { (side - rect.bottom, side - rect.top) }
+    turned = if wall is :far | :near {
+      Rect { left: start, top: near, right: end, bottom: far }
+    } else {
+      Rect { left: near, top: start, right: far, bottom: end }
+    }
+
+    turned.shared_with(Rect.sized(0, 0, side, side))
+  })
+
+  Room {
+    width: side,
+    depth: side,
+    exit: Door { wall: :near, start: 600, width: 600 },
+    bathroom: if wall is :near { none } else { Door { wall, start: 600, width: 600 } },
+    fixtures: fixtures.filter(fixture => not fixture.is_empty()),
+  }
+}
