@@ -7,7 +7,7 @@ import ./journal { Journal }
 import ./layout { Offset, Piece }
 import ./rehearsal { Action, Cover, Rehearsal }
 import ./room { Door, Room, Wall }
-import ./samples { plain_setup }
+import ./samples { Closet, plain_setup }
 import ./walking { Direction, Spot }
 
 // Her left and top edges, in millimeters.
@@ -121,6 +121,45 @@ fn is_blocked(fixtures: [Rect], from: (Int, Int), to: (Int, Int)) -> Bool {
   }))
 }
 
+// If her middle is in a doorway, the thick wall on each side of her, and the post where it ends.
+fn walls_beside(room: Room, place: Place) -> List<(Rect, (Int, Int))> {
+  doors = [room.exit, room.bathroom else room.exit]
+  door = doors.first_where(each => (depth_in(room, each, place) else 0) >= 200) else return []
+  end = door.start + door.width
+  [(-1000, door.start, door.start), (end, 21_000, end)].map(((from, to, post)) => match door.wall {
+    :left => (Rect.sized(-1000, from, 1000, to - from), (0, post))
+    :right => (Rect.sized(room.width, from, 1000, to - from), (room.width, post))
+    :far => (Rect.sized(from, -1000, to - from, 1000), (post, 0))
+    :near => (Rect.sized(from, room.depth, to - from, 1000), (post, room.depth))
+  })
+}
+
+fn do_touch(a: Rect, b: Rect) -> Bool {
+  a.left <= b.right and b.left <= a.right and a.top <= b.bottom and b.top <= a.bottom
+}
+
+// Whether her hand can get to the square millimeter that has this point as its far left corner.
+fn has_clear_line(room: Room, place: Place, to: (Int, Int)) -> Bool {
+  her = (place.0 + 200, place.1 + 200)
+  walls = walls_beside(room, place)
+  from = walls.first_where(((wall, _)) => passes_through(wall, her, to))?.1 else her
+  if from != to and is_blocked(room.fixtures, from, to) { return false }
+
+  // The line is drawn on past its start, so that a gap that's closed just at the post counts too.
+  behind = if from == her { her } else { (2 * from.0 - to.0, 2 * from.1 - to.1) }
+  for (wall, _) in walls {
+    for fixture in room.fixtures {
+      if do_touch(wall, fixture) and is_blocked([wall, fixture], behind, to) { return false }
+    }
+  }
+
+  solids = room.fixtures + walls.map(((wall, _)) => wall)
+  is_corner_closed = [Point { x: to.0 - 1, y: to.1 }, Point { x: to.0, y: to.1 - 1 }].all(
+    beside => solids.any(solid => solid.has(beside))
+  )
+  not (is_corner_closed and from.0 <= to.0 and from.1 <= to.1)
+}
+
 fn area_of(rect: Rect) -> Int { (rect.right - rect.left) * (rect.bottom - rect.top) }
 
 fn can_tile(setup: Setup, place: Place, piece: Piece) -> Bool {
@@ -140,7 +179,7 @@ fn can_tile(setup: Setup, place: Place, piece: Piece) -> Bool {
   along = max((middle.1 - her.1).abs() - 200, 0)
   across * across + along * along <= setup.tiler.reach * setup.tiler.reach
     and not is_on_piece(place, piece)
-    and not is_blocked(setup.room.fixtures, her, middle)
+    and has_clear_line(setup.room, place, middle)
 }
 
 // Where each rehearsal starts.
@@ -434,6 +473,25 @@ test "fixtures block a line exactly when the model says, even one that grazes th
     for to in points {
       if from == to { continue }
       expect are_between(fixtures, from, to) == is_blocked(fixtures, (from.x, from.y), (to.x, to.y))
+    }
+  }
+}
+
+test "she reaches around a door's posts exactly when the model says" (closet: Closet) {
+  set_time_limit(120s)
+  room = closet.room(each(Wall.all))
+  door = room.bathroom else room.exit
+
+  // Many of these are on a wall or a post, or in line with one as she sees it.
+  marks = [0, 1, 100, 300, 499, 599, 600, 900, 1199, 1200, 1300, 1500, 1700, 1799]
+  points = marks
+    .flat_map(x => marks.map(y => Point { x, y }))
+    .filter(point => not room.fixtures.any(fixture => fixture.has(point)))
+  for spot in room.spots() {
+    place = place_of(spot)
+    if (depth_in(room, door, place) else -1) < 0 { continue }
+    for point in points {
+      expect room.can_reach(spot, point, 3000) == has_clear_line(room, place, (point.x, point.y))
     }
   }
 }
