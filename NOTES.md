@@ -1,9 +1,9 @@
 # Notes
 
 ## Open questions about the spec
-- **Should a wall block her reach?** It doesn't, so from a doorway she can lean around the frame to
-  the last tiles. But she can also tile a sealed closet beside the door, through its wall. If walls
-  blocked her, more rooms would need a wait before they could be finished.
+- **Is there a wall between two doorways in the same wall?** She can't walk from one to the other
+  outside the room, so it's taken that there is. She leans around her own door's post, and never
+  reaches in by the other door.
 - **Should starting again ask first?** Enter on the form drops an unfinished rehearsal at once, with
   no undo, though `q` asks.
 
@@ -15,7 +15,8 @@
 5. Every action takes time, and a tile only goes down within my reach, on adhesive that's still wet.
 6. I get a plan only when the floor is finished and I'm outside. It numbers each piece once, in the
    order that I laid them, and lists every cut.
-7. The bathroom opens again just when the plan says, and no sooner.
+7. I never tile floor that walls and fixtures seal off from every doorway.
+8. The bathroom opens again just when the plan says, and no sooner.
 
 ## Other rules
 - The room is a rectangle, less any rectangular fixtures. Tiles stop at the wall line in a doorway.
@@ -25,9 +26,13 @@
   and each one after it is shifted right by the offset. An offcut is never used for another piece.
 - She takes up 400 x 400 mm. A gap of 500 mm always lets her through, and one of 400 mm or more does
   if it lines up with her 100 mm strides. She can kneel in either doorway.
-- Reach runs in a straight line from the edge of her body to the middle of a piece, or of its
-  largest part if it's notched. Fixtures block it, but a door's frame doesn't. It may graze fixtures
-  on one side, but not on both, so it never passes between two that touch.
+- Reach is measured in a straight line from the edge of her body to the middle of a piece, or of its
+  largest part if it's notched. She reaches as far as the form says, even around a door's frame.
+- Fixtures block the line from the middle of her body to the piece. It may graze fixtures on one
+  side, but not on both, so it never passes between two that touch.
+- If that line would go through a wall, at either door, she leans around the door's post on that
+  side. It's then the line from the post that fixtures mustn't block. Her hand can't pass between a
+  wall and a fixture that touches it, even at the post.
 - A stride takes a second, and scraping takes 90. The other times are on the form. A piece is cut
   while its adhesive is drying, and a tile's setting time starts once it's down.
 - The supplies never run out and don't block her way, but she can't spread under them.

@@ -70,6 +70,20 @@ pub fn are_between(rects: [Rect], a: Point, b: Point) -> Bool {
   rects.any(rect => rect.touches_left_of(a, b)) and rects.any(rect => rect.touches_left_of(b, a))
 }
 
+// A point stands for the square millimeter that has it as its far left corner. This is whether a
+// line comes at that corner from outside, where two of these meet and leave no way in.
+pub fn close_corner(rects: [Rect], from: Point, to: Point) -> Bool {
+  from.x <= to.x
+    and from.y <= to.y
+    and rects.any(rect => rect.has(Point { ..to, x: to.x - 1 }))
+    and rects.any(rect => rect.has(Point { ..to, y: to.y - 1 }))
+}
+
+// Whether this meets the line anywhere but at its ends, even if it only grazes it.
+pub fn Rect.touches_line(self, a: Point, b: Point) -> Bool {
+  @touches_left_of(a, b) or @touches_left_of(b, a)
+}
+
 // Whether this meets the line anywhere but at its ends, and lies at least partly on its left.
 fn Rect.touches_left_of(self, from: Point, to: Point) -> Bool {
   if not (meets(from.x, to.x, @left, @right) and meets(from.y, to.y, @top, @bottom)) {

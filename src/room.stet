@@ -1,5 +1,5 @@
 // The room as it is before any work: its walls, its doors and what's fixed to the floor.
-import ./geometry { Point, Rect, are_between }
+import ./geometry { Point, Rect, are_between, close_corner }
 import ./walking { Spot, body_size, stride, touches }
 
 // Her body fits any gap this wide, wherever the gap falls between two strides.
@@ -120,9 +120,59 @@ spec fn Room.is_free_in(self, region: Rect, spot: Spot) -> Bool {
     and not any fixture in @fixtures { touches(spot, fixture) }
 }
 
-// Whether a point is within `reach` of her body's edge, with no fixture in between.
+// Whether a point on the floor is within `reach` of her body's edge, with nothing in the way.
 pub fn Room.can_reach(self, from: Spot, point: Point, reach: Size) -> Bool {
   claim if result { from.body().squared_gap_to(point) <= reach * reach }
 
-  from.body().is_within(reach, point) and not are_between(@fixtures, from.center(), point)
+  from.body().is_within(reach, point) and not @blocks_hand(from.center(), point)
+}
+
+// Her hand goes straight from her middle, or else around the post of the door that she's in.
+fn Room.blocks_hand(self, middle: Point, point: Point) -> Bool {
+  for door in @doors() {
+    post = @post_in_the_way(door, middle, point) else continue
+
+    // There's no gap between a wall and a fixture that touches it, at the post or further along.
+    runs_along_wall = @measure_from(door.wall, point).inward == 0
+    return @fixtures.any(fixture => fixture.is_within(0, post))
+      or (runs_along_wall and @fixtures.any(fixture => fixture.touches_line(post, point)))
+      or @fixtures_block(post, point)
+  }
+
+  @fixtures_block(middle, point)
+}
+
+fn Room.fixtures_block(self, from: Point, to: Point) -> Bool {
+  are_between(@fixtures, from, to) or close_corner(@fixtures, from, to)
+}
+
+// If her middle is in this doorway, and the straight line from there to a point would go through
+// the wall or graze it, this is the door's post on that side.
+fn Room.post_in_the_way(self, door: Door, middle: Point, point: Point) -> Point? {
+  (from, to) = (@measure_from(door.wall, middle), @measure_from(door.wall, point))
+  end = door.start + door.width
+  is_in_doorway = door.start <= from.along < end and from.inward <= 0
+  if not is_in_doorway or door.start <= to.along < end { return none }
+
+  // The line clears the post if it's already inside the room when it draws level with it.
+  post = if to.along < door.start { door.start } else { end }
+  if to.inward * (post - from.along).abs() > -from.inward * (to.along - post).abs() { return none }
+  match door.wall {
+    :left => Point { x: 0, y: post }
+    :right => Point { x: @width, y: post }
+    :far => Point { x: post, y: 0 }
+    :near => Point { x: post, y: @depth }
+  }
+}
+
+// How far a point is along a wall, measured like a door's `start`, and how far into the room.
+data WallPoint { along: Int, inward: Int }
+
+fn Room.measure_from(self, wall: Wall, point: Point) -> WallPoint {
+  match wall {
+    :left => WallPoint { along: point.y, inward: point.x }
+    :right => WallPoint { along: point.y, inward: @width - point.x }
+    :far => WallPoint { along: point.x, inward: point.y }
+    :near => WallPoint { along: point.x, inward: @depth - point.y }
+  }
 }

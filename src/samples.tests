@@ -55,10 +55,18 @@ pub fn Closet.room(self, wall: Wall) -> Room {
 
   if @missing_side is some(index) { sides.remove(index) }
   fixtures = sides.map(rect => {
-    (start, end) =
-      if @is_mirrored { (side - rect.right, side - rect.left) } else { (rect.left, rect.right) }
-    (near, far) =
-      if wall is :far | :left { (rect.top, rect.bottom) } else { (side - rect.bottom, side - rect.top) }
+    (start, end) = if @is_mirrored {
+      (side - rect.right, side - rect.left)
+    } else {
+      (rect.left, rect.right)
+    }
+
+    (near, far) = if wall is :far | :left {
+      (rect.top, rect.bottom)
+    } else {
+      (side - rect.bottom, side - rect.top)
+    }
+
     turned = if wall is :far | :near {
       Rect { left: start, top: near, right: end, bottom: far }
     } else {
