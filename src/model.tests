@@ -5,6 +5,7 @@ import ./geometry { Point, Rect, are_between }
 import ./job { Job, Setup }
 import ./journal { Journal }
 import ./layout { Offset, Piece }
+import ./play { Play }
 import ./rehearsal { Action, Cover, Rehearsal }
 import ./room { Door, Room, Wall }
 import ./samples { Closet, plain_setup }
@@ -493,5 +494,36 @@ test "she reaches around a door's posts exactly when the model says" (closet: Cl
     for point in points {
       expect room.can_reach(spot, point, 3000) == has_clear_line(room, place, (point.x, point.y))
     }
+  }
+}
+
+// Drawn numbers tend to be small, so this counts down from the longest reach.
+type Shortfall = Int where 0 <= it <= 1400
+
+// The room is long enough that some of its floor is out of reach from most places.
+test "she aims, works and is warned as far as the model says, whatever her reach" (
+  shortfall: Shortfall,
+  moves: [Move; 6],
+) {
+  set_time_limit(120s)
+  var setup = plain_setup(900, 2600)
+  setup.pattern.tile_width = 300
+  setup.pattern.tile_depth = 200
+  setup.tiler.reach = 1500 - shortfall
+  setup.tiler.load = 20
+  job = Job.new(setup)
+  rehearse(job, moves)
+
+  var played = Play.new(job)
+  played.request(:fetch)
+  for _ in 0..3 {
+    state = copy played.journal.rehearsal
+    for index, piece in job.pieces {
+      is_in_reach = can_tile(setup, place_of(state.at), piece)
+      expect played.in_reach.has(index) == is_in_reach
+      if is_in_reach { expect state.after(:spread(index)) succeeds }
+    }
+
+    played.request(:step(:up))
   }
 }

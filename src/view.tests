@@ -280,3 +280,20 @@ test "she can aim around the door's frame, but not behind a partition there" {
   _ = open.press("\r{left}{left}{down}")
   expect open.corners_in_reach().has((0, 1200))
 }
+
+test "with the longest reach, she tiles a whole room from the exit" {
+  var window =
+    plain_form([(:room, "1200 x 1500"), (:door, "800 at 200"), (:reach, "1500"), (:load, "15")])
+  _ = window.press("\rf")
+  for _ in 0..30 { expect not window.press(" ").contains("would cut off") }
+
+  page = window.app.latest_plan() else panic("there's no plan")
+  laid = page.lines().filter(line => line.ends_with("whole tile"))
+  expect laid.size == 15 and laid.all(line => line.contains("the exit"))
+  expect laid[..3] == [
+    "   1   0:04:30    1  0, 0             the exit      whole tile",
+    "   2   0:07:00    1  800, 0           the exit      whole tile",
+    "   3   0:09:30    1  400, 0           the exit      whole tile",
+  ]
+  expect page.contains("You're out after 39m 30s.")
+}
