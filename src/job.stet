@@ -99,16 +99,22 @@ pub fn Job.laying_time(self, piece: Piece) -> Int {
   @setup.tiler.laying + if piece.is_whole(@setup.pattern) { 0 } else { @setup.tiler.cutting }
 }
 
+// She reaches just as far as the job says, unless something is in the way.
+spec fn Job.is_in_reach(self, spot: Spot, piece: Piece) -> Bool {
+  spot.body().squared_gap_to(piece.middle()) <= @setup.tiler.reach * @setup.tiler.reach
+    and not @setup.room.blocks_hand(spot.center(), piece.middle())
+}
+
 pub fn Job.can_reach(self, spot: Spot, piece: Piece) -> Bool {
-  claim if result {
-    spot.body().squared_gap_to(piece.middle()) <= @setup.tiler.reach * @setup.tiler.reach
-  }
+  claim result == @is_in_reach(spot, piece)
 
   @setup.room.can_reach(spot, piece.middle(), @setup.tiler.reach)
 }
 
 // She can't work on the floor that she's kneeling on.
 pub fn Job.can_work_from(self, spot: Spot, piece: Piece) -> Bool {
+  claim result == (@is_in_reach(spot, piece) and not piece.is_under(spot))
+
   @can_reach(spot, piece) and not piece.is_under(spot)
 }
 

@@ -156,6 +156,12 @@ fn Play.refresh(edit self) {
 
 // Adhesive comes first, the oldest before the rest, and then the free floor furthest from the door.
 fn Play.look_around(edit self) {
+  claim every index, piece in @journal.rehearsal.job.pieces {
+    @in_reach.has(index)
+      == (@journal.rehearsal.covers[index] is not :tile(_)
+        and @journal.rehearsal.job.can_work_from(@journal.rehearsal.at, piece))
+  }
+
   rehearsal = @journal.rehearsal
   door = rehearsal.job.setup.room.outside().center()
   var found = List<Size>()

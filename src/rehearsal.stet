@@ -188,6 +188,12 @@ pub fn Rehearsal.act(edit self, action: Action) {
     }
   }
 
+  // She's never told that a piece is out of reach when it isn't.
+  claim if fails Refusal.out_of_reach {
+    action is :spread(index) | :lay(index) | :scrape(index)
+      and not @job.can_reach(@at, @job.pieces[index])
+  }
+
   match action {
     :step(direction) => @step(direction)
     :spread(index) => @spread(index)

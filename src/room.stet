@@ -122,13 +122,17 @@ spec fn Room.is_free_in(self, region: Rect, spot: Spot) -> Bool {
 
 // Whether a point on the floor is within `reach` of her body's edge, with nothing in the way.
 pub fn Room.can_reach(self, from: Spot, point: Point, reach: Size) -> Bool {
-  claim if result { from.body().squared_gap_to(point) <= reach * reach }
+  claim result
+    == (from.body().squared_gap_to(point) <= reach * reach
+      and not @blocks_hand(from.center(), point))
 
   from.body().is_within(reach, point) and not @blocks_hand(from.center(), point)
 }
 
 // Her hand goes straight from her middle, or else around the post of the door that she's in.
-fn Room.blocks_hand(self, middle: Point, point: Point) -> Bool {
+pub fn Room.blocks_hand(self, middle: Point, point: Point) -> Bool {
+  claim if @fixtures.is_empty() { not result }
+
   for door in @doors() {
     post = @post_in_the_way(door, middle, point) else continue
 
