@@ -96,6 +96,21 @@ test "q asks before it throws a rehearsal away" {
   expect window.session.has_quit()
 }
 
+const restart_question = "Start again, and lose this rehearsal?"
+
+test "Enter asks before it throws a rehearsal away" {
+  var window = Window {}
+  expect window.press("\rr\r").contains("Carrying  0 tiles")
+
+  form = window.press("fr")
+  asked = window.press("\r")
+  expect asked.contains(restart_question)
+  expect window.press("\r") == asked
+  expect window.press(each("n", escape)) == form
+  expect window.press(escape).contains("Carrying  8 tiles")
+  expect window.press("r\ry").contains(each("Time      0:00:00", "Carrying  0 tiles"))
+}
+
 test "no keys crash any screen, at any size" (choices: [u8; 40], columns: u8, rows: u8) {
   var window = Window { session: ui.Session.new((columns / 2, rows / 4)) }
   _ = window.press("\rf{up.repeat(6)}")
