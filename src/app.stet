@@ -37,6 +37,9 @@ pub fn App.set_field(edit self, field: Field, text: Str) {
 
 // Replaces any rehearsal that's under way. It does nothing if the form has a mistake.
 pub fn App.start(edit self) {
+  // Enter alone never loses an unfinished rehearsal.
+  claim if (old self).has_unfinished_work() { identical(@play, old @play) }
+
   // The rehearsal runs on the times that she typed.
   claim if old @reading is :job(_) {
     @play is some(play) and (old @form).has_times_of(play.journal.rehearsal.job.setup)

@@ -111,6 +111,47 @@ test "Enter asks before it throws a rehearsal away" {
   expect window.press("r\ry").contains(each("Time      0:00:00", "Carrying  0 tiles"))
 }
 
+// The keys that lead from one screen to another, and a few that work or type.
+const roaming_keys: List<Text> = [
+  "r",
+  "\r",
+  "q",
+  "y",
+  "n",
+  escape,
+  "r\r",
+  "?",
+  "\t",
+  "z",
+  "u",
+  "0",
+  "\x7f",
+]
+
+test "she never loses an unfinished rehearsal without saying yes" (choices: [u8; 30]) {
+  var window = Window {}
+  var screen = window.press("\rz")
+  for choice in choices {
+    key = roaming_keys[choice % roaming_keys.size]
+    done = copy window.app.play?.journal.entries else []
+    says_yes = key == "y" and screen.contains("and lose this rehearsal?")
+    screen = window.press(key)
+    kept = if window.session.has_quit() {
+      []
+    } else {
+      copy window.app.play?.journal.entries else []
+    }
+
+    if says_yes {
+      expect kept.is_empty()
+    } else {
+      expect kept.starts_with(done[..if key == "u" { max(done.size - 1, 0) } else { done.size }])
+    }
+
+    if window.session.has_quit() { break }
+  }
+}
+
 test "no keys crash any screen, at any size" (choices: [u8; 40], columns: u8, rows: u8) {
   var window = Window { session: ui.Session.new((columns / 2, rows / 4)) }
   _ = window.press("\rf{up.repeat(6)}")
