@@ -4,8 +4,6 @@
 - **Is there a wall between two doorways in the same wall?** She can't walk from one to the other
   outside the room, so it's taken that there is. She leans around her own door's post, and never
   reaches in by the other door.
-- **Should starting again ask first?** Enter on the form drops an unfinished rehearsal at once, with
-  no undo, though `q` asks.
 
 ## Rules that must always hold
 1. Whole and cut tiles cover my floor exactly, with no gap and no overlap.
@@ -16,7 +14,8 @@
 6. I get a plan only when the floor is finished and I'm outside. It numbers each piece once, in the
    order that I laid them, and lists every cut.
 7. I never tile floor that walls and fixtures seal off from every doorway.
-8. The bathroom opens again just when the plan says, and no sooner.
+8. I never lose an unfinished rehearsal to Enter or q without saying yes.
+9. The bathroom opens again just when the plan says, and no sooner.
 
 ## Other rules
 - The room is a rectangle, less any rectangular fixtures. Tiles stop at the wall line in a doorway.
@@ -53,6 +52,8 @@
 - Undo takes back one action, or a whole run of strides.
 - The form refuses a job that can't be finished, such as one with floor that she could never reach.
   It needn't say that a job can only be finished by ignoring a warning.
+- `q`, and Enter on a form with no mistake, ask first if she has done anything and has no plan yet.
+  Only `y` goes ahead, and `n` or Esc goes back. Until then, no key changes the form or the rehearsal.
 - On quitting, the plan is that of the latest finished rehearsal. If there's none, `--save` leaves
   its file alone. Nothing else is kept between runs.
 - A piece that's thinner than one character may not show on the map, except while she aims at it.

@@ -4,8 +4,8 @@ import ./form { Field, Form, Reading }
 import ./play { Play }
 import ./rehearsal { Rehearsal }
 
-// The last two are dialogs over the rehearsal.
-pub type Screen = setup | rehearsal | help | quitting
+// `restarting` is a dialog over the form, and the last two are dialogs over the rehearsal.
+pub type Screen = setup | restarting | rehearsal | help | quitting
 
 pub type App {
   pub readonly form: Form,
@@ -35,11 +35,21 @@ pub fn App.set_field(edit self, field: Field, text: Str) {
   @update_preview()
 }
 
-// Replaces any rehearsal that's under way. It does nothing if the form has a mistake.
+// Starts a rehearsal, or asks first if that would lose one. It does nothing if the form has a
+// mistake.
 pub fn App.start(edit self) {
   // Enter alone never loses an unfinished rehearsal.
   claim if (old self).has_unfinished_work() { identical(@play, old @play) }
+  claim if old @reading is :job(_) and not (old self).has_unfinished_work() {
+    @play is some(play) and (old @form).has_times_of(play.journal.rehearsal.job.setup)
+  }
 
+  if @reading is not :job(_) { return }
+  if @has_unfinished_work() { @screen = :restarting } else { @start_without_asking() }
+}
+
+// Replaces any rehearsal that's under way.
+pub fn App.start_without_asking(edit self) {
   // The rehearsal runs on the times that she typed.
   claim if old @reading is :job(_) {
     @play is some(play) and (old @form).has_times_of(play.journal.rehearsal.job.setup)

@@ -9,7 +9,7 @@ import ./setup_view
 // This runs several times for each key, so the state may only change in response to an event.
 pub fn show(edit app: App) {
   ui.label("Tiling Toward the Door", style: Style { bold: true })
-  if edit app.play is some(play) and app.screen is not :setup {
+  if edit app.play is some(play) and app.screen is not :setup | :restarting {
     match play.plan {
       some(plan) => plan_view.show(edit play, plan)
       none => play_view.show(edit play, app.zoom)
@@ -20,6 +20,7 @@ pub fn show(edit app: App) {
     setup_view.show(edit app)
   }
 
+  if app.screen is :restarting { restart_dialog(edit app) }
   if app.screen is :help { help_dialog(edit app) }
   if app.screen is :quitting { quit_dialog(edit app) }
 }
@@ -46,6 +47,14 @@ fn help_dialog(edit app: App) {
       app.screen = :rehearsal
     }
 
+    ui.key_help()
+  })
+}
+
+fn restart_dialog(edit app: App) {
+  ui.dialog("restart", "Start again, and lose this rehearsal?", () => {
+    if ui.is_pressed(:char('n'), help: "go back") or ui.is_pressed(:escape) { app.screen = :setup }
+    if ui.is_pressed(:char('y'), help: "start again") { app.start_without_asking() }
     ui.key_help()
   })
 }

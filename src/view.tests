@@ -78,7 +78,7 @@ test "she can look at the form and come back, or start again" {
   var window = Window {}
   expect window.press("\rzr").contains("Enter start again")
   expect window.press(escape).contains("0:05:00")
-  expect window.press("r\r").contains("0:00:00")
+  expect window.press("r\ry").contains("0:00:00")
 }
 
 test "the help takes every key until it's closed" {
@@ -109,6 +109,46 @@ test "Enter asks before it throws a rehearsal away" {
   expect window.press(each("n", escape)) == form
   expect window.press(escape).contains("Carrying  8 tiles")
   expect window.press("r\ry").contains(each("Time      0:00:00", "Carrying  0 tiles"))
+}
+
+test "Enter doesn't ask while the form has a mistake" {
+  screen = screen_after("\rfrx\r")
+  expect screen.contains("Room: out of range") and not screen.contains(restart_question)
+}
+
+test "until she answers, no key changes her typing or her rehearsal" {
+  var window = Window {}
+  form = window.press("\rfr{down.repeat(8)}{clear_line}70{left}")
+  expect form.contains("Reach: out of range")
+  asked = window.press("5\r")
+  before = copy window.app
+
+  // A bare Esc, and Ctrl-C, which ends the program, aren't among these. The last is a paste.
+  var keys: List<Text> = [
+    up,
+    down,
+    right,
+    left,
+    "\r",
+    "\t",
+    "\x7f",
+    clear_line,
+    "\x1b[3~",
+    "\x1b[200~y\x1b[201~",
+  ]
+  for code in 32..127 { keys.push("{Char(u8(code))}") }
+
+  for key in keys {
+    if key != "y" and key != "n" { expect window.press(key) == asked }
+  }
+
+  expect asked.contains(restart_question) and window.app == before
+
+  // She's back in the same field, at the same place in it.
+  _ = window.press(each("n", escape))
+  expect window.app.play == before.play and window.app.form == before.form
+  _ = window.press("\x7f8\ry")
+  expect window.app.play?.journal.rehearsal.job.setup.tiler.reach == 780
 }
 
 // The keys that lead from one screen to another, and a few that work or type.
