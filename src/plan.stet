@@ -1,6 +1,6 @@
 // Turns a successful rehearsal into a page to work from: a numbered laying order, and the cuts.
 import extra/tui { Frame }
-import ./access { Warning }
+import ./bathroom { Closure }
 import ./cuts
 import ./floor_map { Marks }
 import ./job { Job }
@@ -75,6 +75,7 @@ fn numbered_map(rehearsal: Rehearsal, numbers: Map<Size, Int>) -> Text {
 
 // The tiles in order, and between them whatever else that order depends on.
 fn steps(job: Job, entries: [Entry], numbers: Map<Size, Int>) -> Text {
+  closures = bathroom.closures_in(job, entries)
   var page = step_line("No.", "Laid at", "Row", "Far left corner", "Kneel at", "Piece")
 
   // Only adhesive or a tile can cut anything off. Adhesive is mentioned if it does, and then so is
@@ -84,14 +85,14 @@ fn steps(job: Job, entries: [Entry], numbers: Map<Size, Int>) -> Text {
     match entry.action {
       :spread(index) => if not entry.ignored.is_empty() {
         mentioned.add(index)
-        page.add(loss_note("Spreading for no. {numbers[index]}", entry.ignored))
+        page.add(loss_notes("Spreading for no. {numbers[index]}", entry, job, closures))
       }
       :scrape(index) => if mentioned.swap_remove(index) {
         page.add(note("Scrape up the adhesive for no. {numbers[index]}."))
       }
       :lay(index) => {
         if not entry.ignored.is_empty() {
-          page.add(loss_note("Laying no. {numbers[index]}", entry.ignored))
+          page.add(loss_notes("Laying no. {numbers[index]}", entry, job, closures))
         }
 
         piece = job.pieces[index]
@@ -126,8 +127,11 @@ fn step_line(number: Str, time: Str, row: Str, corner: Str, kneeling: Str, piece
 
 fn note(text: Str) -> Text { "{" ".repeat(7)}{text}\n" }
 
-fn loss_note(cause: Str, losses: [Warning]) -> Text {
-  note("{cause} cuts off {wording.losses(losses)}.")
+fn loss_notes(cause: Str, entry: Entry, job: Job, closures: [Closure]) -> Text {
+  losses = note("{cause} cuts off {wording.losses(entry.ignored)}.")
+  if not entry.ignored.has(:bathroom) { return losses }
+  opens = bathroom.opens_after(job, closures, entry.ended)
+  losses + note("The bathroom opens again at {wording.clock(opens)}.")
 }
 
 fn place(job: Job, spot: Spot) -> Text {

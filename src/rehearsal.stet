@@ -129,7 +129,7 @@ pub fn Rehearsal.open_spots(self) -> Set<Spot> {
   open
 }
 
-fn remove_spots_on(edit spots: Set<Spot>, piece: Piece) {
+pub fn remove_spots_on(edit spots: Set<Spot>, piece: Piece) {
   claim every spot: Spot {
     spots.has(spot) == ((old spots).has(spot) and not lies_on(spot, piece))
   }

@@ -393,3 +393,46 @@ test "with the longest reach, she tiles a whole room from the exit" {
   ]
   expect page.contains("You're out after 39m 30s.")
 }
+
+// The laying order, after these keys tile a passage of three tiles that leads to the bathroom.
+fn order_in_passage(keys: Str) -> List<Text> {
+  var window = plain_form([
+    (:room, "800 x 1200"),
+    (:door, "800 at 0"),
+    (:bathroom, "800 at 0 far"),
+    (:tile, "800 x 400"),
+    (:setting_time, "10m"),
+    (:reach, "1000"),
+  ])
+  _ = window.press("\r{keys}")
+  page = window.app.latest_plan() else panic("there's no plan")
+  (_, some(listed)) = page.cut_text("adhesive.\n") else panic("there's no laying order")
+  listed.cut_text("\n\n").0.lines().map(line => copy line)
+}
+
+test "the plan says when the bathroom opens again, though later tiles keep it shut" {
+  expect order_in_passage("f y z    ") == [
+    "       Spreading for no. 1 cuts off the bathroom.",
+    "       The bathroom opens again at 0:24:30.",
+    "   1   0:04:30    1  0, 0             the exit      whole tile",
+    "       Wait until 0:09:30.",
+    "   2   0:12:00    2  0, 400           the exit      whole tile",
+    "   3   0:14:30    3  0, 800           the exit      whole tile",
+  ]
+}
+
+test "the bathroom opens again as she ends a scrape, while she waits and after she's out" {
+  expect order_in_passage("f yx y zzz y   ") == [
+    "       Spreading for no. 1 cuts off the bathroom.",
+    "       The bathroom opens again at 0:04:30.",
+    "       Scrape up the adhesive for no. 1.",
+    "       Spreading for no. 1 cuts off the bathroom.",
+    "       The bathroom opens again at 0:17:00.",
+    "   1   0:07:00    1  0, 0             the exit      whole tile",
+    "       Wait until 0:22:00.",
+    "       Spreading for no. 2 cuts off the bathroom.",
+    "       The bathroom opens again at 0:37:00.",
+    "   2   0:24:30    2  0, 400           the exit      whole tile",
+    "   3   0:27:00    3  0, 800           the exit      whole tile",
+  ]
+}
