@@ -1,6 +1,7 @@
 import random
 import ./cuts { Shape }
 import ./geometry { Point, Rect }
+import ./job { Tiler }
 import ./layout { Offset }
 import ./rehearsal { Action }
 import ./room { Door, Room, Wall }
@@ -420,4 +421,91 @@ test "the plan ties each loss to what caused it, and says what became of that ad
 
     expect fates[0] == fates[1]
   }
+}
+
+// The pieces that can't be stepped on at some second of an action, from its first to its last.
+fn closed_during(before: Rehearsal, after: Rehearsal, second: Int) -> List<Int> {
+  List.filled_by(after.covers.size, index => index).filter(index => match after.covers[index] {
+    :bare => before.covers[index] is :adhesive(_) and second < after.now
+    :adhesive(_) => true
+    :tile(laid) => second < laid + after.job.setup.adhesive.setting_time
+  })
+}
+
+// Replays her actions and then waits, and looks at the floor every second after each warning.
+fn bathroom_openings(journal: Journal, door: Door) -> List<Int> {
+  job = journal.rehearsal.job
+  room = job.setup.room
+  var state = Rehearsal.new(job), openings = List<Int>(), warnings = 0
+  var ways = Map<List<Int>, Bool>()
+  steps = journal.entries.map(entry => (entry.action, entry.ignored.has(:bathroom)))
+  for (action, is_warned) in steps + List.filled(3, (Action.wait, false)) {
+    next = state.after(action)
+    for second in state.now + 1..=next.now {
+      if openings.size == warnings { break }
+      closed = closed_during(state, next, second)
+      has_way = ways.get_or_insert_by(closed, () => {
+        open = job.spots.filter(spot => not closed.any(index => job.pieces[index].is_under(spot)))
+        walking.distances(open, room.outside()).has(room.beyond(door))
+      })
+
+      if has_way { openings.grow_to(warnings, second) }
+    }
+
+    if is_warned { warnings += 1 }
+    state = next
+  }
+
+  expect openings.size == warnings
+  openings
+}
+
+// There are two ways around her, and each door is two tiles wide. Most times are a multiple of 30
+// seconds, so a tile often sets just as an action starts or ends, or a second to either side.
+test "the bathroom opens again just when the plan says, and no sooner" (
+  setting: (Small, Small),
+  spreading: Small,
+  wall: Small,
+  moves: [(Small, Small); 24],
+) {
+  door = Door { wall: [Wall.far, :right, :left][wall % 3], start: 0, width: 1000 }
+  var setup = plain_setup(1500, 1500)
+  setup.room.exit.width = 1000
+  setup.room.bathroom = door
+  setup.adhesive.open_time = 86_400
+  setup.adhesive.setting_time =
+    [120, 30, 60, 90, 210, 330, 600][setting.0] + [0, 1, -1][setting.1 % 3]
+  setup.tiler = Tiler { ..setup.tiler, load: 40, spreading: 30 + spreading * 30, laying: 30 }
+  var journal = Journal.new(Job.new(setup))
+  journal.does([:fetch])
+  journal.walk_to(Spot { column: 5, row: 5 })
+  for (choice, how) in moves {
+    index = [0, 1, 2, 3, 5, 6, 7][choice]
+    journal.does(match journal.rehearsal.covers[index] {
+      :bare => if how < 3 { [:spread(index), :lay(index)] } else { [:spread(index)] }
+      :adhesive(_) => [if how < 3 { :lay(index) } else { :scrape(index) }]
+      :tile(_) => if how == 6 { [:wait] } else { [] }
+    })
+  }
+
+  for index, cover in copy journal.rehearsal.covers {
+    if cover is :adhesive(_) { journal.does([:lay(index)]) }
+  }
+
+  journal.does([:wait, :wait, :wait])
+  for index, cover in copy journal.rehearsal.covers {
+    if cover is :bare { journal.tile_patiently(index) }
+  }
+
+  if not journal.rehearsal.is_outside() { journal.does([:leave]) }
+  page = write(journal) else panic("there's no plan")
+  lines = page.lines()
+  var below_losses = List<Text>()
+  for at, line in lines {
+    if line.ends_with("the bathroom.") { below_losses.push(lines[at + 1].trim()) }
+  }
+
+  expect page.count("opens again") == below_losses.size
+  expect below_losses == bathroom_openings(journal, door)
+    .map(second => "The bathroom opens again at {wording.clock(second)}.")
 }
