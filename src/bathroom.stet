@@ -1,8 +1,9 @@
 // When there's a way from the door to the bathroom, looking back over a finished rehearsal.
 import ./job { Job }
 import ./journal { Entry }
-import ./rehearsal { remove_spots_on }
-import ./walking
+import ./rehearsal { lies_on, remove_spots_on }
+import ./room { Door }
+import ./walking { Spot, is_connected }
 
 // Nobody can step on this piece after the second `from`, and before the second `until`.
 pub data Closure { index: Size, from: Int, until: Int }
@@ -23,30 +24,66 @@ pub fn closures_in(job: Job, entries: [Entry]) -> List<Closure> {
   closures
 }
 
-// The first second after this one at which there's a way to the bathroom.
+spec fn Closure.covers(self, job: Job, spot: Spot) -> Bool {
+  @index < job.pieces.size and lies_on(spot, job.pieces[@index])
+}
+
+// The spots where someone could step at this second.
+spec fn open_at(job: Job, closures: [Closure], second: Int) -> Set<Spot> {
+  job.spots.filter(spot => not any closure in closures {
+    closure.from < second < closure.until and closure.covers(job, spot)
+  })
+}
+
+// The first second after this one at which there's a way from the exit to a door.
 //
 // Each try searches the whole floor, so it rules out a span of seconds at once, by the closures
 // that last all through it. The span doubles while those shut the way, and halves while they don't.
-pub fn opens_after(job: Job, closures: [Closure], after: Int) -> Int {
+pub fn opens_after(job: Job, door: Door, closures: [Closure], after: Int) -> Int {
+  spec outside = job.setup.room.outside()
+  spec beyond = job.setup.room.beyond(door)
+  claim result > after and is_connected(open_at(job, closures, result), outside, beyond)
+  claim every second in after + 1..result {
+    not is_connected(open_at(job, closures, second), outside, beyond)
+  }
+
+  room = job.setup.room
   var time = after + 1, span = 1
   loop {
+    invariant time > after and span >= 1
+    invariant every second in after + 1..time {
+      not is_connected(open_at(job, closures, second), outside, beyond)
+    }
+
     lasting = closures.filter(closure => closure.from < time and time + span <= closure.until)
-    if not has_way_past(job, lasting) {
-      time = lasting.map(closure => closure.until).min()
+    open = spots_clear_of(job, lasting)
+    if not walking.distances(open, room.outside()).has(room.beyond(door)) {
+      first_end = lasting.map(closure => closure.until).min()
         else panic("a job is refused if its bare floor has no way to the bathroom")
+      prove every second in time..first_end {
+        not is_connected(open_at(job, closures, second), outside, beyond)
+      } by {
+        walking.more_floor_keeps_way(open_at(job, closures, second), open, outside, beyond)
+      }
+
+      time = first_end
       span *= 2
     } else if span > 1 {
       span /= 2
     } else {
+      proof walking.more_floor_keeps_way(open, open_at(job, closures, time), outside, beyond)
       return time
     }
   }
 }
 
-fn has_way_past(job: Job, closures: [Closure]) -> Bool {
-  room = job.setup.room
-  door = room.bathroom else return true
+fn spots_clear_of(job: Job, closures: [Closure]) -> Set<Spot> {
+  claim every spot: Spot {
+    result.has(spot)
+      == (job.spots.has(spot) and not any closure in closures { closure.covers(job, spot) })
+  }
+
   var open = copy job.spots
   for closure in closures { remove_spots_on(edit open, job.pieces[closure.index]) }
-  walking.distances(open, room.outside()).has(room.beyond(door))
+  open
 }

@@ -130,7 +130,8 @@ fn note(text: Str) -> Text { "{" ".repeat(7)}{text}\n" }
 fn loss_notes(cause: Str, entry: Entry, job: Job, closures: [Closure]) -> Text {
   losses = note("{cause} cuts off {wording.losses(entry.ignored)}.")
   if not entry.ignored.has(:bathroom) { return losses }
-  opens = bathroom.opens_after(job, closures, entry.ended)
+  door = job.setup.room.bathroom else panic("only a room with a bathroom can lose it")
+  opens = bathroom.opens_after(job, door, closures, entry.ended)
   losses + note("The bathroom opens again at {wording.clock(opens)}.")
 }
 

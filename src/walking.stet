@@ -160,3 +160,35 @@ proof fn no_walk_leaves(
     }
   }
 }
+
+// Opening more of the floor never takes a way away.
+pub proof fn more_floor_keeps_way(open: Set<Spot>, more: Set<Spot>, from: Spot, to: Spot) {
+  require every spot in open { more.has(spot) }
+  claim if is_connected(open, from, to) { is_connected(more, from, to) }
+
+  prove every strides: Int {
+    if can_walk(open, from, to, strides) { can_walk(more, from, to, strides) }
+  } by {
+    more_floor_keeps_walk(open, more, from, to, strides)
+  }
+}
+
+proof fn more_floor_keeps_walk(
+  open: Set<Spot>,
+  more: Set<Spot>,
+  from: Spot,
+  to: Spot,
+  strides: Int,
+) {
+  require every spot in open { more.has(spot) }
+  claim if can_walk(open, from, to, strides) { can_walk(more, from, to, strides) }
+  decreases strides
+
+  if strides > 0 {
+    prove every before: Spot {
+      if can_walk(open, from, before, strides - 1) { can_walk(more, from, before, strides - 1) }
+    } by {
+      more_floor_keeps_walk(open, more, from, before, strides - 1)
+    }
+  }
+}
