@@ -56,6 +56,9 @@ fn start_the_largest_room() {
     ),
     ("\rf\x1b[A\x1b[A  ", "Laid      1 of 159892"),
     ("uvq", "Quit, and lose"),
+    ("nr\r", "Start again, and lose"),
+    ("y", "Laid      0 of 159892"),
+    ("fq", "Quit, and lose"),
     ("y", ""),
   ])
 }
