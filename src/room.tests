@@ -46,6 +46,17 @@ test "she can reach past a fixture, but not through it" {
   expect room.can_reach(Spot { column: 0, row: 4 }, Point { x: 700, y: 300 }, 600)
 }
 
+test "she leans around her own door's post, and doesn't reach in by the door beside it" {
+  var room = room_with([])
+  room.bathroom = Door { wall: :near, start: 900, width: 500 }
+  (spot, point) = (Spot { column: 4, row: 16 }, Point { x: 1300, y: 1400 })
+  expect room.can_reach(spot, point, 600)
+
+  // The straight line would miss this, and go in by the bathroom's door.
+  room.fixtures = [Rect.sized(850, 1300, 50, 200)]
+  expect not room.can_reach(spot, point, 600)
+}
+
 type Small = Int where 0 <= it <= 3
 
 // Everything is on a coarse grid, so that many lines run along an edge or through a corner.
