@@ -1,9 +1,9 @@
 # Notes
 
 ## Open questions about the spec
-- **Is there a wall between two doorways in the same wall?** She can't walk from one to the other
-  outside the room, so it's taken that there is. She leans around her own door's post, and never
-  reaches in by the other door.
+- **What's the first tile in a room that's narrower or shallower than it?** The wall cuts it short,
+  but the form and the plan still give its size before that cut. That's the size that places the
+  later rows' joints, and typing it gives the same floor again.
 
 ## Rules that must always hold
 1. Whole and cut tiles cover my floor exactly, with no gap and no overlap.
@@ -16,13 +16,32 @@
 7. I never tile floor that walls and fixtures seal off from every doorway.
 8. I never lose an unfinished rehearsal to Enter or q without saying yes.
 9. The bathroom opens again just when the plan says, and no sooner.
+10. No first tile that I could type gives a wider narrowest cut than `best` does.
+11. Whatever the first tile, the pieces cover my floor exactly, and meet where SETTING OUT says.
 
 ## Other rules
 - The room is a rectangle, less any rectangular fixtures. Tiles stop at the wall line in a doorway.
 - A tile's size includes one joint, and so does each size in the list of cut pieces.
 - The bathroom is an optional second door, with a warning of its own.
-- Rows run parallel to the door's wall. The first starts with a whole tile in the far left corner,
-  and each one after it is shifted right by the offset. An offcut is never used for another piece.
+- Rows run parallel to the door's wall. Row 1 starts with the first tile in the far left corner, as
+  if there were no fixtures, and is as deep as that tile. Each row after it is shifted right by the
+  offset. An offcut is never used for another piece.
+- The first tile is `whole`, `best`, or a size with each side from 1 mm up to the tile's.
+- A strip is a straight run across a piece, from edge to edge, parallel to a wall. The narrowest cut
+  is the shortest strip on any cut piece, so a notched piece's thin leg counts.
+- `best` takes the shortest left-to-right strip and the shortest far-to-near one, on any piece. It
+  leaves out strips with a wall or a fixture at both ends, and takes the tile's side if none is left.
+  It makes the shorter of the two as long as it can, and then the longer. Among ties it takes the
+  deepest first tile, and then the widest. It adds about a second to a key at most, even in the
+  largest room with ten fixtures.
+- The form gives the first tile, and names the narrowest piece, or else a piece that's out of reach.
+  A piece is named by the far left corner of the rectangle around it, even if that's notched away.
+  Among several, it's the one whose corner is nearest the far wall, and then the leftmost.
+- The form's picture marks that piece, however thin, and shows a job with floor out of reach too.
+  After any other mistake the last picture stays up, with no mark. All of the form fits at 80 x 24.
+- SETTING OUT has a line for each row that has a piece, and a row that's hidden keeps its number. A
+  row's near edge is its chalk line, or the near wall, even where a fixture stands on it. Its first
+  joint is the leftmost place where two of its pieces share an edge, and a corner isn't enough.
 - She takes up 400 x 400 mm. A gap of 500 mm always lets her through, and one of 400 mm or more does
   if it lines up with her 100 mm strides. She can kneel in either doorway.
 - Reach is measured in a straight line from the edge of her body to the middle of a piece, or of its
@@ -32,6 +51,7 @@
 - If that line would go through a wall, at either door, she leans around the door's post on that
   side. It's then the line from the post that fixtures mustn't block. Her hand can't pass between a
   wall and a fixture that touches it, even at the post.
+- There's a wall between two doorways in one wall, so she never reaches in by the other door.
 - A stride takes a second, and scraping takes 90. The other times are on the form. A piece is cut
   while its adhesive is drying, and a tile's setting time starts once it's down.
 - The supplies never run out and don't block her way, but she can't spread under them.
