@@ -1,6 +1,6 @@
 // Everything that she has entered, checked to be a job that can be finished.
 import ./geometry { Point, Rect }
-import ./layout { Pattern, Piece, fits_one_tile, is_floor, tiles_on }
+import ./layout { NarrowestCut, Pattern, Piece, fits_one_tile, is_floor, tiles_on }
 import ./room { Door, Room }
 import ./walking { Spot }
 
@@ -47,6 +47,7 @@ pub table Flaw         | message: Str {
 pub type Job {
   pub readonly setup: Setup,
   pub readonly pieces: List<Piece>,
+  pub readonly narrowest_cut: NarrowestCut?,
   pub readonly spots: Set<Spot>,
 }
   // Whole and cut tiles cover the floor exactly, with no overlap.
@@ -63,7 +64,8 @@ pub fn Job.new(setup: Setup) -> Job {
 
   check_measurements(setup.room)
   pieces = layout.lay_out(setup.room.area(), setup.room.fixtures, setup.pattern)
-  job = Job { setup, pieces, spots: setup.room.spots() }
+  narrowest_cut = layout.narrowest_cut(pieces, setup.pattern)
+  job = Job { setup, pieces, narrowest_cut, spots: setup.room.spots() }
   job.check_work()
   job
 }

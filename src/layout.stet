@@ -1,5 +1,6 @@
 // Divides a floor into whole and cut tiles.
 import ./geometry { Point, Rect, bounds_of, layers }
+import ./strips
 import ./walking { Spot }
 
 pub type TileSide = Int where 50 <= it <= 3000
@@ -166,6 +167,11 @@ pub fn Piece.is_notched(self) -> Bool {
   not @notches().is_empty()
 }
 
+// How thin the piece is at its thinnest, which may be on one leg if it's notched.
+pub fn Piece.shortest_strip(self) -> Int {
+  strips.shortest(@bounds, @notches()) else panic("a piece covers some floor")
+}
+
 // Whether an uncut tile would cover just the floor that this piece does.
 pub spec fn needs_no_cut(piece: Piece, pattern: Pattern) -> Bool {
   piece.bounds.right - piece.bounds.left == pattern.tile_width
@@ -179,4 +185,18 @@ pub fn Piece.is_whole(self, pattern: Pattern) -> Bool {
   @bounds.width() == pattern.tile_width
     and @bounds.depth() == pattern.tile_depth
     and not @is_notched()
+}
+
+// A position in the list of pieces, and the length of that piece's shortest strip.
+pub data NarrowestCut { index: Size, length: Int }
+
+// Among several, it's the one whose corner is nearest the far wall, and then the leftmost.
+pub fn narrowest_cut(pieces: [Piece], pattern: Pattern) -> NarrowestCut? {
+  var cuts = List<NarrowestCut>()
+  for index, piece in pieces {
+    if piece.is_whole(pattern) { continue }
+    cuts.push(NarrowestCut { index, length: piece.shortest_strip() })
+  }
+
+  cuts.min_by(cut => (cut.length, pieces[cut.index].bounds.top, pieces[cut.index].bounds.left))
 }

@@ -125,3 +125,63 @@ test "the joints are where the pattern puts them, and nowhere else" (
     }
   }
 }
+
+test "a notched piece is as narrow as its thinnest leg, however it's divided into parts" {
+  (fixtures, expected): (List<Rect>, Int) = each(
+    ([Rect.sized(0, 0, 380, 200)], 20),
+    ([Rect.sized(0, 0, 200, 270)], 30),
+    ([Rect.sized(100, 100, 150, 110)], 90),
+    ([Rect.sized(0, 0, 100, 100), Rect.sized(300, 0, 100, 101)], 199),
+    ([Rect.sized(300, 0, 100, 10), Rect.sized(300, 10, 100, 290)], 300),
+  )
+  [piece] = lay_out(Rect.sized(0, 0, 400, 300), fixtures, pattern_of(400, 300, 0, 1))
+    else panic("expected one piece")
+  expect piece.shortest_strip() == expected
+}
+
+test "of two cuts that are as narrow, the one nearer the far wall comes before the leftmost" {
+  pattern = pattern_of(300, 300, 0, 1)
+  pieces = lay_out(Rect.sized(0, 0, 620, 300), [Rect.sized(0, 0, 300, 280)], pattern)
+  expect pieces.map(piece => piece.shortest_strip()) == [20, 300, 20]
+  expect narrowest_cut(pieces, pattern) == NarrowestCut { index: 2, length: 20 }
+  expect narrowest_cut(pieces[1..2], pattern) is none
+}
+
+// Walks across the piece from each square of 10 mm that's on its left or far edge.
+fn shortest_walk(piece: Piece) -> Int {
+  var lengths = List<Int>()
+  for x in piece.bounds.left..piece.bounds.right by 10 {
+    for y in piece.bounds.top..piece.bounds.bottom by 10 {
+      for (right, down) in [(1, 0), (0, 1)] {
+        if piece.covers(x - right, y - down) { continue }
+        var length = 0
+        while piece.covers(x + right * length, y + down * length) { length += 10 }
+        if length > 0 { lengths.push(length) }
+      }
+    }
+  }
+
+  lengths.min() else panic("a piece covers some floor")
+}
+
+fn Piece.covers(self, x: Int, y: Int) -> Bool { @parts.any(part => part.has(Point { x, y })) }
+
+test "the narrowest cut is the shortest walk across any cut piece" (
+  room: (Small, Small),
+  tile: (Small, Small),
+  shift: Small,
+  blocks: [(Small, Small, Small, Small); 4],
+) {
+  area = Rect.sized(0, 0, 100 + room.0 * 20, 100 + room.1 * 20)
+  fixtures =
+    blocks.map(((x, y, width, depth)) => Rect.sized(x * 20, y * 20, width * 10, depth * 10))
+  pattern = pattern_of(60 + tile.0 / 4 * 60, 40 + tile.1 * 10, shift % 6, 6)
+  pieces = lay_out(area, fixtures, pattern)
+  for piece in pieces { expect piece.shortest_strip() == shortest_walk(piece) }
+
+  tile_area = pattern.tile_width * pattern.tile_depth
+  cuts = pieces.filter(piece => piece.parts.sum(part => part.area()) < tile_area)
+  expect narrowest_cut(pieces, pattern)
+      .map(cut => (cut.length, pieces[cut.index].bounds.top, pieces[cut.index].bounds.left))
+    == cuts.map(piece => (shortest_walk(piece), piece.bounds.top, piece.bounds.left)).min()
+}

@@ -65,9 +65,8 @@ fn verdict(reading: Reading) {
 }
 
 fn tile_counts(job: Job) -> Text {
-  cut = job.pieces.filter(piece => not piece.is_whole(job.setup.pattern))
-  counts = "{job.pieces.size - cut.size} whole and {cut.size} cut."
-  narrowest =
-    cut.map(piece => min(piece.bounds.width(), piece.bounds.depth())).min() else return counts
-  "{counts} The narrowest cut piece is {narrowest} mm."
+  cut = job.pieces.count(piece => not piece.is_whole(job.setup.pattern))
+  counts = "{job.pieces.size - cut} whole and {cut} cut."
+  narrowest = job.narrowest_cut else return counts
+  "{counts} The narrowest cut piece is {narrowest.length} mm."
 }

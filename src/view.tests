@@ -436,3 +436,13 @@ test "the bathroom opens again as she ends a scrape, while she waits and after s
     "   3   0:27:00    3  0, 800           the exit      whole tile",
   ]
 }
+
+// A cupboard in the far left corner leaves an L of one tile, with legs of 20 mm.
+fn around_a_cupboard() -> Window {
+  plain_form([(:room, "1200 x 1500"), (:door, "800 at 200"), (:fixtures, "380 x 280 at 0, 0")])
+}
+
+test "the narrowest cut counts a notched piece's thin leg" {
+  var window = around_a_cupboard()
+  expect window.press("").contains("14 whole and 1 cut. The narrowest cut piece is 20 mm.")
+}
