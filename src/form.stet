@@ -12,6 +12,7 @@ pub table Field | label: Str      | sample: Str         | hint: Str {
   fixtures      | "Fixtures"      | "600 x 450 at 0, 0" | "What you won't tile, such as a bath or the corner of an L: width x depth at distance from the left wall, from the far wall. Put ; between them."
   tile          | "Tile"          | "400 x 300"         | "Width x depth in mm, with one joint included. Each is 50 to 3000."
   offset        | "Row offset"    | "1/2"               | "How far each row shifts: 0, 1/3, 25% or a number of mm, less than one tile."
+  first_tile    | "First tile"    | "whole"             | "The piece in the far left corner: whole, or a width x depth in mm up to the tile's, such as 250 x 180."
   setting_time  | "Setting time"  | "24h"               | "How long until a tile can be walked on, such as 24h or 2h 30m, up to 30d."
   open_time     | "Open time"     | "20m"               | "How long adhesive stays wet enough to take a tile, such as 20m."
   reach         | "Reach"         | "600"               | "How far you can lean out to the middle of a tile, from 100 to 1500 mm."
@@ -85,11 +86,8 @@ fn Form.room(self) -> Room {
 
 fn Form.pattern(self) -> Pattern {
   (tile_width, tile_depth) = @parse(:tile, parse_tile_size)
-  Pattern {
-    tile_width,
-    tile_depth,
-    offset: @parse(:offset, text => parse_offset(text, tile_width)),
-  }
+  offset = @parse(:offset, text => parse_offset(text, tile_width))
+  @parse(:first_tile, text => parse_first_tile(text, Pattern { tile_width, tile_depth, offset }))
 }
 
 fn Form.parse<T: Owned>(self, field: Field, parser: fn(Str) -> T?) -> T {
@@ -153,6 +151,12 @@ fn parse_offset(text: Str, tile_width: TileSide) -> Offset? {
   }
 
   if 0 <= numerator < denominator <= 3000 { Offset { numerator, denominator } } else { none }
+}
+
+fn parse_first_tile(text: Str, whole: Pattern) -> Pattern? {
+  if text == "whole" { return whole }
+  (width, depth) = try parse_pair(text, "x")
+  whole.starting_with(width, depth)
 }
 
 // A unit is required, since 24 could mean hours or minutes.

@@ -33,6 +33,15 @@ test "an offset is a fraction, a percentage or a length" {
   expect parse_offset(each("400", "1/0", "1/1", "100%", "-5%", "", "half"), 400) is none
 }
 
+test "the first tile is whole, or a size from 1 mm up to the tile's" {
+  expect form_with(:first_tile, each(" Whole", "400 x 300")).read() == Form.sample().read()
+  expect form_with(:first_tile, "250mm × 180").setup().pattern.first_tile() == (250, 180)
+  expect form_with(:first_tile, "1x1").setup().pattern.first_tile() == (1, 1)
+  expect form_with(:first_tile, each("401 x 300", "400 x 301", "0 x 1", "1 x 0", "1 x 1 x 1"))
+      .read()
+    == :unreadable(:first_tile)
+}
+
 test "a time needs a unit, and is a whole number of seconds" {
   expect parse_seconds("2h 30m") == 9000 and parse_seconds("3 hours") == 10_800
   expect parse_seconds(each("24", "0s", "-1h", "31d", "1.5s", "")) is none
@@ -87,6 +96,8 @@ test "every field is read as it's typed, over the whole of its range" (
     :fixtures => blocks.map(((x, y, width, depth)) => "{width} x {depth} at {x}, {y}").join("; ")
     :tile => "{pattern.tile_width} x {pattern.tile_depth}"
     :offset => "{pattern.offset.numerator}/{pattern.offset.denominator}"
+    :first_tile =>
+      "{pattern.tile_width - pattern.left_trim} x {pattern.tile_depth - pattern.far_trim}"
     :setting_time => typed_time(adhesive.setting_time)
     :open_time => typed_time(adhesive.open_time)
     :reach => "{tiler.reach}"

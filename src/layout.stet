@@ -9,7 +9,30 @@ pub type TileSide = Int where 50 <= it <= 3000
 // kept in millimeters, since a third of 1000 would then drift and leave slivers.
 pub data Offset { numerator: Int, denominator: Int } where 0 <= numerator < denominator <= 3000
 
-pub data Pattern { tile_width: TileSide, tile_depth: TileSide, offset: Offset }
+pub type Trim = Int where 0 <= it < 3000
+
+// The trims are how much the left wall and the far wall take off the first tile.
+pub data Pattern {
+  tile_width: TileSide,
+  tile_depth: TileSide,
+  offset: Offset,
+  left_trim: Trim = 0,
+  far_trim: Trim = 0,
+} where left_trim < tile_width and far_trim < tile_depth
+
+// The width and depth of the tile in the far left corner, as if there were no fixtures.
+pub fn Pattern.first_tile(self) -> (Int, Int) {
+  (@tile_width - @left_trim, @tile_depth - @far_trim)
+}
+
+// Returns none if a first tile of this size can't be cut from one tile.
+pub fn Pattern.starting_with(self, width: Int, depth: Int) -> Pattern? {
+  if not (1 <= width <= @tile_width and 1 <= depth <= @tile_depth) { return none }
+  Pattern { ..self, left_trim: @tile_width - width, far_trim: @tile_depth - depth }
+}
+
+// How far a row reaches from the far wall, unless the near wall comes first.
+pub fn Pattern.near_edge(self, row: Int) -> Int { row * @tile_depth - @far_trim }
 
 // One tile as it's laid. It has several parts if it's cut to go around a fixture.
 pub type Piece {
@@ -33,7 +56,7 @@ pub spec fn fits_one_tile(piece: Piece, pattern: Pattern) -> Bool {
     and piece.bounds.bottom - piece.bounds.top <= pattern.tile_depth
 }
 
-// Rows run from left to right, and the first begins with a whole tile in the far left corner.
+// Rows run from left to right, and row 1 begins with the first tile in the far left corner.
 pub fn lay_out(area: Rect, fixtures: [Rect], pattern: Pattern) -> List<Piece> {
   claim every piece in result { fits_one_tile(piece, pattern) }
   claim every point: Point {
@@ -43,12 +66,13 @@ pub fn lay_out(area: Rect, fixtures: [Rect], pattern: Pattern) -> List<Piece> {
   var pieces = List<Piece>(), top = area.top, row = 1
   while top < area.bottom {
     invariant top >= area.top
+    invariant top == area.bottom or top == area.top + max(pattern.near_edge(row - 1), 0)
     invariant every point: Point {
       tiles_on(pieces, point)
         == if is_floor(area, fixtures, point) and point.y < top { 1 } else { 0 }
     }
 
-    bottom = min(top + pattern.tile_depth, area.bottom)
+    bottom = min(area.top + pattern.near_edge(row), area.bottom)
     pieces.append(lay_out_row(Rect { ..area, top, bottom }, fixtures, pattern, row))
     top = bottom
     row += 1
@@ -87,7 +111,7 @@ fn Pattern.first_width(self, row: Int) -> Int {
 
   share = ((row - 1) * @offset.numerator) % @offset.denominator
   shift = share * @tile_width / @offset.denominator
-  if shift > 0 { shift } else { @tile_width }
+  if shift > @left_trim { shift - @left_trim } else { shift - @left_trim + @tile_width }
 }
 
 // Gathers what's left of one tile into pieces. A thin wall across it leaves more than one.

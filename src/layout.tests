@@ -21,6 +21,16 @@ test "a third comes back to a whole tile, even if it isn't a whole number of mil
   expect [1, 2, 3, 4].map(row => widths_in_row(pieces, row)[0]) == [1000, 333, 666, 1000]
 }
 
+test "the first tile sets row 1, and the later rows are shifted from it" {
+  pattern = pattern_of(300, 300, 1, 3).starting_with(200, 180) else panic("it fits the tile")
+  pieces = lay_out(Rect.sized(0, 0, 700, 700), [], pattern)
+  expect pieces[0].bounds == Rect.sized(0, 0, 200, 180)
+  expect widths_in_row(pieces, 1) == [200, 300, 200]
+  expect widths_in_row(pieces, 2) == [300, 300, 100]
+  expect widths_in_row(pieces, 3) == [100, 300, 300]
+  expect pieces.last()?.bounds == Rect.sized(400, 480, 300, 220)
+}
+
 test "a fixture's corner leaves one piece with a notch" {
   pattern = pattern_of(300, 300, 0, 1)
   [piece] = lay_out(Rect.sized(0, 0, 300, 300), [Rect.sized(0, 0, 100, 120)], pattern)
@@ -84,10 +94,10 @@ test "a plain cut beside two fixtures is reached for at its own middle" {
 }
 
 // The row and column of the uncut tile that would lie on this point.
-fn tile_at(pattern: Pattern, point: Point) -> (Int, Int) {
-  row = point.y / pattern.tile_depth
+fn tile_at(pattern: Pattern, first: (Int, Int), point: Point) -> (Int, Int) {
+  row = if point.y < first.1 { 0 } else { 1 + (point.y - first.1) / pattern.tile_depth }
   shift = row * pattern.tile_width * pattern.offset.numerator / pattern.offset.denominator
-  (row + 1, (point.x - shift).floor_div(pattern.tile_width))
+  (row + 1, (point.x - first.0 - shift).floor_div(pattern.tile_width))
 }
 
 // The claims would allow a floor of tiny pieces, or of rows that ignore the offset.
@@ -95,22 +105,26 @@ test "the joints are where the pattern puts them, and nowhere else" (
   room: (Small, Small),
   tile: (Small, Small),
   shift: Small,
+  cut: (u8, u8),
   blocks: [(Small, Small, Small, Small); 2],
 ) {
   area = Rect.sized(0, 0, room.0 * 30, room.1 * 30)
   fixtures =
     blocks.map(((x, y, width, depth)) => Rect.sized(x * 20, y * 20, width * 10, depth * 10))
-  pattern = pattern_of(60 + tile.0 / 4 * 60, 40 + tile.1 * 10, shift % 6, 6)
+  whole = pattern_of(60 + tile.0 / 4 * 60, 40 + tile.1 * 10, shift % 6, 6)
+  (width, depth) = (whole.tile_width, whole.tile_depth)
+  first = each((width, depth), (width - Int(cut.0) * 10 % width, depth - Int(cut.1) * 10 % depth))
+  pattern = whole.starting_with(first.0, first.1) else panic("it fits the tile")
 
   // Every edge is on a multiple of 10 mm, so one point stands for each square of that size.
   var owners = Map<Point, Size>()
   for index, piece in lay_out(area, fixtures, pattern) {
-    cut_from = tile_at(pattern, piece.middle())
+    cut_from = tile_at(pattern, first, piece.middle())
     expect piece.row == cut_from.0
     for part in piece.parts {
       for x in part.left..part.right by 10 {
         for y in part.top..part.bottom by 10 {
-          expect tile_at(pattern, Point { x, y }) == cut_from
+          expect tile_at(pattern, first, Point { x, y }) == cut_from
           owners[Point { x, y }] = index
         }
       }
@@ -120,7 +134,8 @@ test "the joints are where the pattern puts them, and nowhere else" (
   for point, owner in owners {
     for next in [Point { ..point, x: point.x + 10 }, Point { ..point, y: point.y + 10 }] {
       if owners.get(next) is some(neighbor) {
-        expect (neighbor == owner) == (tile_at(pattern, next) == tile_at(pattern, point))
+        expect (neighbor == owner)
+          == (tile_at(pattern, first, next) == tile_at(pattern, first, point))
       }
     }
   }

@@ -393,6 +393,7 @@ data Variation {
   size: (Small, Small),
   tile: (Small, Small),
   shift: Small,
+  trim: (Small, Small),
   exit: Small,
   bathroom: (Wall, Small)?,
   blocks: [(Small, Small, Small, Small); 2],
@@ -424,6 +425,8 @@ fn Variation.setup(self) -> Setup {
   setup.pattern.tile_width = 300 + @tile.0 * 35
   setup.pattern.tile_depth = 300 + @tile.1 * 35
   setup.pattern.offset = Offset { numerator: @shift, denominator: 7 }
+  setup.pattern.left_trim = [0, 0, 1, 90, 170, 280, setup.pattern.tile_width - 1][@trim.0]
+  setup.pattern.far_trim = [0, 0, 1, 90, 170, 280, setup.pattern.tile_depth - 1][@trim.1]
   setup.tiler.reach = 700 - @reach * 60
   setup.tiler.load = 7 - @load
   setup

@@ -283,6 +283,7 @@ test "the pieces that are printed fit together into the floor" (
   size: (Small, Small),
   tile: (Small, Small),
   shift: Small,
+  trim: (Small, Small),
   blocks: [(Small, Small, Small, Small); 3],
   seed: u64,
 ) {
@@ -290,6 +291,8 @@ test "the pieces that are printed fit together into the floor" (
   setup.pattern.tile_width = 250 + tile.0 * 61
   setup.pattern.tile_depth = 250 + tile.1 * 61
   setup.pattern.offset = Offset { numerator: shift, denominator: 7 }
+  setup.pattern.left_trim = trim.0 * (setup.pattern.tile_width - 1) / 6
+  setup.pattern.far_trim = trim.1 * (setup.pattern.tile_depth - 1) / 6
   setup.tiler.reach = 1500
 
   // They keep to the right of the doorway, so that most of these jobs can be done.

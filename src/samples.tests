@@ -22,7 +22,7 @@ pub fn plain_setup(width: Span, depth: Span) -> Setup {
 
 // Keys that enter an 800 x 500 cupboard on the form, and tile its five pieces from the doorway.
 pub const cupboard_keys =
-  "\x15800x500\t\x15800 at 0\t\x15\t\x15\t\t\t\t\t\t\t\x15outside\rf          "
+  "\x15800x500\t\x15800 at 0\t\x15\t\x15\t\t\t\t\t\t\t\t\x15outside\rf          "
 
 type Choice = Int where 0 <= it <= 3
 

@@ -56,6 +56,8 @@ fn focus_beside(field: Field, offset: Int) {
 fn verdict(reading: Reading) {
   match reading {
     :job(job) => ui.label(tile_counts(job), style: Style { color: :green })
+    :unreadable(:first_tile) =>
+      ui.label("First tile: whole, best, or a size no larger than the tile.", style: alarm_style)
     :unreadable(field) => ui.label(
       "{field.label}: out of range, or not written like {field.sample}",
       style: alarm_style,

@@ -118,7 +118,7 @@ test "Enter doesn't ask while the form has a mistake" {
 
 test "until she answers, no key changes her typing or her rehearsal" {
   var window = Window {}
-  form = window.press("\rfr{down.repeat(8)}{clear_line}70{left}")
+  form = window.press("\rfr{down.repeat(9)}{clear_line}70{left}")
   expect form.contains("Reach: out of range")
   asked = window.press("5\r")
   before = copy window.app
@@ -219,7 +219,7 @@ test "starting again keeps the last plan" {
 test "the setting time that she types keeps her off a tile, and is in the plan" {
   (typed, hours, before) = each(("1h", 1, ""), ("72h", 72, "71h "), ("30d", 720, "719h "))
   var window = Window {}
-  _ = window.press("{down.repeat(6)}{clear_line}{typed}{up.repeat(6)}{cupboard_keys}")
+  _ = window.press("{down.repeat(7)}{clear_line}{typed}{up.repeat(7)}{cupboard_keys}")
   expect (window.app.latest_plan() else "").contains("Keep off each tile for {hours}h,")
 
   // With the last piece undone, the tile to the right of it has only just gone down, at 0:18:00.
@@ -278,7 +278,7 @@ test "a newer plan replaces the last one" {
 test "the plan on the screen names every loss, however long that line is" {
   var window = Window {}
   _ = window.press("{clear_line}500x2000\t{clear_line}500 at 0\t{clear_line}500 at 0 far")
-  _ = window.press("\t{clear_line}\t{clear_line}500x500\t{clear_line}0{down.repeat(5)}")
+  _ = window.press("\t{clear_line}\t{clear_line}500x500\t{clear_line}0{down.repeat(6)}")
   _ = window.press("{clear_line}outside\rf{up.repeat(15)}s yxw y ")
   _ = window.press("{down.repeat(5)}  ".repeat(3))
   screen = window.press("\x1b[F")
@@ -445,4 +445,26 @@ fn around_a_cupboard() -> Window {
 test "the narrowest cut counts a notched piece's thin leg" {
   var window = around_a_cupboard()
   expect window.press("").contains("14 whole and 1 cut. The narrowest cut piece is 20 mm.")
+}
+
+// With whole tiles, it has 20 mm strips down one wall and 30 mm across the doorway.
+fn long_room(first_tile: Str) -> Window {
+  plain_form([
+    (:room, "1220 x 4230"),
+    (:door, "800 at 200"),
+    (:tile, "300 x 300"),
+    (:first_tile, first_tile),
+  ])
+}
+
+test "the first tile is typed after the row offset, and the counts follow it" {
+  var window = long_room("whole")
+  expect window.press("").contains("56 whole and 19 cut. The narrowest cut piece is 20 mm.")
+  expect window.press("{down.repeat(6)}{clear_line}160 x 165")
+    .contains("39 whole and 36 cut. The narrowest cut piece is 160 mm.")
+}
+
+test "any other first tile is refused, with what it may be" {
+  var window = long_room(each("301 x 300", "0 x 100", "150", "middle", ""))
+  expect window.press("\r").contains("First tile: whole, best, or a size no larger than the tile.")
 }

@@ -41,7 +41,7 @@ fn drive(steps: [(Str, Str)]) {
 
 fn tile_a_cupboard() {
   drive([
-    ("\x15800x500\t\x15800 at 0\t\x15\t\x15\t\t\t\t\t\t\t\x15outside", "2 whole and 3 cut"),
+    ("\x15800x500\t\x15800 at 0\t\x15\t\x15\t\t\t\t\t\t\t\t\x15outside", "2 whole and 3 cut"),
     ("\rf", "Carrying  8 tiles"),
     (" ".repeat(10), "The floor is done"),
     ("q", "CUT PIECES"),

@@ -17,7 +17,7 @@ shown = b""
 while b"Fixtures" not in shown:
     shown += os.read(keyboard, 4096)
 
-form = b"\x15800x500\t\x15800 at 0\t\x15\t\x15" + b"\t" * 7 + b"\x15outside\r"
+form = b"\x15800x500\t\x15800 at 0\t\x15\t\x15" + b"\t" * 8 + b"\x15outside\r"
 os.write(keyboard, form + b"f" + b" " * 10 + b"q")
 try:
     while os.read(keyboard, 4096):
