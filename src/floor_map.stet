@@ -11,7 +11,7 @@ import ./walking { Spot, body_size, stride }
 // What to point out. A number is a position in the job's list of pieces.
 pub data Marks {
   shows_figure: Bool = true,
-  aim: Size? = none,
+  aim: Size? = none,  // or on the form, the piece that it names
   in_reach: Set<Size> = Set(),
   isolated: Set<Size> = Set(),
   numbers: Map<Size, Int> = Map(),
@@ -61,9 +61,11 @@ pub fn draw(edit frame: Frame, rehearsal: Rehearsal, marks: Marks, zoom: Zoom) {
   if zoom is :plan { return }
 
   draw_square(edit frame, camera, rehearsal.supplies, ["▄▄▄▄▄", "█████", "stock"], "S", :magenta)
-  if not marks.shows_figure { return }
+  if marks.shows_figure {
+    draw_square(edit frame, camera, rehearsal.at, ["  O  ", " /|\\ ", " _Λ_ "], "@", :usual)
+  }
 
-  draw_square(edit frame, camera, rehearsal.at, ["  O  ", " /|\\ ", " _Λ_ "], "@", :usual)
+  // This comes last, so that it shows however thin the piece is and whatever stands on it.
   if marks.aim is some(index) {
     camera.put(
       edit frame,

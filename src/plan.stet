@@ -101,7 +101,7 @@ fn steps(job: Job, entries: [Entry], numbers: Map<Size, Int>) -> Text {
             "{numbers[index]}",
             wording.clock(entry.ended),
             "{piece.row}",
-            "{piece.bounds.left}, {piece.bounds.top}",
+            wording.corner(piece),
             place(job, entry.at),
             wording.piece_kind(job, index),
           )

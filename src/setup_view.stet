@@ -5,6 +5,7 @@ import ./app { App }
 import ./floor_map { Marks, alarm_style }
 import ./form { Field, Reading }
 import ./job { Job }
+import ./wording
 
 pub fn show(edit app: App) {
   ui.row(height: :fill, () => {
@@ -16,7 +17,7 @@ pub fn show(edit app: App) {
 
     ui.panel("The floor", width: :fill, () => {
       if app.preview is some(preview) {
-        marks = Marks { shows_figure: false }
+        marks = Marks { shows_figure: false, aim: named_piece(app.reading) }
         ui.canvas((edit frame) => floor_map.draw(edit frame, preview, marks, :whole_room))
       }
     })
@@ -24,7 +25,7 @@ pub fn show(edit app: App) {
 
   focused = Field.all.first_where(field => ui.has_focus(field.name)) else Field.room
   ui.column(height: :fixed(2), () => ui.text(focused.hint))
-  verdict(app.reading)
+  ui.column(height: :fixed(2), () => verdict(app.reading))
 
   if ui.is_pressed(:up) { focus_beside(focused, -1) }
   if ui.is_pressed(:down) { focus_beside(focused, 1) }
@@ -53,9 +54,16 @@ fn focus_beside(field: Field, offset: Int) {
   ui.focus(Field.all[(Int(field) + offset).floor_mod(Field.all.size)].name)
 }
 
+fn named_piece(reading: Reading) -> Size? {
+  if reading is :job(job) { job.narrowest_cut?.index } else { none }
+}
+
 fn verdict(reading: Reading) {
   match reading {
-    :job(job) => ui.label(tile_counts(job), style: Style { color: :green })
+    :job(job) => {
+      ui.label(tile_counts(job), style: Style { color: :green })
+      ui.label(setting_out(job), style: Style { color: :green })
+    }
     :unreadable(:first_tile) =>
       ui.label("First tile: whole, best, or a size no larger than the tile.", style: alarm_style)
     :unreadable(field) => ui.label(
@@ -71,4 +79,10 @@ fn tile_counts(job: Job) -> Text {
   counts = "{job.pieces.size - cut} whole and {cut} cut."
   narrowest = job.narrowest_cut else return counts
   "{counts} The narrowest cut piece is {narrowest.length} mm."
+}
+
+fn setting_out(job: Job) -> Text {
+  first_tile = wording.first_tile(job.setup.pattern)
+  narrowest = job.narrowest_cut else return first_tile
+  "{first_tile} The narrowest piece is at {wording.corner(job.pieces[narrowest.index])}."
 }

@@ -1,6 +1,7 @@
 // A Session runs the view with no terminal.
 
 import ./form { Field }
+import ./room { Span }
 import ./samples { cupboard_keys }
 
 const up = "\x1b[A"
@@ -442,9 +443,15 @@ fn around_a_cupboard() -> Window {
   plain_form([(:room, "1200 x 1500"), (:door, "800 at 200"), (:fixtures, "380 x 280 at 0, 0")])
 }
 
+// The two lines under the hint.
+fn Window.verdict(edit self) -> List<Text> { @press("").lines()[21..23].map(line => copy line) }
+
 test "the narrowest cut counts a notched piece's thin leg" {
   var window = around_a_cupboard()
-  expect window.press("").contains("14 whole and 1 cut. The narrowest cut piece is 20 mm.")
+  expect window.verdict() == [
+    "14 whole and 1 cut. The narrowest cut piece is 20 mm.",
+    "The first tile is 400 x 300. The narrowest piece is at 0, 0.",
+  ]
 }
 
 // With whole tiles, it has 20 mm strips down one wall and 30 mm across the doorway.
@@ -467,4 +474,55 @@ test "the first tile is typed after the row offset, and the counts follow it" {
 test "any other first tile is refused, with what it may be" {
   var window = long_room(each("301 x 300", "0 x 100", "150", "middle", ""))
   expect window.press("\r").contains("First tile: whole, best, or a size no larger than the tile.")
+}
+
+// What's inside the picture's panel.
+fn Window.picture(edit self) -> List<Text> {
+  @press("")
+    .lines()[2..18]
+    .map(line => line.char_list()[39..79].map(char => "{char}").join("").trim_end())
+}
+
+test "the form names the narrowest piece, and marks it though it's too thin to draw" {
+  var window = long_room("whole")
+  expect window.verdict() == [
+    "56 whole and 19 cut. The narrowest cut piece is 20 mm.",
+    "The first tile is 300 x 300. The narrowest piece is at 1200, 0.",
+  ]
+  expect window.picture()[1..3].map(line => copy line.trim()) == ["┏━━━━━◆", "┃     ┃"]
+}
+
+test "with no cut piece, the form names and marks none" {
+  var window = plain_form([(:room, "2400 x 1500")])
+  expect window.verdict() == ["30 whole and 0 cut.", "The first tile is 400 x 300."]
+  expect not window.press("").contains("◆")
+}
+
+test "the mark shows in a room of any size, on a piece of any thinness" (
+  size: (Span, Span),
+  first: (Small, Small),
+) {
+  sides = [1, 2, 20, 150, 500, 998, 999]
+  var window = plain_form([
+    (:door, "500 at 0"),
+    (:supplies, "inside"),
+    (:tile, "1000 x 1000"),
+    (:reach, "1500"),
+    (:first_tile, "{sides[first.0]} x {sides[first.1]}"),
+    (:room, "{size.0} x {size.1}"),
+  ])
+  expect window.press("").count("◆") == 1
+}
+
+test "every field, its whole hint and both lines fit at 80 x 24" {
+  var window = Window {}
+  for field in Field.all {
+    screen = window.press("")
+    expect Field.all.all(other => screen.contains("│{other.label.pad_end(14)}{other.sample}"))
+    expect screen.words().list().join(" ").contains(field.hint)
+    expect ["22 whole and 7 cut.", "The first tile is 400 x 300.", "Esc quit"].all(
+      text => screen.contains(text)
+    )
+    _ = window.press(down)
+  }
 }

@@ -1,6 +1,7 @@
 // How times, pieces, refusals and warnings are put to her.
 import ./access { Warning }
 import ./job { Job }
+import ./layout { Pattern, Piece }
 import ./rehearsal { Action, Condition, Refusal, Rehearsal }
 
 // A length of time, such as "2h 5m 30s".
@@ -14,6 +15,14 @@ pub fn span(seconds: Int) -> Text {
 pub fn clock(seconds: Int) -> Text {
   "{seconds / 3600}:{(seconds / 60 % 60).zero_pad(2)}:{(seconds % 60).zero_pad(2)}"
 }
+
+pub fn first_tile(pattern: Pattern) -> Text {
+  (width, depth) = pattern.first_tile()
+  "The first tile is {width} x {depth}."
+}
+
+// A piece is named by its far left corner.
+pub fn corner(piece: Piece) -> Text { "{piece.bounds.left}, {piece.bounds.top}" }
 
 pub fn piece_kind(job: Job, index: Size) -> Text {
   piece = job.pieces[index]
