@@ -1,6 +1,7 @@
 // The state of the interface.
 import ./floor_map { Zoom }
 import ./form { Field, Form, Reading }
+import ./job { Unreached }
 import ./play { Play }
 import ./rehearsal { Rehearsal }
 
@@ -10,7 +11,8 @@ pub type Screen = setup | restarting | rehearsal | help | quitting
 pub type App {
   pub readonly form: Form,
   pub readonly reading: Reading,
-  // The last job that the form described, so that its picture stays up while she types.
+  // The last job that the form described, so that its picture stays up while she types. It may
+  // have floor that's out of reach.
   pub readonly preview: Frozen<Rehearsal>? = none,
   earlier_plan: Text? = none,
   pub play: Play? = none,
@@ -69,5 +71,10 @@ pub fn App.has_unfinished_work(self) -> Bool {
 }
 
 fn App.update_preview(edit self) {
-  if @reading is :job(job) { @preview = Frozen.of(Rehearsal.new(job)) }
+  job = match @reading {
+    :job(job) | :flawed(:floor_out_of_reach(Unreached { job, .. })) => job
+    :flawed(_) | :unreadable(_) => return
+  }
+
+  @preview = Frozen.of(Rehearsal.new(job))
 }

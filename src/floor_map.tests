@@ -145,7 +145,7 @@ test "each number in the picture is wholly on its own piece, and is there if a p
   setup.pattern.offset = Offset { numerator: shift, denominator: 7 }
   setup.room.fixtures = [Rect.sized(600 + block.0 * 43, 0, 610, 300 + block.1 * 47)]
   setup.tiler.reach = 1500
-  job = Job.new(setup) catch :floor_out_of_reach { return }
+  job = Job.new(setup) catch :floor_out_of_reach(_) { return }
   rehearsal = Rehearsal.new(job)
   marks = numbered(job, [1, 10, 100, 1000][digits % 4])
   screen = (78, rows_needed(job, 78))

@@ -33,16 +33,18 @@ pub data Setup {
   supplies: SupplyPlace,
 }
 
-pub table Flaw         | message: Str {
-  exit_past_corner     | "The door runs past the end of its wall."
-  bathroom_past_corner | "The bathroom door runs past the end of its wall."
-  doors_overlap        | "The two doors overlap."
-  fixture_outside      | "A fixture sticks out of the room."
-  exit_blocked         | "The fixtures leave no way in."
-  bathroom_blocked     | "The fixtures leave no way to the bathroom."
-  floor_out_of_reach   | "Some of the floor is out of reach from anywhere that you can kneel."
-  dries_too_soon       | "The adhesive would dry before a tile could be cut and laid."
-}
+pub type Flaw =
+  | exit_past_corner
+  | bathroom_past_corner
+  | doors_overlap
+  | fixture_outside
+  | exit_blocked
+  | bathroom_blocked
+  | floor_out_of_reach(Unreached)
+  | dries_too_soon
+
+// A position in the job's list of pieces. This job can't be finished, so it's only for drawing.
+pub data Unreached { job: Frozen<Job>, index: Size }
 
 pub type Job {
   pub readonly setup: Setup,
@@ -91,10 +93,27 @@ fn Job.check_work(self) {
     fail Flaw.bathroom_blocked
   }
 
-  for piece in @pieces {
-    if not @can_work_from_any(within_walk, piece) { fail Flaw.floor_out_of_reach }
+  for found, piece in @pieces {
+    if not @can_work_from_any(within_walk, piece) {
+      index = @first_out_of_reach(within_walk, found)
+      fail Flaw.floor_out_of_reach(Unreached { job: Frozen.of(self), index })
+    }
+
     if @laying_time(piece) > @setup.adhesive.open_time { fail Flaw.dries_too_soon }
   }
+}
+
+// The first that's found may not be the first in rank, if a fixture takes the far edge off it.
+fn Job.first_out_of_reach(self, spots: Map<Spot, Size>, found: Size) -> Size {
+  var first = found
+  for index in found + 1..@pieces.size {
+    piece = @pieces[index]
+    if piece.rank() < @pieces[first].rank() and not @can_work_from_any(spots, piece) {
+      first = index
+    }
+  }
+
+  first
 }
 
 pub fn Job.laying_time(self, piece: Piece) -> Int {

@@ -28,7 +28,7 @@ test "fixtures have to leave her a way to everything" {
   expect Job.new(with_fixture(Rect.sized(0, 0, 2000, 2000))) fails Flaw.exit_blocked
 
   var divided = with_fixture(Rect.sized(0, 600, 2000, 50))
-  expect Job.new(divided) fails Flaw.floor_out_of_reach
+  expect Job.new(divided) fails :floor_out_of_reach(_)
   divided.room.bathroom = Door { wall: :far, start: 0, width: 500 }
   expect Job.new(divided) fails Flaw.bathroom_blocked
 }
@@ -38,7 +38,14 @@ test "floor behind a partition is out of reach, even if that's entered as two fi
   setup.pattern.tile_width = 1200
   setup.pattern.tile_depth = 300
   setup.room.fixtures = [Rect.sized(0, 300, 600, 100), Rect.sized(600, 300, 600, 100)]
-  expect Job.new(setup) fails Flaw.floor_out_of_reach
+  expect Job.new(setup) fails :floor_out_of_reach(_)
+}
+
+test "of the pieces that are out of reach, the one nearest the far wall is named" {
+  // The first piece in the list starts 100 from the far wall, and the second starts at it.
+  var setup = with_fixture(Rect.sized(0, 600, 2000, 50))
+  setup.room.fixtures.push(Rect.sized(0, 0, 500, 100))
+  expect Job.new(setup) fails :floor_out_of_reach(Unreached { index: 1, .. })
 }
 
 test "a speck of floor is out of reach if the fixtures around it meet at their corners" {
@@ -49,13 +56,13 @@ test "a speck of floor is out of reach if the fixtures around it meet at their c
     Rect.sized(701, 700, 100, 1),
     Rect.sized(700, 701, 1, 100),
   ]
-  expect Job.new(setup) fails Flaw.floor_out_of_reach
+  expect Job.new(setup) fails :floor_out_of_reach(_)
 }
 
 test "she has to be able to reach the middle of a tile without kneeling on it" {
   var setup = plain_setup(2000, 2000)
   setup.tiler.reach = 249
-  expect Job.new(setup) fails Flaw.floor_out_of_reach
+  expect Job.new(setup) fails :floor_out_of_reach(_)
   setup.tiler.reach = 250
   expect Job.new(setup).pieces.size == 16
 }

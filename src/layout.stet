@@ -166,6 +166,10 @@ pub fn Piece.middle(self) -> Point {
   largest.center()
 }
 
+// Where the form could name several pieces, it takes the one whose corner is nearest the far wall,
+// and then the leftmost.
+pub fn Piece.rank(self) -> (Int, Int) { (@bounds.top, @bounds.left) }
+
 pub fn Piece.is_under(self, spot: Spot) -> Bool {
   body = spot.body()
   @parts.any(part => part.overlaps(body))
@@ -214,7 +218,6 @@ pub fn Piece.is_whole(self, pattern: Pattern) -> Bool {
 // A position in the list of pieces, and the length of that piece's shortest strip.
 pub data NarrowestCut { index: Size, length: Int }
 
-// Among several, it's the one whose corner is nearest the far wall, and then the leftmost.
 pub fn narrowest_cut(pieces: [Piece], pattern: Pattern) -> NarrowestCut? {
   var cuts = List<NarrowestCut>()
   for index, piece in pieces {
@@ -222,5 +225,5 @@ pub fn narrowest_cut(pieces: [Piece], pattern: Pattern) -> NarrowestCut? {
     cuts.push(NarrowestCut { index, length: piece.shortest_strip() })
   }
 
-  cuts.min_by(cut => (cut.length, pieces[cut.index].bounds.top, pieces[cut.index].bounds.left))
+  cuts.min_by(cut => (cut.length, pieces[cut.index].rank()))
 }

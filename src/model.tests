@@ -2,7 +2,7 @@
 // code with the rules. It takes only the pieces' shapes from the program.
 import ./access { Warning }
 import ./geometry { Point, Rect, are_between }
-import ./job { Job, Setup }
+import ./job { Job, Setup, Unreached }
 import ./journal { Journal }
 import ./layout { Offset, Piece }
 import ./play { Play }
@@ -436,7 +436,7 @@ test "she's warned exactly when the model says, in rooms with fixtures" (
   variation: Variation,
   moves: [Move; 24],
 ) {
-  job = Job.new(variation.setup()) catch :floor_out_of_reach | :bathroom_blocked { return }
+  job = Job.new(variation.setup()) catch :floor_out_of_reach(_) | :bathroom_blocked { return }
   rehearse(job, moves)
 }
 
@@ -446,10 +446,12 @@ test "a job is accepted exactly when the model can get to all of it" (variation:
   room = setup.room
   places = walk(outside(room), place => fits(room, place)).keys()
   pieces = layout.lay_out(room.area(), room.fixtures, setup.pattern)
+  unreached = pieces.filter(piece => not places.any(place => can_tile(setup, place, piece)))
   if room.bathroom is some(door) and not places.any(place => is_through(room, door, place)) {
     expect Job.new(setup) fails :bathroom_blocked
-  } else if not pieces.all(piece => places.any(place => can_tile(setup, place, piece))) {
-    expect Job.new(setup) fails :floor_out_of_reach
+  } else if unreached.min_by(piece => (piece.bounds.top, piece.bounds.left)) is some(first) {
+    expect Job.new(setup) fails :floor_out_of_reach(Unreached { job, index })
+      and job.pieces[index] == first
   } else {
     job = Job.new(setup)
     for spot in job.spots {

@@ -134,7 +134,7 @@ test "any job that's accepted can be finished, and its plan has each piece once"
   setup.room.fixtures = [Rect.sized(corner.0 * 100, corner.1 * 50, 230, 170)]
   setup.supplies = :inside
   job = Job.new(setup) catch flaw {
-    expect flaw is :floor_out_of_reach
+    expect flaw is :floor_out_of_reach(_)
     return
   }
 
@@ -299,7 +299,7 @@ test "the pieces that are printed fit together into the floor" (
   setup.room.fixtures = blocks.map(
     ((x, y, width, depth)) => Rect.sized(510 + x * 55, y * 135, 20 + width * 23, 20 + depth * 27)
   )
-  job = Job.new(setup) catch :floor_out_of_reach { return }
+  job = Job.new(setup) catch :floor_out_of_reach(_) { return }
   expect_to_cover_floor(plan_for(job, seed), setup.room)
 }
 

@@ -4,7 +4,7 @@ import extra/tui { Style }
 import ./app { App }
 import ./floor_map { Marks, alarm_style }
 import ./form { Field, Reading }
-import ./job { Job }
+import ./job { Job, Unreached }
 import ./wording
 
 pub fn show(edit app: App) {
@@ -55,7 +55,11 @@ fn focus_beside(field: Field, offset: Int) {
 }
 
 fn named_piece(reading: Reading) -> Size? {
-  if reading is :job(job) { job.narrowest_cut?.index } else { none }
+  match reading {
+    :job(job) => job.narrowest_cut?.index
+    :flawed(:floor_out_of_reach(unreached)) => unreached.index
+    :flawed(_) | :unreadable(_) => none
+  }
 }
 
 fn verdict(reading: Reading) {
@@ -70,7 +74,12 @@ fn verdict(reading: Reading) {
       "{field.label}: out of range, or not written like {field.sample}",
       style: alarm_style,
     )
-    :flawed(flaw) => ui.label(flaw.message, style: alarm_style)
+    :flawed(flaw) => {
+      ui.label(wording.flaw(flaw), style: alarm_style)
+      if flaw is :floor_out_of_reach(unreached) {
+        ui.label(out_of_reach(unreached), style: alarm_style)
+      }
+    }
   }
 }
 
@@ -85,4 +94,9 @@ fn setting_out(job: Job) -> Text {
   first_tile = wording.first_tile(job.setup.pattern)
   narrowest = job.narrowest_cut else return first_tile
   "{first_tile} The narrowest piece is at {wording.corner(job.pieces[narrowest.index])}."
+}
+
+fn out_of_reach(unreached: Unreached) -> Text {
+  corner = wording.corner(unreached.job.pieces[unreached.index])
+  "{wording.first_tile(unreached.job.setup.pattern)} The piece at {corner} is out of reach."
 }

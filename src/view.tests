@@ -526,3 +526,27 @@ test "every field, its whole hint and both lines fit at 80 x 24" {
     _ = window.press(down)
   }
 }
+
+const out_of_reach = "Some of the floor is out of reach from anywhere that you can kneel."
+
+test "the form names a piece that's out of reach, and draws that room with the piece marked" {
+  var window = plain_form([
+    (:fixtures, "1700 x 700 at 0, 0"),
+    (:room, "1830 x 2000"),
+    (:door, "800 at 200"),
+    (:tile, "300 x 300"),
+  ])
+  expect window.verdict()
+    == [out_of_reach, "The first tile is 300 x 300. The piece at 1700, 0 is out of reach."]
+  expect window.picture()[1..6].map(line => copy line.trim()) == [
+    "┏━━━━━━━━━━━━━━━━━┓",
+    "┃////////////////│◆",
+    "┃////////////////├┃",
+    "┃////////////////├┃",
+    "┃──┬──┬──┬──┬──┬─┘┃",
+  ]
+
+  // It can't be rehearsed, and another mistake takes the mark away.
+  expect window.press("\r").contains(out_of_reach) and window.app.play is none
+  expect not window.press("x").contains("◆")
+}

@@ -1,6 +1,6 @@
-// How times, pieces, refusals and warnings are put to her.
+// How times, pieces, flaws, refusals and warnings are put to her.
 import ./access { Warning }
-import ./job { Job }
+import ./job { Flaw, Job }
 import ./layout { Pattern, Piece }
 import ./rehearsal { Action, Condition, Refusal, Rehearsal }
 
@@ -29,6 +29,17 @@ pub fn piece_kind(job: Job, index: Size) -> Text {
   if piece.is_whole(job.setup.pattern) { return "whole tile" }
   size = "{piece.bounds.width()} x {piece.bounds.depth()}"
   if piece.is_notched() { "notched {size}" } else { "cut {size}" }
+}
+
+pub table flaw(found: Flaw) -> Str {
+  :exit_past_corner      => "The door runs past the end of its wall."
+  :bathroom_past_corner  => "The bathroom door runs past the end of its wall."
+  :doors_overlap         => "The two doors overlap."
+  :fixture_outside       => "A fixture sticks out of the room."
+  :exit_blocked          => "The fixtures leave no way in."
+  :bathroom_blocked      => "The fixtures leave no way to the bathroom."
+  :floor_out_of_reach(_) => "Some of the floor is out of reach from anywhere that you can kneel."
+  :dries_too_soon        => "The adhesive would dry before a tile could be cut and laid."
 }
 
 pub fn refusal(reason: Refusal, rehearsal: Rehearsal) -> Text {
