@@ -1,5 +1,6 @@
 // What she types to describe the job, and how it's read.
 import time
+import ./best
 import ./geometry { Rect }
 import ./job { Adhesive, Flaw, Job, Load, Reach, Seconds, Setup, SupplyPlace, Tiler }
 import ./layout { Offset, Pattern, TileSide }
@@ -12,7 +13,7 @@ pub table Field | label: Str      | sample: Str         | hint: Str {
   fixtures      | "Fixtures"      | "600 x 450 at 0, 0" | "What you won't tile, such as a bath or the corner of an L: width x depth at distance from the left wall, from the far wall. Put ; between them."
   tile          | "Tile"          | "400 x 300"         | "Width x depth in mm, with one joint included. Each is 50 to 3000."
   offset        | "Row offset"    | "1/2"               | "How far each row shifts: 0, 1/3, 25% or a number of mm, less than one tile."
-  first_tile    | "First tile"    | "whole"             | "The piece in the far left corner: whole, or a width x depth in mm up to the tile's, such as 250 x 180."
+  first_tile    | "First tile"    | "whole"             | "The piece in the far left corner: whole for an uncut tile, a size up to the tile's such as 250 x 180, or best to choose the size with the widest cuts."
   setting_time  | "Setting time"  | "24h"               | "How long until a tile can be walked on, such as 24h or 2h 30m, up to 30d."
   open_time     | "Open time"     | "20m"               | "How long adhesive stays wet enough to take a tile, such as 20m."
   reach         | "Reach"         | "600"               | "How far you can lean out to the middle of a tile, from 100 to 1500 mm."
@@ -57,9 +58,10 @@ pub fn Form.read(self) -> Reading {
 }
 
 fn Form.setup(self) -> Setup {
+  room = @room()
   Setup {
-    room: @room(),
-    pattern: @pattern(),
+    room,
+    pattern: @pattern(room),
     adhesive: Adhesive {
       setting_time: @parse(:setting_time, parse_seconds),
       open_time: @parse(:open_time, parse_seconds),
@@ -84,10 +86,12 @@ fn Form.room(self) -> Room {
   Room { width, depth, exit, bathroom, fixtures: @parse(:fixtures, parse_fixtures) }
 }
 
-fn Form.pattern(self) -> Pattern {
+fn Form.pattern(self, room: Room) -> Pattern {
   (tile_width, tile_depth) = @parse(:tile, parse_tile_size)
   offset = @parse(:offset, text => parse_offset(text, tile_width))
-  @parse(:first_tile, text => parse_first_tile(text, Pattern { tile_width, tile_depth, offset }))
+  whole = Pattern { tile_width, tile_depth, offset }
+  if @text(:first_tile) == "best" { return best.pattern_for(room, whole) }
+  @parse(:first_tile, text => parse_first_tile(text, whole))
 }
 
 fn Form.parse<T: Owned>(self, field: Field, parser: fn(Str) -> T?) -> T {

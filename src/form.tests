@@ -42,6 +42,16 @@ test "the first tile is whole, or a size from 1 mm up to the tile's" {
     == :unreadable(:first_tile)
 }
 
+test "best leaves the form to refuse fixtures that stick out or leave no floor" {
+  var form = form_with(:first_tile, "best")
+  (fixtures, flaw) = each(
+    ("20000 x 20000 at 100, 100; 5 x 5 at 20000, 20000", Flaw.fixture_outside),
+    ("2200 x 1500 at 0, 0", Flaw.exit_blocked),
+  )
+  form.texts[Int(Field.fixtures)] = fixtures
+  expect form.read() == :flawed(flaw)
+}
+
 test "a time needs a unit, and is a whole number of seconds" {
   expect parse_seconds("2h 30m") == 9000 and parse_seconds("3 hours") == 10_800
   expect parse_seconds(each("24", "0s", "-1h", "31d", "1.5s", "")) is none

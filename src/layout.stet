@@ -105,12 +105,17 @@ fn lay_out_row(strip: Rect, fixtures: [Rect], pattern: Pattern, row: Int) -> Lis
   pieces
 }
 
+// How far to the right of row 1's joints a row has its own.
+pub fn Pattern.shift(self, row: Int) -> Int {
+  share = ((row - 1) * @offset.numerator).floor_mod(@offset.denominator)
+  share * @tile_width / @offset.denominator
+}
+
 // The width of the tile at a row's left end.
 fn Pattern.first_width(self, row: Int) -> Int {
   claim 0 < result <= @tile_width
 
-  share = ((row - 1) * @offset.numerator) % @offset.denominator
-  shift = share * @tile_width / @offset.denominator
+  shift = @shift(row)
   if shift > @left_trim { shift - @left_trim } else { shift - @left_trim + @tile_width }
 }
 

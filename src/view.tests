@@ -550,3 +550,67 @@ test "the form names a piece that's out of reach, and draws that room with the p
   expect window.press("\r").contains(out_of_reach) and window.app.play is none
   expect not window.press("x").contains("◆")
 }
+
+test "best shares the slivers out, and chooses afresh as she types" {
+  var window = long_room("Best")
+  expect window.verdict() == [
+    "39 whole and 36 cut. The narrowest cut piece is 160 mm.",
+    "The first tile is 160 x 165. The narrowest piece is at 0, 0.",
+  ]
+  expect window.press("\x7f\x7f00").contains("The first tile is 160 x 300.")
+}
+
+fn beside_a_bath() -> Window {
+  plain_form([
+    (:room, "2420 x 1830"),
+    (:door, "760 at 1500"),
+    (:fixtures, "1700 x 700 at 0, 0"),
+    (:tile, "600 x 300"),
+    (:offset, "1/3"),
+    (:first_tile, "best"),
+  ])
+}
+
+test "best allows for the offset and for a fixture's edges" {
+  var window = beside_a_bath()
+  expect window.verdict() == [
+    "9 whole and 20 cut. The narrowest cut piece is 100 mm.",
+    "The first tile is 500 x 215. The narrowest piece is at 0, 1115.",
+  ]
+}
+
+test "best widens a notched piece's legs" {
+  var window = around_a_cupboard()
+  window.app.set_field(:first_tile, "best")
+  expect window.verdict() == [
+    "7 whole and 16 cut. The narrowest cut piece is 150 mm.",
+    "The first tile is 200 x 150. The narrowest piece is at 380, 0.",
+  ]
+}
+
+// The fixture stands 30 mm from the left wall.
+fn with_a_gap(fixture_depth: Int) -> Window {
+  plain_form([
+    (:room, "1220 x 1530"),
+    (:door, "800 at 200"),
+    (:tile, "300 x 300"),
+    (:fixtures, "300 x {fixture_depth} at 30, 0"),
+    (:first_tile, "best"),
+  ])
+}
+
+test "a gap that nothing can widen doesn't stop best from setting out the rest" {
+  var window = with_a_gap(100)
+  expect window.verdict() == [
+    "12 whole and 18 cut. The narrowest cut piece is 30 mm.",
+    "The first tile is 175 x 215. The narrowest piece is at 0, 0.",
+  ]
+}
+
+test "the form may refuse what best chooses, and accept another first tile" {
+  var window = with_a_gap(200)
+  expect window.verdict()
+    == [out_of_reach, "The first tile is 175 x 165. The piece at 0, 0 is out of reach."]
+  window.app.set_field(:first_tile, "175 x 300")
+  expect window.press("").contains("14 whole and 16 cut.")
+}

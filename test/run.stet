@@ -63,7 +63,24 @@ fn start_the_largest_room() {
   ])
 }
 
+// The largest tile has the most first tiles to try, and these fixtures share no edge.
+fn set_out_the_largest_room() {
+  fixtures = List.filled_by(
+    10,
+    at => "{37 + at * 11} x {15_000 + at * 113} at {900 + at * 1811}, {700 + at * 97}",
+  )
+  drive([
+    (
+      "\x1520000x20000\t\t\x15\t\x15{fixtures.join(";")}\t\x153000x3000\t\x151/3000\t\x15best",
+      "The first tile is 2199 x 3000.",
+    ),
+    ("\x1b[A\x1b[A\x15300x300", "The first tile is 265 x 220."),
+    ("\x1b", ""),
+  ])
+}
+
 fn main() {
   tile_a_cupboard()
+  set_out_the_largest_room()
   start_the_largest_room()
 }
