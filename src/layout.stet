@@ -175,6 +175,11 @@ pub fn Piece.middle(self) -> Point {
 // and then the leftmost.
 pub fn Piece.rank(self) -> (Int, Int) { (@bounds.top, @bounds.left) }
 
+// Meeting at a corner isn't enough.
+pub fn Piece.adjoins(self, other: Piece) -> Bool {
+  @parts.any(part => other.parts.any(other_part => part.adjoins(other_part)))
+}
+
 pub fn Piece.is_under(self, spot: Spot) -> Bool {
   body = spot.body()
   @parts.any(part => part.overlaps(body))

@@ -1,6 +1,8 @@
-// Turns a successful rehearsal into a page to work from: a numbered laying order, and the cuts.
+// Turns a successful rehearsal into a page to work from: the lines to chalk, a numbered laying
+// order, and the cuts.
 import extra/tui { Frame }
 import ./bathroom { Closure }
+import ./chalk
 import ./cuts
 import ./floor_map { Marks }
 import ./job { Job }
@@ -29,6 +31,7 @@ pub fn write(journal: Journal) -> Text? {
   sections = [
     summary(rehearsal),
     numbered_map(rehearsal, numbers),
+    "SETTING OUT\n{setting_out(rehearsal.job)}",
     "LAYING ORDER\n{steps(rehearsal.job, journal.entries, numbers)}",
     "CUT PIECES\n{cut_list(rehearsal.job, order)}",
   ]
@@ -71,6 +74,16 @@ fn numbered_map(rehearsal: Rehearsal, numbers: Map<Size, Int>) -> Text {
   var frame = Frame.new((page_width, floor_map.rows_needed(rehearsal.job, page_width)))
   floor_map.draw(edit frame, rehearsal, Marks { numbers }, :plan)
   frame.text()
+}
+
+fn setting_out(job: Job) -> Text {
+  var page = "{wording.first_tile(job.setup.pattern)}\n"
+  for row in chalk.rows(job) {
+    joint = row.first_joint.map(x => "first joint at {x}") else "no joint"
+    page.add("Row {row.number}: near edge at {row.near_edge}, {joint}.\n")
+  }
+
+  page
 }
 
 // The tiles in order, and between them whatever else that order depends on.

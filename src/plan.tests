@@ -1,8 +1,9 @@
 import random
+import ./best
 import ./cuts { Shape }
 import ./geometry { Point, Rect }
 import ./job { Tiler }
-import ./layout { Offset }
+import ./layout { Offset, Pattern }
 import ./rehearsal { Action }
 import ./room { Door, Room, Wall }
 import ./samples { plain_setup }
@@ -246,6 +247,50 @@ fn expect_to_cover_floor(page: Str, room: Room) {
   }
 }
 
+// Works SETTING OUT out again from the pieces as they're printed, and the first tile as it's typed.
+fn expect_to_meet_as_set_out(page: Str, first: (Int, Int), tile_depth: Int) {
+  pieces = pieces_as_printed(page)
+  (_, some(listed)) = page.cut_text("LAYING ORDER") else panic("there's no laying order")
+  steps = listed.cut_text("CUT PIECES").0.lines().map(numbers_in).filter(step => step.size >= 4)
+  room_depth = numbers_in(page.lines()[1])[1]
+
+  var expected: List<Text> = ["The first tile is {first.0} x {first.1}."]
+  var far_edge = 0, row = 1
+  while far_edge < room_depth {
+    near_edge = min(far_edge + if row == 1 { first.1 } else { tile_depth }, room_depth)
+    var own = List<(Rect, List<Rect>)>()
+    for at, (outline, notches) in pieces {
+      if steps[at][1] != row { continue }
+      expect far_edge <= outline.top and outline.bottom <= near_edge
+      own.push((outline, notches))
+    }
+
+    // A piece can only start at an edge of an outline or a notch.
+    rects = own.flat_map(piece => piece.1 + [piece.0])
+    joints = rects.flat_map(rect => [rect.left, rect.right]).filter(x => {
+      rects.flat_map(rect => [rect.top, rect.bottom]).any(y => {
+        (left, right) = (piece_on(own, Point { x: x - 1, y }), piece_on(own, Point { x, y }))
+        left is not none and right is not none and left != right
+      })
+    })
+
+    joint = if joints.min() is some(x) { "first joint at {x}" } else { "no joint" }
+    if not own.is_empty() {
+      expected.push("Row {row}: near edge at {near_edge}, {joint}.")
+    }
+
+    (far_edge, row) = (near_edge, row + 1)
+  }
+
+  expect page.contains("\n\nSETTING OUT\n{expected.join("\n")}\n\nLAYING ORDER\n")
+}
+
+fn piece_on(pieces: [(Rect, List<Rect>)], point: Point) -> Size? {
+  pieces.find_where(
+    ((outline, notches)) => outline.has(point) and not notches.any(notch => notch.has(point))
+  )
+}
+
 // Tiles the floor in a shuffled order, and returns its plan.
 fn plan_for(job: Job, seed: u64) -> Text {
   var order: List<Size> = List.filled_by(job.pieces.size, index => index), rng = random.new(seed)
@@ -279,7 +324,7 @@ test "every piece of one size is listed, however many lines that takes" {
   expect_to_cover_floor(page, setup.room)
 }
 
-test "the pieces that are printed fit together into the floor" (
+test "the pieces that are printed fit together into the floor, and meet where SETTING OUT says" (
   size: (Small, Small),
   tile: (Small, Small),
   shift: Small,
@@ -291,8 +336,9 @@ test "the pieces that are printed fit together into the floor" (
   setup.pattern.tile_width = 250 + tile.0 * 61
   setup.pattern.tile_depth = 250 + tile.1 * 61
   setup.pattern.offset = Offset { numerator: shift, denominator: 7 }
-  setup.pattern.left_trim = trim.0 * (setup.pattern.tile_width - 1) / 6
-  setup.pattern.far_trim = trim.1 * (setup.pattern.tile_depth - 1) / 6
+  (wide, deep) = (setup.pattern.tile_width, setup.pattern.tile_depth)
+  first = (wide - trim.0 * (wide - 1) / 6, deep - trim.1 * (deep - 1) / 6)
+  setup.pattern = setup.pattern.starting_with(first.0, first.1) else panic("it fits the tile")
   setup.tiler.reach = 1500
 
   // They keep to the right of the doorway, so that most of these jobs can be done.
@@ -300,7 +346,48 @@ test "the pieces that are printed fit together into the floor" (
     ((x, y, width, depth)) => Rect.sized(510 + x * 55, y * 135, 20 + width * 23, 20 + depth * 27)
   )
   job = Job.new(setup) catch :floor_out_of_reach(_) { return }
-  expect_to_cover_floor(plan_for(job, seed), setup.room)
+  page = plan_for(job, seed)
+  expect_to_cover_floor(page, setup.room)
+  expect_to_meet_as_set_out(page, first, deep)
+}
+
+test "pieces that only touch at a corner, or that a fixture parts, make no joint" {
+  fixtures: List<Rect> = each(
+    [Rect.sized(400, 0, 100, 250), Rect.sized(500, 250, 100, 250)],
+    [Rect.sized(499, 0, 1, 500)],
+    [Rect.sized(200, 0, 10, 500), Rect.sized(500, 0, 1, 500)],
+  )
+  var setup = plain_setup(1500, 1500)
+  setup.room.fixtures = fixtures
+  setup.tiler.reach = 1500
+  page = plan_for(Job.new(setup), 1)
+  expect page.contains("Row 1: near edge at 500, first joint at 1000.")
+  expect_to_meet_as_set_out(page, (500, 500), 500)
+}
+
+test "SETTING OUT gives each row of the best pattern beside a bath" {
+  var setup = plain_setup(2420, 1830)
+  setup.room.exit = Door { wall: :near, start: 1500, width: 760 }
+  setup.room.fixtures = [Rect.sized(0, 0, 1700, 700)]
+  setup.tiler.reach = 600
+  setup.pattern = best.pattern_for(setup.room, Pattern {
+    tile_width: 600,
+    tile_depth: 300,
+    offset: Offset { numerator: 1, denominator: 3 },
+  })
+
+  expect plan_for(Job.new(setup), 1).contains("""
+    The first tile is 500 x 215.
+    Row 1: near edge at 215, first joint at 2300.
+    Row 2: near edge at 515, first joint at 1900.
+    Row 3: near edge at 815, first joint at 300.
+    Row 4: near edge at 1115, first joint at 500.
+    Row 5: near edge at 1415, first joint at 100.
+    Row 6: near edge at 1715, first joint at 300.
+    Row 7: near edge at 1830, first joint at 500.
+
+    LAYING ORDER
+    """)
 }
 
 test "there's no plan if she has finished the floor from the bathroom" {

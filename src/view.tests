@@ -614,3 +614,52 @@ test "the form may refuse what best chooses, and accept another first tile" {
   window.app.set_field(:first_tile, "175 x 300")
   expect window.press("").contains("14 whole and 16 cut.")
 }
+
+fn Window.setting_out(self) -> List<Text> {
+  page = @app.latest_plan() else panic("there's no plan")
+  (_, some(rest)) = page.cut_text("\nSETTING OUT\n") else panic("there's no SETTING OUT")
+  rest.cut_text("\n\nLAYING ORDER").0.lines().map(line => copy line)
+}
+
+test "a hidden row keeps its number, and changing the first tile leaves a rehearsal alone" {
+  var window = plain_form([
+    (:room, "1000 x 900"),
+    (:door, "800 at 100"),
+    (:fixtures, "1000 x 150 at 0, 0; 700 x 250 at 0, 150"),
+    (:offset, "1/2"),
+    (:first_tile, "300 x 100"),
+    (:reach, "1500"),
+    (:load, "15"),
+  ])
+  expect window.press("").contains("1 whole and 8 cut.")
+  expect window.press("\rfr{down.repeat(6)}{clear_line}whole")
+    .contains("The first tile is 400 x 300.")
+  _ = window.press(escape)
+  for _ in 0..18 { expect not window.press(" ").contains("would cut off") }
+
+  expect window.app.play?.journal.rehearsal.now == 48 * 60 + 30
+  expect window.setting_out() == [
+    "The first tile is 300 x 100.",
+    "Row 2: near edge at 400, first joint at 900.",
+    "Row 3: near edge at 700, first joint at 300.",
+    "Row 4: near edge at 900, first joint at 100.",
+  ]
+}
+
+test "best keeps whole tiles if they fit, and a row of one tile has no joint" {
+  var window = plain_form([
+    (:room, "800 x 1200"),
+    (:door, "800 at 0"),
+    (:tile, "800 x 400"),
+    (:reach, "1000"),
+    (:first_tile, "best"),
+  ])
+  expect window.verdict() == ["3 whole and 0 cut.", "The first tile is 800 x 400."]
+  _ = window.press("\rf      ")
+  expect window.setting_out() == [
+    "The first tile is 800 x 400.",
+    "Row 1: near edge at 400, no joint.",
+    "Row 2: near edge at 800, no joint.",
+    "Row 3: near edge at 1200, no joint.",
+  ]
+}
