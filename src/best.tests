@@ -4,7 +4,7 @@ import ./geometry { Point, Rect }
 import ./layout { Offset, Piece }
 import ./room { Door }
 
-fn is_on(rects: [Rect], point: Point) -> Bool { rects.any(rect => rect.has(point)) }
+fn covers(rects: [Rect], point: Point) -> Bool { rects.any(rect => rect.has(point)) }
 
 // The shortest strip in one direction that doesn't have the floor's edge at both ends. A strip
 // starts on a part's edge, and any line that's level with a part's corner stands for its neighbors.
@@ -27,14 +27,14 @@ fn shortest_in(room: Room, pieces: [Piece], step: Point, side: Int) -> Int {
         }
 
         before = Point { x: start.x - step.x, y: start.y - step.y }
-        if not part.has(start) or is_on(piece.parts, before) { continue }
+        if not part.has(start) or covers(piece.parts, before) { continue }
         var end = start, length = 0
-        while is_on(piece.parts, end) {
+        while covers(piece.parts, end) {
           end = Point { x: end.x + step.x, y: end.y + step.y }
           length += 1
         }
 
-        if [before, end].any(point => room.area().has(point) and not is_on(room.fixtures, point)) {
+        if [before, end].any(point => room.area().has(point) and not covers(room.fixtures, point)) {
           shortest = min(shortest, length)
         }
       }

@@ -27,6 +27,9 @@ pub fn Pattern.first_tile(self) -> (Int, Int) {
 
 // Returns none if a first tile of this size can't be cut from one tile.
 pub fn Pattern.starting_with(self, width: Int, depth: Int) -> Pattern? {
+  claim (result is not none) == (1 <= width <= @tile_width and 1 <= depth <= @tile_depth)
+  claim if result is some(pattern) { pattern.first_tile() == (width, depth) }
+
   if not (1 <= width <= @tile_width and 1 <= depth <= @tile_depth) { return none }
   Pattern { ..self, left_trim: @tile_width - width, far_trim: @tile_depth - depth }
 }
