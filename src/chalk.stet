@@ -14,8 +14,23 @@ pub fn rows(job: Job) -> List<Row> {
   })
 }
 
+// Whether another of the row's pieces starts where this one ends, and they share some of that edge.
+spec fn meets_next(piece: Piece, row: [Piece]) -> Bool {
+  any next in row {
+    next.bounds.left == piece.bounds.right and piece.adjoins(next)
+  }
+}
+
 // The leftmost place where two of a row's pieces meet. They can only meet side by side.
 fn first_joint(row: [Piece]) -> Int? {
+  claim if result is some(x) {
+    any piece in row { piece.bounds.right == x and meets_next(piece, row) }
+  }
+
+  claim every piece in row {
+    if meets_next(piece, row) { result is some(x) and x <= piece.bounds.right }
+  }
+
   var first: Int? = none
   for piece in row {
     edge = piece.bounds.right

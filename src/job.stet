@@ -1,6 +1,6 @@
 // Everything that she has entered, checked to be a job that can be finished.
 import ./geometry { Point, Rect }
-import ./layout { NarrowestCut, Pattern, Piece, fits_one_tile, is_floor, tiles_on }
+import ./layout { NarrowestCut, Pattern, Piece, fits_one_tile, is_floor, is_in_its_row, tiles_on }
 import ./room { Door, Room }
 import ./walking { Spot }
 
@@ -58,6 +58,7 @@ pub type Job {
       == if is_floor(@setup.room.area(), @setup.room.fixtures, point) { 1 } else { 0 }
   }
   claim every piece in @pieces { fits_one_tile(piece, @setup.pattern) }
+  claim every piece in @pieces { is_in_its_row(piece, @setup.room.area(), @setup.pattern) }
   claim every spot: Spot { @spots.has(spot) == @setup.room.has_space_at(spot) }
   claim @spots.has(@setup.room.outside())
 

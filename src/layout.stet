@@ -59,8 +59,15 @@ pub spec fn fits_one_tile(piece: Piece, pattern: Pattern) -> Bool {
     and piece.bounds.bottom - piece.bounds.top <= pattern.tile_depth
 }
 
+// Whether the piece is between its own row's near edge and that of the row behind it.
+pub spec fn is_in_its_row(piece: Piece, area: Rect, pattern: Pattern) -> Bool {
+  near_edge = area.top + piece.row * pattern.tile_depth - pattern.far_trim
+  near_edge - pattern.tile_depth <= piece.bounds.top and piece.bounds.bottom <= near_edge
+}
+
 // Rows run from left to right, and row 1 begins with the first tile in the far left corner.
 pub fn lay_out(area: Rect, fixtures: [Rect], pattern: Pattern) -> List<Piece> {
+  claim every piece in result { is_in_its_row(piece, area, pattern) }
   claim every piece in result { fits_one_tile(piece, pattern) }
   claim every point: Point {
     tiles_on(result, point) == if is_floor(area, fixtures, point) { 1 } else { 0 }
@@ -86,6 +93,7 @@ pub fn lay_out(area: Rect, fixtures: [Rect], pattern: Pattern) -> List<Piece> {
 
 fn lay_out_row(strip: Rect, fixtures: [Rect], pattern: Pattern, row: Int) -> List<Piece> {
   proved require 0 < strip.bottom - strip.top <= pattern.tile_depth
+  claim every piece in result { piece.row == row and piece.bounds.is_part_of(strip) }
   claim every piece in result { fits_one_tile(piece, pattern) }
   claim every point: Point {
     tiles_on(result, point) == if is_floor(strip, fixtures, point) { 1 } else { 0 }
@@ -126,7 +134,7 @@ fn Pattern.first_width(self, row: Int) -> Int {
 fn join_parts(take loose: List<Rect>, row: Int) -> List<Piece> {
   proved require every rect in loose { not rect.is_empty() }
   claim every piece in result {
-    every part in piece.parts { (old loose).has(part) }
+    piece.row == row and every part in piece.parts { (old loose).has(part) }
   }
 
   claim every point: Point { tiles_on(result, point) == layers(old loose, point) }
@@ -232,6 +240,11 @@ pub fn Piece.is_whole(self, pattern: Pattern) -> Bool {
 pub data NarrowestCut { index: Size, length: Int }
 
 pub fn narrowest_cut(pieces: [Piece], pattern: Pattern) -> NarrowestCut? {
+  claim (result is none) == pieces.all(piece => needs_no_cut(piece, pattern))
+  claim if result is some(cut) {
+    cut.index < pieces.size and not needs_no_cut(pieces[cut.index], pattern)
+  }
+
   var cuts = List<NarrowestCut>()
   for index, piece in pieces {
     if piece.is_whole(pattern) { continue }
