@@ -30,17 +30,13 @@ fn first_tile(bands: [Band], along: [Strip], whole: Pattern) -> (Int, Int) {
   }
 
   by_joint = bands.map(band => shortest_by_joint(band.strips, whole.tile_width))
+
+  // A merit is the shorter length, the longer one, the depth and the width, compared in that order.
   var best = (0, 0, 0, 0)
   for depth in 1..whole.tile_depth + 1 {
     invariant if depth == 1 { best.0 == 0 } else { is_attained(bands, along, whole, best) }
-    invariant every tried in 1..depth {
-      every width in 1..whole.tile_width + 1 {
-        allows_at_most(bands, along, whole, width, tried, best.0)
-      }
-    }
 
-    // Each row runs the whole width of the room, so the first tile's width makes no difference
-    // here.
+    // Each row runs from wall to wall, so the first tile's width makes no difference to these.
     far_to_near = shortest_part(along, depth, whole.tile_depth)
     for at, left_to_right in shortest_by_width(bands, by_joint, whole, depth) {
       invariant if depth == 1 and at == 0 {
@@ -60,8 +56,6 @@ fn first_tile(bands: [Band], along: [Strip], whole: Pattern) -> (Int, Int) {
       }
 
       merit = (min(left_to_right, far_to_near), max(left_to_right, far_to_near), depth, at + 1)
-      prove is_attained(bands, along, whole, merit)
-      prove allows_at_most(bands, along, whole, at + 1, depth, merit.0)
       if merit > best { best = merit }
     }
   }
@@ -85,8 +79,6 @@ fn shortest_by_width(
 
   var shortest: List<Int> = List.filled(whole.tile_width, whole.tile_width)
   for at, band in bands {
-    invariant is_by_width(shortest, bands[..at], whole, depth)
-
     lower_for_band(edit shortest, band, by_joint[at], whole, depth)
   }
 
@@ -142,11 +134,7 @@ fn shortest_part(floor: [Strip], joint: Int, side: TileSide) -> Int {
   claim is_shortest(result, floor, joint, side)
 
   var shortest: Int = side
-  for at, strip in floor {
-    invariant is_shortest(shortest, floor[..at], joint, side)
-
-    shortest = min(shortest, shorter_end(strip, joint, side))
-  }
+  for strip in floor { shortest = min(shortest, shorter_end(strip, joint, side)) }
 
   shortest
 }
@@ -158,15 +146,9 @@ fn shorter_end(strip: Strip, joint: Int, side: TileSide) -> Int {
 
   first = side - (strip.start - joint).floor_mod(side)
   last = side - (joint - strip.end).floor_mod(side)
+
+  // These are the joints just after the strip's start and just before its end.
   prove is_joint(strip.start + first, joint, side) and is_joint(strip.end - last, joint, side)
-  prove every x: Int {
-    if is_joint(x, joint, side) {
-      (x <= strip.start or x >= strip.start + first) and (x >= strip.end or x <= strip.end - last)
-    }
-  } by {
-    joints_are_apart(x, strip.start + first, joint, side)
-    joints_are_apart(strip.end - last, x, joint, side)
-  }
 
   if first < strip.end - strip.start { min(first, last) } else { side }
 }

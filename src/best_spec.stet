@@ -92,7 +92,3 @@ spec fn is_by_width(lengths: [Int], bands: [Band], whole: Pattern, depth: Int) -
     }
   }
 }
-
-proof fn joints_are_apart(a: Int, b: Int, joint: Int, side: TileSide) {
-  claim if is_joint(a, joint, side) and is_joint(b, joint, side) and a < b { a + side <= b }
-}

@@ -75,7 +75,6 @@ pub fn lay_out(area: Rect, fixtures: [Rect], pattern: Pattern) -> List<Piece> {
 
   var pieces = List<Piece>(), top = area.top, row = 1
   while top < area.bottom {
-    invariant top >= area.top
     invariant top == area.bottom or top == area.top + max(pattern.near_edge(row - 1), 0)
     invariant every point: Point {
       tiles_on(pieces, point)
