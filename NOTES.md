@@ -1,9 +1,12 @@
 # Notes
 
 ## Open questions about the spec
-- **What's the first tile in a room that's narrower or shallower than it?** The wall cuts it short,
-  but the form and the plan still give its size before that cut. That's the size that places the
-  later rows' joints, and typing it gives the same floor again.
+- **What if Ctrl-T's times bring a warning that she has never answered?** Rules 3 and 4 still hold,
+  so she's asked about each one over the form, and nothing changes until she has said `y` to all.
+- **Does a mistake in a field that Ctrl-T ignores, such as Room, stop it?** It does, as it stops
+  Enter, since the ticket says that the form stays up when it has a mistake.
+- **Does a `Z` that Ctrl-T dropped come back with a longer setting time?** No, it's gone, as if she
+  had never waited. So going back to the earlier times may be refused, if she needed that wait.
 
 ## Rules that must always hold
 1. Whole and cut tiles cover my floor exactly, with no gap and no overlap.
@@ -18,6 +21,9 @@
 9. The bathroom opens again just when the plan says, and no sooner.
 10. No first tile that I could type gives a wider narrowest cut than `best` does.
 11. Whatever the first tile, the pieces cover my floor exactly, and meet where SETTING OUT says.
+12. After Ctrl-T, my clock and plan are just what I'd have got by doing the same things with those
+    times from the start.
+13. Ctrl-T never loses or reorders a tile that I've laid.
 
 ## Other rules
 - The room is a rectangle, less any rectangular fixtures. Tiles stop at the wall line in a doorway.
@@ -27,6 +33,7 @@
   if there were no fixtures, and is as deep as that tile. Each row after it is shifted right by the
   offset. An offcut is never used for another piece.
 - The first tile is `whole`, `best`, or a size with each side from 1 mm up to the tile's.
+- The form and the plan give the first tile's size before any wall cuts it short.
 - A strip is a straight run across a piece, from edge to edge, parallel to a wall. The narrowest cut
   is the shortest strip on any cut piece, so a notched piece's thin leg counts.
 - `best` takes the shortest left-to-right strip and the shortest far-to-near one, on any piece. It
@@ -70,6 +77,15 @@
 - The map scrolls to show both her and her aim. Small tiles are drawn twice as large, unless her
   reach would then run off the screen.
 - Undo takes back one action, or a whole run of strides.
+- Once there's a rehearsal, Ctrl-T on the form gives it the form's six times, and goes back to it or
+  its plan. She keeps her place, load and aim. The other fields are ignored, and stay as typed.
+- After Ctrl-T, a wait with `z` is still five minutes. One with `Z` lasts until the tiles have set by
+  the new times, and is dropped if they already have. Undo keeps the new times.
+- Ctrl-T is refused, with the reason, if the form has a mistake, if the rehearsal's own floor can't be
+  finished with those times, or if she couldn't have done one of her actions. It never adds a wait.
+- After Ctrl-T, the plan has just the warnings that the new times give. She isn't asked about a loss
+  that she has said yes to for that same action, under any times, unless it's now more pieces of
+  floor. `n` or Esc at any other goes back to the form, and forgets each yes since that Ctrl-T.
 - The form refuses a job that can't be finished, such as one with floor that she could never reach.
   It needn't say that a job can only be finished by ignoring a warning.
 - `q`, and Enter on a form with no mistake, ask first if she has done anything and has no plan yet.
