@@ -73,6 +73,14 @@ pub fn Job.new(setup: Setup) -> Job {
   job
 }
 
+// The same job, with only the six times taken from another setup.
+pub fn Job.with_times_of(self, other: Setup) -> Job {
+  tiler = Tiler { ..other.tiler, reach: @setup.tiler.reach, load: @setup.tiler.load }
+  job = Job { ..self, setup: Setup { ..@setup, adhesive: other.adhesive, tiler } }
+  job.check_work()
+  job
+}
+
 fn check_measurements(room: Room) {
   if not room.fits(room.exit) { fail Flaw.exit_past_corner }
   if room.bathroom is some(door) {

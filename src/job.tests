@@ -81,3 +81,21 @@ test "the supplies start outside the door, or in the middle of the room" {
   expect Job.new(Setup { ..setup, supplies: :inside }).first_supply_spot()
     == Spot { column: 8, row: 3 }
 }
+
+test "a job takes the six times from another setup, and nothing else" {
+  var setup = plain_setup(1200, 1000), other = plain_setup(2000, 500)
+  other.pattern.tile_width = 250
+  other.supplies = :inside
+  other.adhesive = Adhesive { open_time: 11, setting_time: 12 }
+  other.tiler = Tiler { reach: 900, load: 9, spreading: 1, laying: 2, cutting: 9, loading: 4 }
+  job = Job.new(setup)
+
+  setup.adhesive = other.adhesive
+  setup.tiler = Tiler { reach: 500, load: 3, spreading: 1, laying: 2, cutting: 9, loading: 4 }
+  expect job.with_times_of(other) == Job.new(setup)
+
+  // The other room has nothing to cut, but this one has.
+  other.tiler.cutting = 10
+  expect Job.new(other) succeeds
+  expect job.with_times_of(other) fails :dries_too_soon
+}

@@ -4,7 +4,7 @@ import ./access {
   has_way_to_supplies, is_isolated,
 }
 import ./job { Job }
-import ./rehearsal { Action, Cover, Rehearsal }
+import ./rehearsal { Action, Cover, Refusal, Rehearsal }
 import ./walking { Spot }
 
 // Undoing replays from the last checkpoint, so that a large floor isn't copied for every step.
@@ -15,6 +15,10 @@ pub data Entry { action: Action, ended: Int, at: Spot, ignored: List<Warning> }
 
 // An action that she has been warned about, and the pieces that would be isolated after it.
 pub data Risk { action: Action, warnings: List<Warning>, isolated: Set<Size> }
+
+// An action of hers that the rules wouldn't have allowed with other times, and how many tiles she
+// had laid before it.
+pub data Obstacle { action: Action, laid: Size, reason: Refusal }
 
 pub spec fn Risk.is_true_of(self, rehearsal: Rehearsal) -> Bool {
   opaque
@@ -124,6 +128,26 @@ fn Journal.record(edit self, take entry: Entry, take next: Rehearsal, take after
   @entries.push(entry)
   @rehearsal = next
   @access = after
+}
+
+// All that she has done, done again from the start on the same job with other times. It fails
+// with an Obstacle if it can't be.
+pub fn Journal.retimed(self, job: Job) -> Journal {
+  var journal = Journal.new(job)
+  for entry in @entries { journal.redo(entry) }
+  journal
+}
+
+// The warnings are worked out afresh, since they depend on which tiles have set.
+fn Journal.redo(edit self, entry: Entry) {
+  action = entry.action
+  (next, after) = @preview(action) catch reason {
+    if reason is :nothing_setting { return }
+    fail Obstacle { action, laid: @rehearsal.laid_count(), reason }
+  }
+
+  warnings = access.warnings(@access, action, after)
+  @record(Entry { action, ended: next.now, at: next.at, ignored: warnings }, next, after)
 }
 
 // Takes back the last action, or the whole of the last walk. Returns false if there's none.

@@ -1,3 +1,4 @@
+import ./job { Adhesive, Flaw, Seconds, Setup }
 import ./room { Door }
 import ./samples { plain_setup }
 import ./walking { Direction }
@@ -111,4 +112,83 @@ test "undo takes back what she insisted on, and she's warned of it again" {
   journal.insist(journal.request(:spread(3)) else panic("there was no warning"))
   expect journal.undo() and journal == before
   expect journal.warnings_for(:spread(3)) == [:exit, :supplies]
+}
+
+fn Journal.with_adhesive(self, setting_time: Seconds, open_time: Seconds = 600) -> Journal {
+  job = @rehearsal.job
+  @retimed(job.with_times_of(Setup { ..job.setup, adhesive: Adhesive { setting_time, open_time } }))
+}
+
+fn Journal.insists(edit self, action: Action) {
+  @insist(@request(action) else panic("there was no warning"))
+}
+
+test "a wait until the tiles have set follows the new times, or is dropped" {
+  var journal = in_corridor()
+  journal.walk(:up, 5)
+  for action in [Action.spread(0), :lay(0), :wait, :wait_until_set] { journal.does(action) }
+  expect journal.with_adhesive(3600) == journal
+
+  (setting_time, ended) = each((7200, 7345), (301, 446), (300, 445), (1, 445))
+  retimed = journal.with_adhesive(setting_time)
+  expect retimed.rehearsal.now == ended
+  expect retimed.entries.last()?.action == if setting_time > 300 { :wait_until_set } else { :wait }
+}
+
+test "undo keeps the new times, on both sides of a checkpoint" {
+  var journal = in_corridor()
+  journal.walk(:up, 5)
+  for action in [Action.spread(0), :lay(0), :wait_until_set] { journal.does(action) }
+  for _ in 0..70 { journal.does(:wait) }
+
+  var retimed = journal.with_adhesive(7200)
+  for left in reverse 0..70 {
+    expect retimed.undo() and retimed.rehearsal.now == 7345 + left * 300
+  }
+}
+
+test "other times are refused if her adhesive would have dried" {
+  var journal = in_corridor()
+  journal.walk(:up, 5)
+  for action in [Action.spread(0), :wait, :lay(0)] { journal.does(action) }
+  expect journal.with_adhesive(3600, 340).rehearsal.covers[0] == :tile(445)
+  expect journal.with_adhesive(3600, 339) fails Obstacle { action: :lay(0), reason: :would_dry, .. }
+  expect journal.with_adhesive(3600, 299) fails Obstacle { reason: :wrong_condition(:dried), .. }
+  expect journal.with_adhesive(3600, 39) fails Flaw.dries_too_soon
+}
+
+test "other times are refused if she'd have crossed a tile before it had set" {
+  var journal = in_corridor().with_adhesive(300)
+  journal.insists(:spread(3))
+  journal.walk(:down, 1)
+  journal.insists(:lay(3))
+  journal.does(:wait)
+  (action, reason) = each(
+    (Action.step(:down), Refusal.in_the_way(3)),
+    (:fetch, :supplies_cut_off),
+    (:bring_supplies, :supplies_cut_off),
+    (:leave, :exit_cut_off),
+  )
+  journal.does(action)
+  expect journal.with_adhesive(301) fails Obstacle(found)
+    and found == Obstacle { action, laid: 1, reason }
+}
+
+// She tiles the far piece, which cuts off the bathroom, waits five minutes and spreads for the
+// next.
+fn past_the_bathroom() -> Journal {
+  var journal = in_corridor(Door { wall: :far, start: 0, width: 500 })
+  journal.walk(:up, 5)
+  journal.insists(:spread(0))
+  for action in [Action.lay(0), :wait] { journal.does(action) }
+  journal.walk(:down, 5)
+  journal.does(:spread(1))
+  journal
+}
+
+test "other times bring their own warnings, and take away those that no longer apply" {
+  journal = past_the_bathroom()
+  quicker = journal.with_adhesive(60)
+  expect quicker.entries.last()?.ignored == [:bathroom]
+  expect quicker.with_adhesive(3600).entries.last()?.ignored == []
 }
