@@ -11,7 +11,13 @@ import ./walking { Spot }
 const entries_per_checkpoint = 32
 
 // An action that she did, when and where it ended, and what she was warned of.
-pub data Entry { action: Action, ended: Int, at: Spot, ignored: List<Warning> }
+pub data Entry {
+  action: Action,
+  ended: Int,
+  at: Spot,
+  ignored: List<Warning>,
+  answered: List<Warning>,  // all that she has said yes to for it, with these times or any others
+}
 
 // An action that she has been warned about, and the pieces that would be isolated after it.
 pub data Risk { action: Action, warnings: List<Warning>, isolated: Set<Size> }
@@ -19,6 +25,9 @@ pub data Risk { action: Action, warnings: List<Warning>, isolated: Set<Size> }
 // An action of hers that the rules wouldn't have allowed with other times, and how many tiles she
 // had laid before it.
 pub data Obstacle { action: Action, laid: Size, reason: Refusal }
+
+// The same, for an action that would have brought warnings that she hasn't answered.
+pub data Question { action: Action, laid: Size, warnings: List<Warning> }
 
 pub spec fn Risk.is_true_of(self, rehearsal: Rehearsal) -> Bool {
   opaque
@@ -97,7 +106,7 @@ pub fn Journal.request(edit self, action: Action) -> Risk? {
   warnings = access.warnings(@access, action, after)
   proof access.surveys_suffice(warnings, @access, after, @rehearsal, action, next)
   if not warnings.is_empty() { return Risk { action, warnings, isolated: after.isolated } }
-  @record(Entry { action, ended: next.now, at: next.at, ignored: [] }, next, after)
+  @record(Entry { action, ended: next.now, at: next.at, ignored: [], answered: [] }, next, after)
   none
 }
 
@@ -107,11 +116,9 @@ pub fn Journal.insist(edit self, risk: Risk) {
   claim if succeeds { @has_added(risk.action, risk.warnings, old @entries) }
 
   (next, after) = @preview(risk.action)
-  @record(
-    Entry { action: risk.action, ended: next.now, at: next.at, ignored: risk.warnings },
-    next,
-    after,
-  )
+  Risk { action, warnings, .. } = risk
+  entry = Entry { action, ended: next.now, at: next.at, ignored: warnings, answered: warnings }
+  @record(entry, next, after)
 }
 
 fn Journal.preview(self, action: Action) -> (Rehearsal, Access) {
@@ -131,23 +138,36 @@ fn Journal.record(edit self, take entry: Entry, take next: Rehearsal, take after
 }
 
 // All that she has done, done again from the start on the same job with other times. It fails
-// with an Obstacle if it can't be.
-pub fn Journal.retimed(self, job: Job) -> Journal {
-  var journal = Journal.new(job)
-  for entry in @entries { journal.redo(entry) }
-  journal
+// with an Obstacle if it can't be. The new journal is as if she had said yes to the questions, so
+// it mustn't replace this one until she has.
+pub fn Journal.retimed(self, job: Job) -> (Journal, List<Question>) {
+  var journal = Journal.new(job), questions = List<Question>()
+  for entry in @entries {
+    if journal.redo(entry) is some(question) { questions.push(question) }
+  }
+
+  (journal, questions)
 }
 
 // The warnings are worked out afresh, since they depend on which tiles have set.
-fn Journal.redo(edit self, entry: Entry) {
-  action = entry.action
+fn Journal.redo(edit self, entry: Entry) -> Question? {
+  (action, laid) = (entry.action, @rehearsal.laid_count())
   (next, after) = @preview(action) catch reason {
-    if reason is :nothing_setting { return }
-    fail Obstacle { action, laid: @rehearsal.laid_count(), reason }
+    if reason is :nothing_setting { return none }
+    fail Obstacle { action, laid, reason }
   }
 
-  warnings = access.warnings(@access, action, after)
-  @record(Entry { action, ended: next.now, at: next.at, ignored: warnings }, next, after)
+  ignored = access.warnings(@access, action, after)
+  unanswered = ignored.filter(warning => not is_answered(warning, entry.answered))
+  answered = entry.answered + unanswered
+  @record(Entry { action, ended: next.now, at: next.at, ignored, answered }, next, after)
+  if unanswered.is_empty() { none } else { Question { action, laid, warnings: unanswered } }
+}
+
+// A yes to losing some pieces of floor isn't a yes to losing more.
+fn is_answered(warning: Warning, answered: [Warning]) -> Bool {
+  :floor(count) = warning else return answered.has(warning)
+  answered.any(earlier => earlier is :floor(allowed) and count <= allowed)
 }
 
 // Takes back the last action, or the whole of the last walk. Returns false if there's none.

@@ -114,9 +114,17 @@ test "undo takes back what she insisted on, and she's warned of it again" {
   expect journal.warnings_for(:spread(3)) == [:exit, :supplies]
 }
 
-fn Journal.with_adhesive(self, setting_time: Seconds, open_time: Seconds = 600) -> Journal {
+fn Journal.job_with(self, setting_time: Seconds, open_time: Seconds = 600) -> Job {
   job = @rehearsal.job
-  @retimed(job.with_times_of(Setup { ..job.setup, adhesive: Adhesive { setting_time, open_time } }))
+  job.with_times_of(Setup { ..job.setup, adhesive: Adhesive { setting_time, open_time } })
+}
+
+fn Journal.with_adhesive(self, setting_time: Seconds, open_time: Seconds = 600) -> Journal {
+  @retimed(@job_with(setting_time, open_time)).0
+}
+
+fn Journal.questions_at(self, setting_time: Seconds) -> List<Question> {
+  @retimed(@job_with(setting_time)).1
 }
 
 fn Journal.insists(edit self, action: Action) {
@@ -191,4 +199,27 @@ test "other times bring their own warnings, and take away those that no longer a
   quicker = journal.with_adhesive(60)
   expect quicker.entries.last()?.ignored == [:bathroom]
   expect quicker.with_adhesive(3600).entries.last()?.ignored == []
+}
+
+test "she's asked about a new warning once, however often the times change" {
+  journal = past_the_bathroom()
+  expect journal.questions_at(7200) == []
+  expect journal.questions_at(60)
+    == [Question { action: :spread(1), laid: 1, warnings: [:bathroom] }]
+  expect journal.with_adhesive(60).with_adhesive(3600).questions_at(60) == []
+}
+
+test "she's asked only about the losses that are new" {
+  var journal = in_corridor(Door { wall: :far, start: 0, width: 500 })
+  journal.walk(:up, 5)
+  journal.insists(:spread(0))
+  for action in [Action.lay(0), :wait] { journal.does(action) }
+  journal.insists(:spread(2))
+  expect journal.entries.last()?.ignored == [:exit, :floor(2), :supplies]
+  expect journal.questions_at(60).map(question => question.warnings) == [[:bathroom]]
+}
+
+test "a yes to losing some floor covers as many pieces, and no more" {
+  expect is_answered(:floor(each(1, 2)), [:exit, :floor(2)])
+  expect not is_answered(each(Warning.floor(3), :supplies, :bathroom), [:exit, :floor(2)])
 }
