@@ -1,12 +1,25 @@
 // The state of the interface.
 import ./floor_map { Zoom }
 import ./form { Field, Form, Reading }
-import ./job { Unreached }
+import ./job { Flaw, Unreached }
+import ./journal { Obstacle, Question }
 import ./play { Play }
 import ./rehearsal { Rehearsal }
+import ./wording
 
-// `restarting` is a dialog over the form, and the last two are dialogs over the rehearsal.
-pub type Screen = setup | restarting | rehearsal | help | quitting
+// `not_retimed` is the form, saying why. `retiming` and `restarting` are dialogs over the form, and
+// the last two are dialogs over the rehearsal.
+pub type Screen =
+  | setup
+  | not_retimed(Text)
+  | retiming(Retiming)
+  | restarting
+  | rehearsal
+  | help
+  | quitting
+
+// The rehearsal with new times, which waits until she has said yes to each question in turn.
+pub data Retiming { play: Frozen<Play>, questions: List<Question>, answered: Size = 0 }
 
 pub type App {
   pub readonly form: Form,
@@ -34,6 +47,7 @@ pub fn App.set_field(edit self, field: Field, text: Str) {
   if @form.texts[Int(field)] == text { return }
   @form.texts[Int(field)] = text
   @reading = @form.read()
+  if @screen is :not_retimed(_) { @screen = :setup }
   @update_preview()
 }
 
@@ -61,6 +75,39 @@ pub fn App.start_without_asking(edit self) {
   @earlier_plan = @latest_plan()
   @play = Play.new(job)
   @screen = :rehearsal
+}
+
+// Gives the rehearsal the form's times, or says why not, or asks first if they bring new warnings.
+// It does nothing if the form has a mistake.
+pub fn App.retime(edit self) {
+  :job(typed) = @reading else return
+  play = @play else return
+  job = play.journal.rehearsal.job
+  (journal, questions) = play.journal.retimed(job.with_times_of(typed.setup)) catch e {
+    @screen = :not_retimed(match e {
+      Flaw(flaw) => wording.flaw(flaw)
+      Obstacle(obstacle) => wording.obstacle(obstacle, job)
+    })
+
+    return
+  }
+
+  @ask_or_resume(Retiming { play: Frozen.of(play.resumed_with(journal)), questions })
+}
+
+// Says yes to the question that's showing.
+pub fn App.accept_question(edit self) {
+  :retiming(retiming) = @screen else return
+  @ask_or_resume(Retiming { ..retiming, answered: retiming.answered + 1 })
+}
+
+fn App.ask_or_resume(edit self, take retiming: Retiming) {
+  if retiming.answered < retiming.questions.size {
+    @screen = :retiming(retiming)
+  } else {
+    @play = retiming.play
+    @screen = :rehearsal
+  }
 }
 
 // Starting again doesn't lose a plan, until there's a newer one.

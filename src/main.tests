@@ -66,3 +66,15 @@ test "an unfinished rehearsal leaves the file alone" {
   Stdin.after(1s, "\rfqy")
   expect main() == 0 and io.read_text("plan.txt") == "an older plan"
 }
+
+test "the plan that's printed and saved has the times from Ctrl-T" {
+  run_as_written()
+  Env.arguments = ["--save", "plan.txt"]
+  form = "\x15800x1200\t\x15800 at 0\t\x15\t\x15\t\x15800x400\t\x150\t\t\t\t\x151000\t\t\x15outside"
+  Stdin.after(1s, "{form}\rf      r{"\t".repeat(7)}\x153h{"\t".repeat(6)}\x152m\x14q")
+  expect main() == 0
+
+  saved = io.read_text("plan.txt")
+  expect saved.contains("You're out after 11m. The last tile has set after 3h 11m.")
+  expect Stdout.out.ends_with(saved)
+}

@@ -46,6 +46,14 @@ pub fn Play.new(job: Job) -> Play {
   play
 }
 
+// Carries on from a journal that has been retimed. She's in the same place, so her aim stays.
+pub fn Play.resumed_with(self, take journal: Journal) -> Play {
+  var play = Play { journal }
+  play.refresh()
+  play.aim = @aim
+  play
+}
+
 pub fn Play.request(edit self, action: Action) {
   claim if has_way_out((old @journal).rehearsal) { has_way_out(@journal.rehearsal) }
   claim if old @risk is not none or @risk is not none { identical(@journal, old @journal) }

@@ -25,15 +25,27 @@ pub fn show(edit app: App) {
 
   focused = Field.all.first_where(field => ui.has_focus(field.name)) else Field.room
   ui.column(height: :fixed(2), () => ui.text(focused.hint))
-  ui.column(height: :fixed(2), () => verdict(app.reading))
+  ui.column(height: :fixed(2), () => {
+    if app.screen is :not_retimed(why) {
+      ui.text(why, style: alarm_style)
+    } else {
+      verdict(app.reading)
+    }
+  })
 
   if ui.is_pressed(:up) { focus_beside(focused, -1) }
   if ui.is_pressed(:down) { focus_beside(focused, 1) }
+  if ui.is_pressed(:char('t'), mods: :ctrl) { app.retime() }
   if ui.is_pressed(:escape) {
     if app.play is none { ui.quit() } else { app.screen = :rehearsal }
   }
 
-  keys = if app.play is none { "Enter rehearse   Esc quit" } else { "Enter start again   Esc back" }
+  keys = if app.play is none {
+    "Enter rehearse   Esc quit"
+  } else {
+    "Enter start again   Esc back   Ctrl-T retime"
+  }
+
   ui.label("Up/Down choose   Ctrl-U clear   {keys}", style: Style { dim: true })
 }
 

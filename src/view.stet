@@ -1,15 +1,17 @@
 // Chooses the screen to show, and handles the keys that lead from one to another.
 import extra/term_ui as ui
 import extra/tui { Style }
-import ./app { App }
+import ./app { App, Retiming }
+import ./floor_map { alarm_style }
 import ./plan_view
 import ./play_view
 import ./setup_view
+import ./wording
 
 // This runs several times for each key, so the state may only change in response to an event.
 pub fn show(edit app: App) {
   ui.label("Tiling Toward the Door", style: Style { bold: true })
-  if edit app.play is some(play) and app.screen is not :setup | :restarting {
+  if edit app.play is some(play) and app.screen is :rehearsal | :help | :quitting {
     match play.plan {
       some(plan) => plan_view.show(edit play, plan)
       none => play_view.show(edit play, app.zoom)
@@ -20,6 +22,7 @@ pub fn show(edit app: App) {
     setup_view.show(edit app)
   }
 
+  if app.screen is :retiming(retiming) { retime_dialog(edit app, retiming) }
   if app.screen is :restarting { restart_dialog(edit app) }
   if app.screen is :help { help_dialog(edit app) }
   if app.screen is :quitting { quit_dialog(edit app) }
@@ -47,6 +50,20 @@ fn help_dialog(edit app: App) {
       app.screen = :rehearsal
     }
 
+    ui.key_help()
+  })
+}
+
+fn retime_dialog(edit app: App, retiming: Retiming) {
+  question = retiming.questions[retiming.answered]
+  title = "These times bring a new warning ({retiming.answered + 1} of {retiming.questions.size})"
+  ui.dialog("retime", title, width: :fixed(66), () => {
+    ui.text(wording.question(question, retiming.play.journal.rehearsal.job), style: alarm_style)
+    if ui.is_pressed(:char('n'), help: "keep the old times") or ui.is_pressed(:escape) {
+      app.screen = :setup
+    }
+
+    if ui.is_pressed(:char('y'), help: "do it anyway") { app.accept_question() }
     ui.key_help()
   })
 }

@@ -1,6 +1,7 @@
 // How times, pieces, flaws, refusals and warnings are put to her.
 import ./access { Warning }
 import ./job { Flaw, Job }
+import ./journal { Obstacle, Question }
 import ./layout { Pattern, Piece }
 import ./rehearsal { Action, Condition, Refusal, Rehearsal }
 
@@ -100,6 +101,33 @@ pub fn warning(action: Action, warnings: [Warning]) -> Text {
 
   "{doing} would cut off {losses(warnings)}."
 }
+
+// Two lines, on where other times would stop her and why.
+pub fn obstacle(found: Obstacle, job: Job) -> Text {
+  why: Text = match (found.action, found.reason) {
+    (:lay(index), :would_dry | :wrong_condition(:dried)) =>
+      "The adhesive at {corner(job.pieces[index])} would dry before its tile was down."
+    (_, :in_the_way(index)) =>
+      "You'd step on the tile at {corner(job.pieces[index])} before it had set."
+    (_, :supplies_cut_off) => "A tile that hadn't set would keep you from your supplies."
+    (_, :exit_cut_off) => "A tile that hadn't set would keep you from going out."
+    else => panic("no other refusal depends on the times")
+  }
+
+  "These times don't work for what you did, with {progress(found.laid)}.\n{why}"
+}
+
+pub fn question(asked: Question, job: Job) -> Text {
+  doing: Text = match asked.action {
+    :spread(index) => "spreading at {corner(job.pieces[index])}"
+    :lay(index) => "laying the tile at {corner(job.pieces[index])}"
+    else => panic("only adhesive or a tile can cut anything off")
+  }
+
+  "With {progress(asked.laid)}, {doing} would cut off {losses(asked.warnings)}."
+}
+
+fn progress(laid: Size) -> Text { "{laid.with_noun("tile", "tiles")} laid" }
 
 expect span(0) == "0s" and span(90) == "1m 30s" and span(86_401) == "24h 1s"
 expect clock(3725) == "1:02:05"
