@@ -3,13 +3,14 @@
 import ./access { Warning }
 import ./geometry { Point, Rect, are_between }
 import ./job { Job, Setup, Unreached }
-import ./journal { Journal }
+import ./journal { Journal, Obstacle, Question }
 import ./layout { Offset, Piece }
 import ./play { Play }
 import ./rehearsal { Action, Cover, Rehearsal }
 import ./room { Door, Room, Wall }
 import ./samples { Closet, plain_setup }
 import ./walking { Direction, Spot }
+import ./wording
 
 // Her left and top edges, in millimeters.
 type Place = (Int, Int)
@@ -337,7 +338,7 @@ type Move =
   | wait_until_set
   | undo
 
-fn rehearse(job: Job, moves: [Move]) {
+fn rehearse(job: Job, moves: [Move]) -> Journal {
   var journal = Journal.new(job)
   play(edit journal, :fetch)
   for _ in 0..8 { play(edit journal, :step(:up)) }
@@ -367,6 +368,8 @@ fn rehearse(job: Job, moves: [Move]) {
       :undo => _ = journal.undo()
     }
   }
+
+  journal
 }
 
 // A room of 1300 by 1200, with a door at the near left and a bathroom door at the far right.
@@ -383,7 +386,7 @@ fn small_setup() -> Setup {
 }
 
 test "she's warned exactly when the model says" (moves: [Move; 24]) {
-  rehearse(Job.new(small_setup()), moves)
+  _ = rehearse(Job.new(small_setup()), moves)
 }
 
 type Small = Int where 0 <= it <= 6
@@ -437,7 +440,7 @@ test "she's warned exactly when the model says, in rooms with fixtures" (
   moves: [Move; 24],
 ) {
   job = Job.new(variation.setup()) catch :floor_out_of_reach(_) | :bathroom_blocked { return }
-  rehearse(job, moves)
+  _ = rehearse(job, moves)
 }
 
 // This also shows that the test above can't pass by having all of its jobs refused.
@@ -517,7 +520,7 @@ test "she aims, works and is warned as far as the model says, whatever her reach
   setup.tiler.reach = 1500 - shortfall
   setup.tiler.load = 20
   job = Job.new(setup)
-  rehearse(job, moves)
+  _ = rehearse(job, moves)
 
   var played = Play.new(job)
   played.request(:fetch)
@@ -530,5 +533,85 @@ test "she aims, works and is warned as far as the model says, whatever her reach
     }
 
     played.request(:step(:up))
+  }
+}
+
+// Six times, close enough to a wait's five minutes that tiles set and adhesive dries as she works.
+data Times { setting: Small, open: Small, work: [Small; 4] }
+
+fn Times.setup(self) -> Setup {
+  var setup = small_setup()
+  setup.adhesive.setting_time = [400, 1, 100, 300, 301, 900, 86_400][@setting]
+  setup.adhesive.open_time = [3600, 1200, 600, 450, 400, 300, 250][@open]
+  [spreading, laying, cutting, loading] =
+    @work.map(choice => [30, 1, 60, 125, 10, 90, 45][choice]) else panic("there are four")
+  setup.tiler.spreading = spreading
+  setup.tiler.laying = laying
+  setup.tiler.cutting = cutting
+  setup.tiler.loading = loading
+  setup
+}
+
+fn tiles_laid(journal: Journal) -> List<Action> {
+  journal.entries.map(entry => entry.action).filter(action => action is :lay(_))
+}
+
+// She does the same things again by hand, as the model allows, and answers each warning. Returns
+// none if she can't. `said_yes` has the losses that she has accepted, for each of her actions.
+fn retime(journal: Journal, setup: Setup, edit said_yes: List<Set<Warning>>) -> Journal? {
+  job = journal.rehearsal.job.with_times_of(setup)
+  var by_hand = Journal.new(Job.new(setup)), asked = List<Question>(), kept = List<Set<Warning>>()
+  for at, entry in journal.entries {
+    (action, laid) = (entry.action, tiles_laid(by_hand).size)
+    if expected_scene(by_hand.rehearsal, action) is none {
+      if action is :wait_until_set { continue }
+      expect journal.retimed(job) fails Obstacle(found)
+        and (found.action, found.laid) == (action, laid)
+        and wording.obstacle(found, job).lines().size == 2
+      return none
+    }
+
+    play(edit by_hand, action)
+    losses = by_hand.entries[by_hand.entries.size - 1].ignored
+    warnings = losses.filter(loss => not said_yes[at].has(loss))
+    if not warnings.is_empty() { asked.push(Question { action, laid, warnings }) }
+    kept.push(said_yes[at].union(with_lesser_losses(losses)))
+  }
+
+  (retimed, questions) = journal.retimed(job)
+  expect questions == asked and retimed.rehearsal == by_hand.rehearsal
+  expect retimed.entries.map(entry => (entry.action, entry.ended, entry.at, entry.ignored))
+    == by_hand.entries.map(entry => (entry.action, entry.ended, entry.at, entry.ignored))
+  expect questions.all(question => wording.question(question, job).contains("would cut off"))
+
+  // Nothing differs from before but the times.
+  (was, now) = (scene_of(journal.rehearsal), scene_of(retimed.rehearsal))
+  expect now == Scene { ..was, now: now.now, covers: now.covers }
+  expect tiles_laid(retimed) == tiles_laid(journal)
+  said_yes = kept
+  retimed
+}
+
+fn with_lesser_losses(losses: [Warning]) -> Set<Warning> {
+  var all = Set.of(losses)
+  for loss in losses {
+    if loss is :floor(count) {
+      all.extend(List.filled_by(count, fewer => Warning.floor(fewer)))
+    }
+  }
+
+  all
+}
+
+test "retiming gives what she'd have got by doing the same things with those times" (
+  first: Times,
+  later: [Times; 3],
+  moves: [Move; 24],
+) {
+  set_time_limit(120s)
+  var journal = rehearse(Job.new(first.setup()), moves)
+  var said_yes = journal.entries.map(entry => with_lesser_losses(entry.ignored))
+  for times in later {
+    if retime(journal, times.setup(), edit said_yes) is some(retimed) { journal = retimed }
   }
 }
