@@ -2,7 +2,7 @@
 import ./floor_map { Zoom }
 import ./form { Field, Form, Reading }
 import ./job { Flaw, Unreached }
-import ./journal { Obstacle, Question }
+import ./journal { Obstacle, Question, lasting_actions, leads_to }
 import ./play { Play }
 import ./rehearsal { Rehearsal }
 import ./wording
@@ -80,6 +80,20 @@ pub fn App.start_without_asking(edit self) {
 // Gives the rehearsal the form's times, or says why not, or asks first if they bring new warnings.
 // It does nothing if the form has a mistake.
 pub fn App.retime(edit self) {
+  claim identical(@form, old @form)
+  claim if old @screen is not :rehearsal and @screen is not :rehearsal {
+    identical(@play, old @play)
+  }
+
+  // Whether it's taken up at once or waits for her answers, it has the times that she typed.
+  claim if old @screen is :setup | :not_retimed(_) {
+    match @screen {
+      :rehearsal => @play is some(play) and (old self).is_retimed_as(play)
+      :retiming(retiming) => (old self).is_retimed_as(retiming.play)
+      else => true
+    }
+  }
+
   :job(typed) = @reading else return
   play = @play else return
   job = play.journal.rehearsal.job
@@ -93,6 +107,16 @@ pub fn App.retime(edit self) {
   }
 
   @ask_or_resume(Retiming { play: Frozen.of(play.resumed_with(journal)), questions })
+}
+
+spec fn App.is_retimed_as(self, retimed: Play) -> Bool {
+  job = retimed.journal.rehearsal.job
+  @play is some(play)
+    and @form.has_times_of(job.setup)
+    and job.pieces == play.journal.rehearsal.job.pieces
+    and lasting_actions(retimed.journal.entries) == lasting_actions(play.journal.entries)
+    and leads_to(Rehearsal.new(job), play.journal.entries, retimed.journal.rehearsal)
+    and retimed.has_current_plan()
 }
 
 // Says yes to the question that's showing.

@@ -75,6 +75,8 @@ pub fn Job.new(setup: Setup) -> Job {
 
 // The same job, with only the six times taken from another setup.
 pub fn Job.with_times_of(self, other: Setup) -> Job {
+  claim if succeeds { result.pieces == @pieces }
+
   tiler = Tiler { ..other.tiler, reach: @setup.tiler.reach, load: @setup.tiler.load }
   job = Job { ..self, setup: Setup { ..@setup, adhesive: other.adhesive, tiler } }
   job.check_work()

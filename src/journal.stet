@@ -141,16 +141,69 @@ fn Journal.record(edit self, take entry: Entry, take next: Rehearsal, take after
 // with an Obstacle if it can't be. The new journal is as if she had said yes to the questions, so
 // it mustn't replace this one until she has.
 pub fn Journal.retimed(self, job: Job) -> (Journal, List<Question>) {
+  claim if succeeds { identical(result.0.rehearsal.job, Frozen.of(job)) }
+
+  // No tile is lost or reordered, and nor is anything else but a wait until the tiles have set.
+  claim if succeeds {
+    lasting_actions(result.0.entries) == lasting_actions(@entries)
+  }
+
+  claim if succeeds { leads_to(Rehearsal.new(job), @entries, result.0.rehearsal) }
+
   var journal = Journal.new(job), questions = List<Question>()
-  for entry in @entries {
+  spec start = journal.rehearsal
+  for at, entry in @entries {
+    invariant identical(journal.rehearsal.job, Frozen.of(job))
+    invariant lasting_actions(journal.entries) == lasting_actions(@entries[..at])
+    invariant leads_to(start, @entries[..at], journal.rehearsal)
+
     if journal.redo(entry) is some(question) { questions.push(question) }
   }
 
   (journal, questions)
 }
 
+pub spec fn lasting_actions(entries: [Entry]) -> [Action] {
+  entries.map(entry => entry.action).filter(action => action is not :wait_until_set)
+}
+
+// Whether doing these things in order, by the ordinary rules, leads from one state to the other.
+pub spec fn leads_to(start: Rehearsal, entries: [Entry], end: Rehearsal) -> Bool {
+  last = entries.last() else return identical(start, end)
+  any before: Rehearsal {
+    leads_to(start, entries[..entries.size - 1], before) and follows(before, last.action, end)
+  }
+}
+
+// Only a wait with nothing to wait for is passed over.
+spec fn follows(before: Rehearsal, action: Action, after: Rehearsal) -> Bool {
+  opaque
+
+  (before.after(action) returns next and identical(next, after))
+    or (action is :wait_until_set and before.after(action) fails and identical(before, after))
+}
+
 // The warnings are worked out afresh, since they depend on which tiles have set.
 fn Journal.redo(edit self, entry: Entry) -> Question? {
+  claim identical(@rehearsal.job, (old @rehearsal).job)
+  claim fails
+    == ((old @rehearsal).after(entry.action) fails and entry.action is not :wait_until_set)
+  claim if succeeds { follows(old @rehearsal, entry.action, @rehearsal) }
+  claim if succeeds {
+    lasting_actions(@entries) == lasting_actions(old @entries + [entry])
+  }
+
+  // It's recorded with just the warnings that are due, and she's asked any that are new.
+  claim if succeeds and (old @rehearsal).after(entry.action) returns _ {
+    @entries.last() is some(last)
+      and @has_added(entry.action, last.ignored, old @entries)
+      and are_warnings_for(last.ignored, old @rehearsal, entry.action, @rehearsal)
+      and every warning in last.ignored {
+        is_answered(warning, entry.answered)
+          != (result is some(asked) and asked.warnings.has(warning))
+      }
+  }
+
   (action, laid) = (entry.action, @rehearsal.laid_count())
   (next, after) = @preview(action) catch reason {
     if reason is :nothing_setting { return none }
@@ -158,6 +211,7 @@ fn Journal.redo(edit self, entry: Entry) -> Question? {
   }
 
   ignored = access.warnings(@access, action, after)
+  proof access.surveys_suffice(ignored, @access, after, @rehearsal, action, next)
   unanswered = ignored.filter(warning => not is_answered(warning, entry.answered))
   answered = entry.answered + unanswered
   @record(Entry { action, ended: next.now, at: next.at, ignored, answered }, next, after)

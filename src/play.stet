@@ -48,6 +48,8 @@ pub fn Play.new(job: Job) -> Play {
 
 // Carries on from a journal that has been retimed. She's in the same place, so her aim stays.
 pub fn Play.resumed_with(self, take journal: Journal) -> Play {
+  claim identical(result.journal, old journal) and result.has_current_plan()
+
   var play = Play { journal }
   play.refresh()
   play.aim = @aim
