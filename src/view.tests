@@ -10,6 +10,7 @@ const right = "\x1b[C"
 const left = "\x1b[D"
 const escape = "\x1b"
 const clear_line = "\x15"
+const ctrl_t = "\x14"
 
 type Window { app: App = App.new(), session: ui.Session = ui.Session.new((80, 24)) }
 
@@ -167,6 +168,7 @@ const roaming_keys: List<Text> = [
   "u",
   "0",
   "\x7f",
+  ctrl_t,
 ]
 
 test "she never loses an unfinished rehearsal without saying yes" (choices: [u8; 30]) {
@@ -663,8 +665,6 @@ test "best keeps whole tiles if they fit, and a row of one tile has no joint" {
     "Row 3: near edge at 1200, no joint.",
   ]
 }
-
-const ctrl_t = "\x14"
 
 // Three whole tiles, which she can lay from the exit.
 fn passage(changes: [(Field, Str)] = []) -> Window {

@@ -55,6 +55,7 @@ fn start_the_largest_room() {
       "159892 whole and 0 cut",
     ),
     ("\rf\x1b[A\x1b[A  ", "Laid      1 of 159892"),
+    ("r{"\t".repeat(15)}\x159h\x14", "Time      9:"),
     ("uvq", "Quit, and lose"),
     ("nr\r", "Start again, and lose"),
     ("y", "Laid      0 of 159892"),
