@@ -34,6 +34,7 @@ fn first_tile(bands: [Band], along: [Strip], whole: Pattern) -> (Int, Int) {
   // A merit is the shorter length, the longer one, the depth and the width, compared in that order.
   var best = (0, 0, 0, 0)
   for depth in 1..whole.tile_depth + 1 {
+    // After the first depth, the best so far is a first tile that she could type.
     invariant if depth == 1 { best.0 == 0 } else { is_attained(bands, along, whole, best) }
 
     // Each row runs from wall to wall, so the first tile's width makes no difference to these.
