@@ -723,11 +723,39 @@ test "after Ctrl-T, a wait with Z lasts until the tiles have set" {
   }
 }
 
-test "after Ctrl-T, z is still five minutes, and a Z with nothing to wait for is dropped" {
+test "after Ctrl-T, z is still five minutes, and undoing it takes an idle Z away for good" {
   var window = passage()
   expect window.press("\rf  zZ").contains("Time      24:04:30")
   expect window.retime([(:setting_time, "2m")]).contains("Time      0:09:30")
   expect window.press("u").contains("Time      0:04:30")
+  expect window.retime([(:setting_time, "24h")]).contains("Time      0:04:30")
+}
+
+test "a mistyped setting time doesn't shut out the right one" {
+  var window = passage()
+  expect window.press("\rf  zZ{up.repeat(12)}").contains("Time      24:04:42")
+  for (typed, time) in [("3m", "0:09:42"), ("3h", "3:04:42"), ("24h", "24:04:42")] {
+    expect window.retime([(:setting_time, typed)]).contains("Time      {time}")
+  }
+}
+
+fn Window.waits(self) -> List<Text> {
+  @plan().lines().filter(line => line.contains("Wait until")).map(line => copy line.trim())
+}
+
+test "a Z is back in the plan once it has something to wait for" {
+  var window = passage()
+  expect window.press("\rf\t\t  zZ{up.repeat(3)}    e").contains("You're out after 24h 9m 36s.")
+  expect window.retime([(:setting_time, "2m")]).contains("You're out after 14m 36s.")
+  expect window.waits() == ["Wait until 0:09:30."]
+  expect window.retime([(:setting_time, "2h")]).contains("You're out after 2h 9m 36s.")
+  expect window.waits() == ["Wait until 2:04:30."]
+}
+
+test "a Z that was refused doesn't count, whatever the later times" {
+  var window = passage([(:setting_time, "2m")])
+  expect window.press("\rf  zZ").contains("No tile is waiting to set.")
+  expect window.retime([(:setting_time, "24h")]).contains("Time      0:09:30")
 }
 
 test "Ctrl-T doesn't ask again about a warning, and the bathroom opens by the new times" {
