@@ -2,7 +2,7 @@
 import ./floor_map { Zoom }
 import ./form { Field, Form, Reading }
 import ./job { Flaw, Unreached }
-import ./journal { Obstacle, Question, lasting_actions, leads_to }
+import ./journal { Obstacle, Question, actions_in, leads_to }
 import ./play { Play }
 import ./rehearsal { Rehearsal }
 import ./wording
@@ -114,7 +114,7 @@ spec fn App.is_retimed_as(self, retimed: Play) -> Bool {
   @play is some(play)
     and @form.has_times_of(job.setup)
     and job.pieces == play.journal.rehearsal.job.pieces
-    and lasting_actions(retimed.journal.entries) == lasting_actions(play.journal.entries)
+    and actions_in(retimed.journal.entries) == actions_in(play.journal.entries)
     and leads_to(Rehearsal.new(job), play.journal.entries, retimed.journal.rehearsal)
     and retimed.has_current_plan()
 }

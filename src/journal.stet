@@ -143,18 +143,15 @@ fn Journal.record(edit self, take entry: Entry, take next: Rehearsal, take after
 pub fn Journal.retimed(self, job: Job) -> (Journal, List<Question>) {
   claim if succeeds { identical(result.0.rehearsal.job, Frozen.of(job)) }
 
-  // No tile is lost or reordered, and nor is anything else but a wait until the tiles have set.
-  claim if succeeds {
-    lasting_actions(result.0.entries) == lasting_actions(@entries)
-  }
-
+  // Nothing is lost or reordered, so the next retime has the same actions to work from as this one.
+  claim if succeeds { actions_in(result.0.entries) == actions_in(@entries) }
   claim if succeeds { leads_to(Rehearsal.new(job), @entries, result.0.rehearsal) }
 
   var journal = Journal.new(job), questions = List<Question>()
   spec start = journal.rehearsal
   for at, entry in @entries {
     invariant identical(journal.rehearsal.job, Frozen.of(job))
-    invariant lasting_actions(journal.entries) == lasting_actions(@entries[..at])
+    invariant actions_in(journal.entries) == actions_in(@entries[..at])
     invariant leads_to(start, @entries[..at], journal.rehearsal)
 
     if journal.redo(entry) is some(question) { questions.push(question) }
@@ -163,9 +160,7 @@ pub fn Journal.retimed(self, job: Job) -> (Journal, List<Question>) {
   (journal, questions)
 }
 
-pub spec fn lasting_actions(entries: [Entry]) -> [Action] {
-  entries.map(entry => entry.action).filter(action => action is not :wait_until_set)
-}
+pub spec fn actions_in(entries: [Entry]) -> [Action] { entries.map(entry => entry.action) }
 
 // Whether doing these things in order, by the ordinary rules, leads from one state to the other.
 pub spec fn leads_to(start: Rehearsal, entries: [Entry], end: Rehearsal) -> Bool {
@@ -189,9 +184,7 @@ fn Journal.redo(edit self, entry: Entry) -> Question? {
   claim fails
     == ((old @rehearsal).after(entry.action) fails and entry.action is not :wait_until_set)
   claim if succeeds { follows(old @rehearsal, entry.action, @rehearsal) }
-  claim if succeeds {
-    lasting_actions(@entries) == lasting_actions(old @entries + [entry])
-  }
+  claim if succeeds { actions_in(@entries) == actions_in(old @entries + [entry]) }
 
   // It's recorded with just the warnings that are due, and she's asked any that are new.
   claim if succeeds and (old @rehearsal).after(entry.action) returns _ {

@@ -556,15 +556,23 @@ fn tiles_laid(journal: Journal) -> List<Action> {
   journal.entries.map(entry => entry.action).filter(action => action is :lay(_))
 }
 
+// Something that she did and hasn't undone, with the losses that she has accepted for it. The model
+// keeps its own list of these, so that it notices if the journal loses one.
+data Deed { action: Action, said_yes: Set<Warning>, takes_time: Bool = true }
+
 // She does the same things again by hand, as the model allows, and answers each warning. Returns
-// none if she can't. `said_yes` has the losses that she has accepted, for each of her actions.
-fn retime(journal: Journal, setup: Setup, edit said_yes: List<Set<Warning>>) -> Journal? {
+// none if she can't.
+fn retime(journal: Journal, setup: Setup, edit deeds: List<Deed>) -> Journal? {
   job = journal.rehearsal.job.with_times_of(setup)
-  var by_hand = Journal.new(Job.new(setup)), asked = List<Question>(), kept = List<Set<Warning>>()
-  for at, entry in journal.entries {
-    (action, laid) = (entry.action, tiles_laid(by_hand).size)
+  var by_hand = Journal.new(Job.new(setup)), asked = List<Question>(), kept = List<Deed>()
+  for deed in deeds {
+    (action, laid) = (deed.action, tiles_laid(by_hand).size)
     if expected_scene(by_hand.rehearsal, action) is none {
-      if action is :wait_until_set { continue }
+      if action is :wait_until_set {
+        kept.push(Deed { ..deed, takes_time: false })
+        continue
+      }
+
       expect journal.retimed(job) fails Obstacle(found)
         and (found.action, found.laid) == (action, laid)
         and wording.obstacle(found, job).lines().size == 2
@@ -573,9 +581,9 @@ fn retime(journal: Journal, setup: Setup, edit said_yes: List<Set<Warning>>) -> 
 
     play(edit by_hand, action)
     losses = by_hand.entries[by_hand.entries.size - 1].ignored
-    warnings = losses.filter(loss => not said_yes[at].has(loss))
+    warnings = losses.filter(loss => not deed.said_yes.has(loss))
     if not warnings.is_empty() { asked.push(Question { action, laid, warnings }) }
-    kept.push(said_yes[at].union(with_lesser_losses(losses)))
+    kept.push(Deed { action, said_yes: deed.said_yes.union(with_lesser_losses(losses)) })
   }
 
   (retimed, questions) = journal.retimed(job)
@@ -588,7 +596,7 @@ fn retime(journal: Journal, setup: Setup, edit said_yes: List<Set<Warning>>) -> 
   (was, now) = (scene_of(journal.rehearsal), scene_of(retimed.rehearsal))
   expect now == Scene { ..was, now: now.now, covers: now.covers }
   expect tiles_laid(retimed) == tiles_laid(journal)
-  said_yes = kept
+  deeds = kept
   retimed
 }
 
@@ -610,8 +618,53 @@ test "retiming gives what she'd have got by doing the same things with those tim
 ) {
   set_time_limit(120s)
   var journal = rehearse(Job.new(first.setup()), moves)
-  var said_yes = journal.entries.map(entry => with_lesser_losses(entry.ignored))
+  var deeds = deeds_in(journal)
   for times in later {
-    if retime(journal, times.setup(), edit said_yes) is some(retimed) { journal = retimed }
+    if retime(journal, times.setup(), edit deeds) is some(retimed) { journal = retimed }
+  }
+}
+
+// This is for a journal that has never been retimed.
+fn deeds_in(journal: Journal) -> List<Deed> {
+  journal.entries.map(entry => Deed {
+    action: entry.action,
+    said_yes: with_lesser_losses(entry.ignored),
+  })
+}
+
+// Takes back the last thing that took time, or the run of strides that it ends, and all after it.
+fn undo(edit deeds: List<Deed>) {
+  var timed = List.filled_by(deeds.size, at => at).filter(at => deeds[at].takes_time)
+  var first = timed.pop() else return
+  while deeds[first].action is :step(_) and timed.pop() is some(at) {
+    if deeds[at].action is not :step(_) { break }
+    first = at
+  }
+
+  deeds.truncate(first)
+}
+
+// She lays a tile and waits for it both ways, with and without strides on either side of the Z.
+test "a Z comes back with later times, unless she has undone something before it" (
+  rounds: [(u8, Bool, Bool); 3],
+  later: [(Times, Small); 4],
+) {
+  set_time_limit(120s)
+  moves = rounds.flat_map(((choice, walks_before, walks_after)) => {
+    var round: List<Move> = [:tile(choice), :wait]
+    if walks_before { round.push(:walk(:down, 1)) }
+    round.push(:wait_until_set)
+    if walks_after { round.push(:walk(:up, 1)) }
+    round
+  })
+
+  var journal = rehearse(Job.new(small_setup()), moves)
+  var deeds = deeds_in(journal)
+  for (times, undos) in later {
+    if retime(journal, times.setup(), edit deeds) is some(retimed) { journal = retimed }
+    for _ in 0..undos % 3 {
+      expect journal.undo() == not deeds.is_empty()
+      undo(edit deeds)
+    }
   }
 }

@@ -599,3 +599,37 @@ test "the bathroom opens again just when the plan says, and no sooner" (
   expect below_losses == bathroom_openings(journal, door)
     .map(second => "The bathroom opens again at {wording.clock(second)}.")
 }
+
+// After each tile she may wait five minutes, and then waits until it has set and walks on.
+test "retiming twice gives the plan that the second times would have given from the start" (
+  pauses: [Bool; 4],
+  choices: (Small, Small),
+) {
+  var setup = plain_setup(1000, 1000)
+  setup.room.bathroom = Door { wall: :far, start: 500, width: 500 }
+  var journal = Journal.new(Job.new(setup))
+  journal.does([:fetch])
+  for index, pauses_here in pauses {
+    journal.walk_to(Spot { column: 1, row: if index < 2 { 5 } else { 10 } })
+    if journal.rehearsal.tiles_in_hand == 0 { journal.does([:fetch]) }
+    journal.does([:spread(index), :lay(index)])
+    if pauses_here { journal.does([:wait]) }
+    if index == 1 { journal.does([:step(:down)]) }
+    journal.does([:wait_until_set])
+  }
+
+  [first, second] = [choices.0, choices.1].map(choice => {
+    var other = copy setup
+    other.adhesive.setting_time = [1, 300, 3600, 301, 2, 302, 86_400][choice]
+    Job.new(other)
+  }) else panic("there are two")
+
+  var by_hand = Journal.new(second)
+  for entry in journal.entries {
+    by_hand.does([entry.action]) catch :nothing_setting {}
+  }
+
+  page = write(by_hand) else panic("there's no plan")
+  expect write(journal.retimed(second).0) == page
+  expect write(journal.retimed(first).0.retimed(second).0) == page
+}
