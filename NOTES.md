@@ -5,8 +5,6 @@
   so she's asked about each one over the form, and nothing changes until she has said `y` to all.
 - **Does a mistake in a field that Ctrl-T ignores, such as Room, stop it?** It does, as it stops
   Enter, since the ticket says that the form stays up when it has a mistake.
-- **Does a `Z` that Ctrl-T dropped come back with a longer setting time?** No, it's gone, as if she
-  had never waited. So going back to the earlier times may be refused, if she needed that wait.
 
 ## Rules that must always hold
 1. Whole and cut tiles cover my floor exactly, with no gap and no overlap.
@@ -24,6 +22,7 @@
 12. After Ctrl-T, my clock and plan are just what I'd have got by doing the same things with those
     times from the start.
 13. Ctrl-T never loses or reorders a tile that I've laid.
+14. Retiming twice gives the same clock and plan as the second retime alone.
 
 ## Other rules
 - The room is a rectangle, less any rectangular fixtures. Tiles stop at the wall line in a doorway.
@@ -80,7 +79,10 @@
 - Once there's a rehearsal, Ctrl-T on the form gives it the form's six times, and goes back to it or
   its plan. She keeps her place, load and aim. The other fields are ignored, and stay as typed.
 - After Ctrl-T, a wait with `z` is still five minutes. One with `Z` lasts until the tiles have set by
-  the new times, and is dropped if they already have. Undo keeps the new times.
+  the new times. Undo keeps the new times.
+- A `Z` with nothing to wait for under the new times is idle until later times give it something. It
+  takes no time and isn't in the plan. Undo passes over it, so strides on both sides of it are one
+  run, and it goes for good with any action before it. A `Z` that was refused never counts.
 - Ctrl-T is refused, with the reason, if the form has a mistake, if the rehearsal's own floor can't be
   finished with those times, or if she couldn't have done one of her actions. It never adds a wait.
 - After Ctrl-T, the plan has just the warnings that the new times give. She isn't asked about a loss

@@ -17,7 +17,9 @@ pub data Entry {
   at: Spot,
   ignored: List<Warning>,
   answered: List<Warning>,  // all that she has said yes to for it, with these times or any others
-}
+  // A wait with nothing to wait for under these times. It's kept only for the next retime.
+  is_idle: Bool = false,
+} where not is_idle or action is :wait_until_set
 
 // An action that she has been warned about, and the pieces that would be isolated after it.
 pub data Risk { action: Action, warnings: List<Warning>, isolated: Set<Size> }
@@ -199,8 +201,10 @@ fn Journal.redo(edit self, entry: Entry) -> Question? {
 
   (action, laid) = (entry.action, @rehearsal.laid_count())
   (next, after) = @preview(action) catch reason {
-    if reason is :nothing_setting { return none }
-    fail Obstacle { action, laid, reason }
+    if reason is not :nothing_setting { fail Obstacle { action, laid, reason } }
+    idle = Entry { ..entry, ended: @rehearsal.now, at: @rehearsal.at, ignored: [], is_idle: true }
+    @record(idle, @rehearsal, @access)
+    return none
   }
 
   ignored = access.warnings(@access, action, after)
@@ -221,14 +225,7 @@ fn is_answered(warning: Warning, answered: [Warning]) -> Bool {
 pub fn Journal.undo(edit self) -> Bool {
   claim @entries.is_prefix_of(old @entries) and result == (@entries.size < old @entries.size)
 
-  last = @entries.last() else return false
-  kept = if last.action is :step(_) {
-    before_walk = @entries.find_last_where(entry => entry.action is not :step(_))
-    if before_walk is some(index) { index + 1 } else { 0 }
-  } else {
-    @entries.size - 1
-  }
-
+  kept = first_to_undo(@entries) else return false
   checkpoint = kept / entries_per_checkpoint
   earlier = replayed(@checkpoints[checkpoint], @entries[checkpoint * entries_per_checkpoint..kept])
   @access = access.survey(earlier)
@@ -238,12 +235,28 @@ pub fn Journal.undo(edit self) -> Bool {
   true
 }
 
+// An idle wait is passed over, even in the middle of a walk. It goes only with what came before it.
+fn first_to_undo(entries: [Entry]) -> Size? {
+  claim if result is some(first) { first < entries.size }
+
+  var first = try entries.find_last_where(entry => not entry.is_idle)
+  if entries[first].action is not :step(_) { return first }
+  for at in reverse 0..first {
+    if entries[at].is_idle { continue }
+    if entries[at].action is not :step(_) { break }
+    first = at
+  }
+
+  first
+}
+
 fn replayed(start: Rehearsal, entries: [Entry]) -> Rehearsal {
   claim identical(result.job, start.job)
   claim lay_the_difference(entries, start.covers, result.covers)
 
   var rehearsal = copy start
   for entry in entries {
+    if entry.is_idle { continue }
     rehearsal.act(entry.action) catch _ { panic("an action that was done once can be done again") }
   }
 

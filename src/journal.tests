@@ -131,7 +131,7 @@ fn Journal.insists(edit self, action: Action) {
   @insist(@request(action) else panic("there was no warning"))
 }
 
-test "a wait until the tiles have set follows the new times, or is dropped" {
+test "a wait until the tiles have set follows the new times, or is idle" {
   var journal = in_corridor()
   journal.walk(:up, 5)
   for action in [Action.spread(0), :lay(0), :wait, :wait_until_set] { journal.does(action) }
@@ -140,7 +140,29 @@ test "a wait until the tiles have set follows the new times, or is dropped" {
   (setting_time, ended) = each((7200, 7345), (301, 446), (300, 445), (1, 445))
   retimed = journal.with_adhesive(setting_time)
   expect retimed.rehearsal.now == ended
-  expect retimed.entries.last()?.action == if setting_time > 300 { :wait_until_set } else { :wait }
+  expect retimed.entries.last()?.is_idle == (setting_time <= 300)
+  expect retimed.with_adhesive(3600) == journal
+}
+
+test "undo passes over an idle wait, which stays until something before it is undone" {
+  var journal = in_corridor()
+  journal.walk(:up, 5)
+  for action in [Action.spread(0), :lay(0), :wait] { journal.does(action) }
+  (before, after) = (each(0, 1, 32), each(1, 32))
+  for at in 0..before {
+    journal.does(:step(if at % 2 == 0 { :down } else { :up }))
+  }
+
+  journal.does(:wait_until_set)
+  for at in 0..after {
+    journal.does(:step(if at % 2 == 0 { :down } else { :up }))
+  }
+
+  // Strides on both sides of it are one walk.
+  var retimed = journal.with_adhesive(60)
+  expect retimed.undo() and retimed.rehearsal.now == 445
+  expect retimed.with_adhesive(3600).rehearsal.now == if before == 0 { 3745 } else { 445 }
+  expect retimed.undo() and retimed.with_adhesive(3600).rehearsal.now == 145
 }
 
 test "undo keeps the new times, on both sides of a checkpoint" {

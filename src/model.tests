@@ -588,7 +588,8 @@ fn retime(journal: Journal, setup: Setup, edit deeds: List<Deed>) -> Journal? {
 
   (retimed, questions) = journal.retimed(job)
   expect questions == asked and retimed.rehearsal == by_hand.rehearsal
-  expect retimed.entries.map(entry => (entry.action, entry.ended, entry.at, entry.ignored))
+  done = retimed.entries.filter(entry => not entry.is_idle)
+  expect done.map(entry => (entry.action, entry.ended, entry.at, entry.ignored))
     == by_hand.entries.map(entry => (entry.action, entry.ended, entry.at, entry.ignored))
   expect questions.all(question => wording.question(question, job).contains("would cut off"))
 
