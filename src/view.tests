@@ -702,6 +702,27 @@ test "Ctrl-T gives a finished rehearsal new times, and goes back to its plan" {
   expect window.plan().contains(each("   1   0:05:00", "   2   0:08:00", "   3   0:11:00"))
 }
 
+test "Enter in place of Ctrl-T asks before it throws a finished rehearsal away" {
+  var window = passage()
+  _ = window.press("\rf      ")
+  window.change([(:setting_time, "48h")])
+  asked = window.press("\r")
+  expect asked.contains(restart_question)
+  expect asked.contains("Ctrl-T on the form keeps this rehearsal")
+  expect window.press(ctrl_t) == asked
+  expect window.press("n{ctrl_t}").contains("Keep off each tile for 48h")
+
+  expect window.press("r\ry").contains("Time      0:00:00")
+  _ = window.press("q")
+  expect window.session.has_quit() and window.plan().contains("Keep off each tile for 48h")
+}
+
+test "q doesn't ask about a finished rehearsal" {
+  var window = passage()
+  _ = window.press("\rf      q")
+  expect window.session.has_quit()
+}
+
 test "Ctrl-T gives new times to a rehearsal that's under way, and undo keeps them" {
   var window = passage()
   expect window.press("\rf   ").contains("Time      0:05:30")
