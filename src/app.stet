@@ -54,9 +54,11 @@ pub fn App.set_field(edit self, field: Field, text: Str) {
 // Starts a rehearsal, or asks first if that would lose one. It does nothing if the form has a
 // mistake.
 pub fn App.start(edit self) {
-  // Enter alone never loses an unfinished rehearsal.
-  claim if (old self).has_unfinished_work() { identical(@play, old @play) }
-  claim if old @reading is :job(_) and not (old self).has_unfinished_work() {
+  // Enter alone never loses a rehearsal that she has done anything in.
+  spec has_history = old @play is some(earlier) and earlier.journal.entries.size > 0
+  claim if has_history { identical(@play, old @play) }
+  claim if old @reading is :job(_) and has_history { @screen is :restarting }
+  claim if old @reading is :job(_) and not has_history {
     @play is some(play) and (old @form).has_times_of(play.journal.rehearsal.job.setup)
   }
 

@@ -171,14 +171,18 @@ const roaming_keys: List<Text> = [
   ctrl_t,
 ]
 
-test "she never loses an unfinished rehearsal without saying yes" (choices: [u8; 30]) {
+test "she never loses a rehearsal without saying yes, unless she quits with its plan" (
+  choices: [u8; 30],
+) {
   var window = Window {}
-  var screen = window.press("\rz")
+  var screen = window.press(each("\rz", cupboard_keys))
   for choice in choices {
     key = roaming_keys[choice % roaming_keys.size]
     done = copy window.app.play?.journal.entries else []
     says_yes = key == "y" and screen.contains("and lose this rehearsal?")
+    shows_plan = screen.contains("The floor is done")
     screen = window.press(key)
+    if key == "q" and shows_plan and window.session.has_quit() { break }
     kept = if window.session.has_quit() {
       []
     } else {
