@@ -15,7 +15,8 @@
 6. I get a plan only when the floor is finished and I'm outside. It numbers each piece once, in the
    order that I laid them, and lists every cut.
 7. I never tile floor that walls and fixtures seal off from every doorway.
-8. I never lose an unfinished rehearsal to Enter or q without saying yes.
+8. Enter never loses a rehearsal that I've done anything in, and `q` never loses an unfinished one,
+   unless I say yes.
 9. The bathroom opens again just when the plan says, and no sooner.
 10. No first tile that I could type gives a wider narrowest cut than `best` does.
 11. Whatever the first tile, the pieces cover my floor exactly, and meet where SETTING OUT says.
@@ -90,7 +91,8 @@
   floor. `n` or Esc at any other goes back to the form, and forgets each yes since that Ctrl-T.
 - The form refuses a job that can't be finished, such as one with floor that she could never reach.
   It needn't say that a job can only be finished by ignoring a warning.
-- `q`, and Enter on a form with no mistake, ask first if she has done anything and has no plan yet.
+- Enter on a form with no mistake asks first if she has done anything that she hasn't undone, and
+  says that Ctrl-T on the form keeps the rehearsal. `q` asks too, unless the rehearsal is finished.
   Only `y` goes ahead, and `n` or Esc goes back. Until then, no key changes the form or the rehearsal.
 - On quitting, the plan is that of the latest finished rehearsal. If there's none, `--save` leaves
   its file alone. Nothing else is kept between runs.

@@ -63,7 +63,7 @@ pub fn App.start(edit self) {
   }
 
   if @reading is not :job(_) { return }
-  if @has_unfinished_work() { @screen = :restarting } else { @start_without_asking() }
+  if @has_work() { @screen = :restarting } else { @start_without_asking() }
 }
 
 // Replaces any rehearsal that's under way.
@@ -139,9 +139,9 @@ fn App.ask_or_resume(edit self, take retiming: Retiming) {
 // Starting again doesn't lose a plan, until there's a newer one.
 pub fn App.latest_plan(self) -> Text? { @play?.plan else @earlier_plan }
 
-pub fn App.has_unfinished_work(self) -> Bool {
-  @play is some(play) and play.plan is none and not play.journal.entries.is_empty()
-}
+fn App.has_work(self) -> Bool { @play is some(play) and not play.journal.entries.is_empty() }
+
+pub fn App.has_unfinished_work(self) -> Bool { @has_work() and @play?.plan is none }
 
 fn App.update_preview(edit self) {
   job = match @reading {

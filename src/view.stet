@@ -69,7 +69,8 @@ fn retime_dialog(edit app: App, retiming: Retiming) {
 }
 
 fn restart_dialog(edit app: App) {
-  ui.dialog("restart", "Start again, and lose this rehearsal?", () => {
+  ui.dialog("restart", "Start again, and lose this rehearsal?", width: :fixed(66), () => {
+    ui.text("Ctrl-T on the form keeps this rehearsal, with the new times.")
     if ui.is_pressed(:char('n'), help: "go back") or ui.is_pressed(:escape) { app.screen = :setup }
     if ui.is_pressed(:char('y'), help: "start again") { app.start_without_asking() }
     ui.key_help()

@@ -219,7 +219,7 @@ test "a finished floor shows its plan, and undo goes back to the rehearsal" {
 
 test "starting again keeps the last plan" {
   var window = Window {}
-  expect window.press("{cupboard_keys}r\r").contains("Laid      0 of 5")
+  expect window.press("{cupboard_keys}r\ry").contains("Laid      0 of 5")
   expect window.app.latest_plan() is not none
 }
 
@@ -278,7 +278,7 @@ test "a warning names every loss, and the status then shows each one" {
 
 test "a newer plan replaces the last one" {
   var window = Window {}
-  _ = window.press("{cupboard_keys}r\rzf{" ".repeat(10)}")
+  _ = window.press("{cupboard_keys}r\ryzf{" ".repeat(10)}")
   expect (window.app.latest_plan() else "").contains("Wait until 0:05:00.")
 }
 
