@@ -903,3 +903,39 @@ test "only y says yes to a new warning, and n or Esc keeps the old times" {
 
   expect window.press(each("n", escape)) == form and window.app == before
 }
+
+// The most slashes that the text has in an unbroken line, across or down.
+fn longest_fixture(text: Str) -> Int {
+  var runs = Map<(Int, Int), (Int, Int)>()
+  for y, line in text.lines() {
+    for x, char in line.char_list() {
+      if char != '/' { continue }
+      runs[(x, y)] = (1 + (runs.get((x - 1, y))?.0 else 0), 1 + (runs.get((x, y - 1))?.1 else 0))
+    }
+  }
+
+  runs.map((_, run) => max(run.0, run.1)).max() else 0
+}
+
+test "a partition is in the form's picture of a large room" {
+  var window = Window {}
+  window.app.set_field(:room, "3000 x 3000")
+  window.app.set_field(:fixtures, "900 x 100 at 0, 1200")
+  expect longest_fixture(window.press("")) >= 5
+}
+
+test "a thin fixture is in the form's picture, and on the map at either zoom" {
+  (fixtures, offset) =
+    each(("900 x 75 at 0, 860", "1/2"), ("10 x 900 at 800, 0", "1/2"), ("900 x 10 at 0, 600", "0"))
+  var window = Window {}
+  window.app.set_field(:fixtures, fixtures)
+  window.app.set_field(:offset, offset)
+  for keys in ["", "\r", "v"] { expect longest_fixture(window.press(keys)) >= 4 }
+}
+
+test "a thin fixture is in the plan" {
+  var window = passage([(:fixtures, "300 x 10 at 0, 400")])
+  _ = window.press("\rf      ")
+  expect window.plan().contains("2 whole and 1 cut")
+  expect longest_fixture(window.plan()) >= 11
+}
