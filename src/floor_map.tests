@@ -174,3 +174,63 @@ test "each number in the picture is wholly on its own piece, and is there if a p
     if has_room or written.has(index) { expect written.get(index) == label }
   }
 }
+
+// How far along one side of the room a fixture starts, and how far it runs. It's often thin, and
+// often against a wall.
+data Stretch { place: Small, shift: u8, length: Small }
+
+fn Stretch.within(self, side: Int) -> (Int, Int) {
+  length = min([10, 900, 1, 75, 100, 260, side][@length], side)
+  spare = side - length
+  (min(spare * [3, 0, 6, 1, 2, 4, 5][@place] / 6 + @shift, spare), length)
+}
+
+test "every fixture shows all along its length, and only there, however thin it is" (
+  size: (Span, Span),
+  stretches: (Stretch, Stretch),
+  columns: u8,
+) {
+  var setup = plain_setup(size.0, size.1)
+  ((left, width), (top, depth)) = (stretches.0.within(size.0), stretches.1.within(size.1))
+  fixture = Rect.sized(left, top, width, depth)
+  setup.room.fixtures = [fixture]
+  setup.pattern.tile_width = 1000
+  setup.tiler.reach = 1500
+
+  // The form draws a job with floor that's out of reach too.
+  job: Job = Job.new(setup) catch flaw {
+    :floor_out_of_reach(unreached) = flaw else {
+      expect flaw is :exit_blocked
+      return
+    }
+
+    unreached.job
+  }
+
+  rehearsal = Rehearsal.new(job)
+  screen = (40 + columns / 4, 16 + columns % 4 * 8)
+  for zoom in Zoom.all {
+    camera = camera_for(rehearsal, none, screen.0, screen.1, zoom)
+    var slashes = List<Point>()
+    for row, line in picture(rehearsal, screen, zoom, Marks { shows_figure: false }).lines() {
+      for column, char in line.char_list() {
+        x = column + camera.shown.left - camera.margin.x
+        if char == '/' {
+          slashes.push(Point { x, y: row + camera.shown.top - camera.margin.y })
+        }
+      }
+    }
+
+    place = to_cells(fixture, camera.scale)
+    near = Rect.sized(place.left - 1, place.top - 1, place.width() + 3, place.depth() + 3)
+    expect slashes.all(slash => near.has(slash))
+
+    // It may have scrolled off the screen, or the room may be drawn as nothing but its walls.
+    floor = to_cells(setup.room.area(), camera.scale)
+    if not camera.shown.encloses(near.shared_with(floor)) { continue }
+    if floor.width() < 2 or floor.depth() < 2 { continue }
+    expect not slashes.is_empty()
+    for x in place.left + 1..place.right { expect slashes.any(slash => slash.x == x) }
+    for y in place.top + 1..place.bottom { expect slashes.any(slash => slash.y == y) }
+  }
+}
