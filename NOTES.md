@@ -24,6 +24,7 @@
     times from the start.
 13. Ctrl-T never loses or reorders a tile that I've laid.
 14. Retiming twice gives the same clock and plan as the second retime alone.
+15. No fixture is left out of a picture for being thin.
 
 ## Other rules
 - The room is a rectangle, less any rectangular fixtures. Tiles stop at the wall line in a doorway.
@@ -96,5 +97,9 @@
   Only `y` goes ahead, and `n` or Esc goes back. Until then, no key changes the form or the rehearsal.
 - On quitting, the plan is that of the latest finished rehearsal. If there's none, `--save` leaves
   its file alone. Nothing else is kept between runs.
-- A piece that's thinner than one character may not show on the map, except while she aims at it.
+- Every fixture shows as `/` along its length, at least one character thick, on the form, on the map
+  and in the plan. A thin one that's against a wall is drawn just inside it. The walls, the figure,
+  the supplies, ◆ and the labels may cover it.
+- A piece that's thinner than one character, or that a thin fixture is drawn over, may not show on
+  the map, except while she aims at it.
 - The plan's picture leaves out a number that doesn't fit on its piece. The list has them all.

@@ -6,6 +6,7 @@ import extra/tui { Frame, Style }
 import ./geometry { Point, Rect }
 import ./job { Job }
 import ./rehearsal { Condition, Rehearsal }
+import ./room { Room }
 import ./walking { Spot, body_size, stride }
 
 // What to point out. A number is a position in the job's list of pieces.
@@ -221,6 +222,33 @@ fn arms(around: [Owner; 4], is_divided: fn(Owner, Owner) -> Bool) -> Int {
   found
 }
 
+// A fixture that's less than two cells thick has no character inside its outline, so it's drawn
+// over whatever else is there. These are the columns and rows of each such fixture.
+fn thin_fixtures(room: Room, scale: Int) -> List<Rect> {
+  floor = to_cells(room.area(), scale)
+  room.fixtures.filter_map(fixture => {
+    cells = to_cells(fixture, scale)
+    if cells.width() >= 2 and cells.depth() >= 2 { return none }
+    (left, right) = characters_on(fixture.left, fixture.right, scale, floor.right)
+    (top, bottom) = characters_on(fixture.top, fixture.bottom, 2 * scale, floor.bottom)
+    Rect { left, top, right, bottom }
+  })
+}
+
+// The columns or rows that stand on a stretch of floor, or else the nearest one. They keep off the
+// walls, at 0 and at `wall`, which would hide them.
+fn characters_on(start: Int, end: Int, spacing: Int, wall: Int) -> (Int, Int) {
+  claim result.0 < result.1
+
+  var first = start.ceil_div(spacing), last = end.ceil_div(spacing) - 1
+  if last < first {
+    first = (start + end + spacing) / (2 * spacing)
+    last = first
+  }
+
+  (max(min(first, wall - 1), 1), max(min(last, wall - 1), 1) + 1)
+}
+
 fn draw_floor(
   edit frame: Frame,
   camera: Camera,
@@ -230,6 +258,7 @@ fn draw_floor(
   zoom: Zoom,
 ) {
   pattern = rehearsal.job.setup.pattern
+  thin = thin_fixtures(rehearsal.job.setup.room, camera.scale)
 
   // Around very small tiles, lines would leave no room to show what state they're in.
   shows_joints = pattern.tile_width >= 2 * camera.scale and pattern.tile_depth >= 3 * camera.scale
@@ -243,10 +272,10 @@ fn draw_floor(
       is_aimed = marks.aim is some(index) and around.has(:piece(index))
       if wall > 0 {
         camera.put(edit frame, at, "{walls[wall]}", if is_aimed { aim_style } else { Style {} })
+      } else if around.all(cell => cell is :fixture) or thin.any(fixture => fixture.has(at)) {
+        camera.put(edit frame, at, "/", faint)
       } else if joint > 0 {
         camera.put(edit frame, at, "{joints[joint]}", if is_aimed { aim_style } else { faint })
-      } else if around[3] is :fixture {
-        camera.put(edit frame, at, "/", faint)
       } else if around[3] is :piece(index) and zoom is not :plan {
         (glyph, style) = surface(rehearsal.condition(index), index, marks)
         camera.put(edit frame, at, glyph, style)

@@ -175,6 +175,29 @@ test "each number in the picture is wholly on its own piece, and is there if a p
   }
 }
 
+test "a thin fixture is drawn over a joint, across a piece and beside a wall" {
+  var setup = plain_setup(1000, 1000)
+  setup.room.fixtures = [
+    Rect.sized(0, 500, 300, 10),
+    Rect.sized(710, 0, 10, 350),
+    Rect.sized(990, 600, 10, 400),
+  ]
+  setup.tiler.reach = 1500
+  expect picture(Rehearsal.new(Job.new(setup)), (21, 15), :plan).lines()[..11] == [
+    "┏━━━━━━━━━━━━━━━━━━━┓",
+    "┃         │   /     ┃",
+    "┃         │   /     ┃",
+    "┃         │   /     ┃",
+    "┃         │         ┃",
+    "┃/////────┼─────────┃",
+    "┃         │        /┃",
+    "┃         │        /┃",
+    "┃         │        /┃",
+    "┃         │        /┃",
+    "┃─────────┏━━━━━━━━━┛",
+  ]
+}
+
 // How far along one side of the room a fixture starts, and how far it runs. It's often thin, and
 // often against a wall.
 data Stretch { place: Small, shift: u8, length: Small }
