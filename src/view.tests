@@ -444,6 +444,19 @@ test "the bathroom opens again as she ends a scrape, while she waits and after s
   ]
 }
 
+test "the plan says how soon the bathroom is cut off again" {
+  (pause, again, last_opening) = each(
+    ("", "It's cut off again at once, unless you pause here.", "48:15:00"),
+    ("z", "It's cut off again at 24:09:30.", "48:20:00"),
+  )
+  var window = passage([(:room, "800 x 1300"), (:bathroom, "700 at 0 right"), (:reach, "1100")])
+  _ = window.press("\rf y Z{pause} y     ")
+  page = window.plan()
+  expect page.contains("       The bathroom opens again at 24:04:30.\n       {again}\n")
+  expect page.contains("The bathroom opens again at {last_opening}.")
+  expect page.count("cut off again") == 1
+}
+
 // A cupboard in the far left corner leaves an L of one tile, with legs of 20 mm.
 fn around_a_cupboard() -> Window {
   plain_form([(:room, "1200 x 1500"), (:door, "800 at 200"), (:fixtures, "380 x 280 at 0, 0")])
