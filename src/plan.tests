@@ -550,9 +550,21 @@ fn bathroom_openings(journal: Journal, door: Door) -> List<Int> {
   openings
 }
 
+// Replays her actions, and notes the clock just before each one that she was warned would cut off
+// the bathroom.
+fn bathroom_closings(journal: Journal) -> List<Int> {
+  var state = Rehearsal.new(journal.rehearsal.job), closings = List<Int>()
+  for entry in journal.entries {
+    if entry.ignored.has(:bathroom) { closings.push(state.now) }
+    state.act(entry.action)
+  }
+
+  closings
+}
+
 // There are two ways around her, and each door is two tiles wide. Most times are a multiple of 30
 // seconds, so a tile often sets just as an action starts or ends, or a second to either side.
-test "the bathroom opens again just when the plan says, and no sooner" (
+test "the bathroom opens again just when the plan says, and the plan says for how long" (
   setting: (Small, Small),
   spreading: Small,
   wall: Small,
@@ -590,14 +602,32 @@ test "the bathroom opens again just when the plan says, and no sooner" (
   if not journal.rehearsal.is_outside() { journal.does([:leave]) }
   page = write(journal) else panic("there's no plan")
   lines = page.lines()
-  var below_losses = List<Text>()
+  var below_losses = List<Text>(), below_openings = List<Text>()
   for at, line in lines {
     if line.ends_with("the bathroom.") { below_losses.push(lines[at + 1].trim()) }
+    if line.contains("opens again") { below_openings.push(lines[at + 1].trim()) }
   }
 
   expect page.count("opens again") == below_losses.size
-  expect below_losses == bathroom_openings(journal, door)
-    .map(second => "The bathroom opens again at {wording.clock(second)}.")
+  openings = bathroom_openings(journal, door)
+  expect below_losses
+    == openings.map(second => "The bathroom opens again at {wording.clock(second)}.")
+
+  // Each opening but the last lasts until the next closing.
+  closings = bathroom_closings(journal)
+  var ends = List<Text>()
+  for at in 1..closings.size {
+    expect openings[at - 1] <= closings[at]
+    ends.push(
+      if closings[at] == openings[at - 1] {
+        "It's cut off again at once, unless you pause here."
+      } else {
+        "It's cut off again at {wording.clock(closings[at])}."
+      }
+    )
+  }
+
+  expect below_openings.first_items(ends.size) == ends and page.count("cut off again") == ends.size
 }
 
 // After each tile she may wait five minutes, and then waits until it has set and walks on.
