@@ -75,6 +75,8 @@
   may fall during an action, or after she's out.
 - For that time, adhesive blocks the way from the start of its spreading to the end of its scraping.
   At the very second when a spread starts, the way is still open.
+- If the plan cuts the bathroom off again, a line directly under the opening gives the start of the
+  next spread that it says does so. If that's the same second, it says "at once, unless you pause here".
 - The map scrolls to show both her and her aim. Small tiles are drawn twice as large, unless her
   reach would then run off the screen.
 - Undo takes back one action, or a whole run of strides.

@@ -96,17 +96,18 @@ fn steps(job: Job, entries: [Entry], numbers: Map<Size, Int>) -> Text {
   // scraping it up.
   var mentioned = Set<Size>()
   for position, entry in entries {
+    later = entries[position + 1..]
     match entry.action {
       :spread(index) => if not entry.ignored.is_empty() {
         mentioned.add(index)
-        page.add(loss_notes("Spreading for no. {numbers[index]}", entry, job, closures))
+        page.add(loss_notes("Spreading for no. {numbers[index]}", entry, later, job, closures))
       }
       :scrape(index) => if mentioned.swap_remove(index) {
         page.add(note("Scrape up the adhesive for no. {numbers[index]}."))
       }
       :lay(index) => {
         if not entry.ignored.is_empty() {
-          page.add(loss_notes("Laying no. {numbers[index]}", entry, job, closures))
+          page.add(loss_notes("Laying no. {numbers[index]}", entry, later, job, closures))
         }
 
         piece = job.pieces[index]
@@ -124,8 +125,7 @@ fn steps(job: Job, entries: [Entry], numbers: Map<Size, Int>) -> Text {
       :fetch => page.add(note("Fetch tiles and adhesive."))
       :bring_supplies => page.add(note("Move the supplies to {place(job, entry.at)}."))
       :wait | :wait_until_set => {
-        waits_more =
-          entries.get(position + 1) is some(next) and next.action is :wait | :wait_until_set
+        waits_more = later.first() is some(next) and next.action is :wait | :wait_until_set
         if not waits_more { page.add(note("Wait until {wording.clock(entry.ended)}.")) }
       }
       :step(_) | :leave => {}
@@ -141,12 +141,25 @@ fn step_line(number: Str, time: Str, row: Str, corner: Str, kneeling: Str, piece
 
 fn note(text: Str) -> Text { "{" ".repeat(7)}{text}\n" }
 
-fn loss_notes(cause: Str, entry: Entry, job: Job, closures: [Closure]) -> Text {
+fn loss_notes(cause: Str, entry: Entry, later: [Entry], job: Job, closures: [Closure]) -> Text {
   losses = note("{cause} cuts off {wording.losses(entry.ignored)}.")
   if not entry.ignored.has(:bathroom) { return losses }
   door = job.setup.room.bathroom else panic("only a room with a bathroom can lose it")
   opens = bathroom.opens_after(job, door, closures, entry.ended)
-  losses + note("The bathroom opens again at {wording.clock(opens)}.")
+  losses
+    + note("The bathroom opens again at {wording.clock(opens)}.")
+    + next_loss(opens, later, job)
+}
+
+// Only a spread can cut the bathroom off, since a tile goes where adhesive is already in the way.
+fn next_loss(opens: Int, later: [Entry], job: Job) -> Text {
+  spread = later.first_where(entry => entry.ignored.has(:bathroom)) else return ""
+  starts = spread.ended - job.setup.tiler.spreading
+  if starts == opens {
+    return note("It's cut off again at once, unless you pause here.")
+  }
+
+  note("It's cut off again at {wording.clock(starts)}.")
 }
 
 fn place(job: Job, spot: Spot) -> Text {

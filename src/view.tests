@@ -432,9 +432,11 @@ test "the bathroom opens again as she ends a scrape, while she waits and after s
   expect order_in_passage("f yx y zzz y   ") == [
     "       Spreading for no. 1 cuts off the bathroom.",
     "       The bathroom opens again at 0:04:30.",
+    "       It's cut off again at once, unless you pause here.",
     "       Scrape up the adhesive for no. 1.",
     "       Spreading for no. 1 cuts off the bathroom.",
     "       The bathroom opens again at 0:17:00.",
+    "       It's cut off again at 0:22:00.",
     "   1   0:07:00    1  0, 0             the exit      whole tile",
     "       Wait until 0:22:00.",
     "       Spreading for no. 2 cuts off the bathroom.",
