@@ -572,6 +572,49 @@ test "the form names a piece that's out of reach, and draws that room with the p
   expect not window.press("x").contains("◆")
 }
 
+const gap_rule = "A gap of 500 mm, measured parallel to a wall, is enough."
+
+// A counter comes from each side wall. The first ends 1210 from the left one, and the second's near
+// edge is 480 beyond its far one.
+fn between_counters(second_counter: Str, bathroom: Str) -> Window {
+  var window = Window {}
+  window.app.set_field(:room, "3000 x 3000")
+  window.app.set_field(:door, "800 at 2000")
+  window.app.set_field(:bathroom, bathroom)
+  window.app.set_field(:fixtures, "1210 x 600 at 0, 1690; {second_counter}")
+  window
+}
+
+test "a refusal for a gap between two corners says how a gap is measured" {
+  var window = between_counters("1310 x 600 at 1690, 610", "700 at 100 far")
+  expect window.verdict() == ["The fixtures leave no way to the bathroom.", gap_rule]
+
+  window.app.set_field(:bathroom, "")
+  expect window.verdict() == [
+    "Some floor is cut off. {gap_rule}",
+    "The first tile is 400 x 300. The piece at 0, 0 is out of reach.",
+  ]
+  expect window.press("").count("◆") == 1
+}
+
+test "a gap of 500 mm between two corners, parallel to a wall, is accepted" {
+  var window = between_counters("1290 x 600 at 1710, 610", each("700 at 100 far", ""))
+  expect window.press("\r").contains("Time      0:00:00")
+}
+
+test "a refusal for no way in says what gap is enough" {
+  var window =
+    plain_form([(:room, "900 x 700"), (:door, "800 at 50"), (:fixtures, "900 x 350 at 0, 0")])
+  expect window.verdict() == ["The fixtures leave no way in.", gap_rule]
+}
+
+test "a refusal for a short reach says nothing about gaps" {
+  var window = Window {}
+  window.app.set_field(:reach, "100")
+  expect window.verdict()
+    == [out_of_reach, "The first tile is 400 x 300. The piece at 800, 0 is out of reach."]
+}
+
 test "best shares the slivers out, and chooses afresh as she types" {
   var window = long_room("Best")
   expect window.verdict() == [
