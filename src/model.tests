@@ -465,6 +465,33 @@ test "a job is accepted exactly when the model can get to all of it" (variation:
   }
 }
 
+// A partition may leave a gap at its left end, and may have room for her behind it.
+test "a refusal gives the gap that's enough exactly when she'd be fine if she could get there" (
+  variation: Variation,
+  partition: (Small, Small),
+) {
+  var setup = variation.setup()
+  setup.room.depth += 600
+  setup.tiler.reach -= 200
+  (left, top) = ([0, 390, 410, 450, 499, 500, 200][partition.0], 900 - partition.1 * 110)
+  setup.room.fixtures = [
+    setup.room.fixtures[0],
+    Rect { left, top, right: setup.room.width, bottom: top + 50 },
+  ]
+  _ = Job.new(setup) catch flaw {
+    places = List.filled_by(40 * 40, at => (at % 40 * 100 - 500, at / 40 * 100 - 500))
+    is_about_a_gap = if flaw is :floor_out_of_reach(Unreached { job, index, .. }) {
+      places.any(place => fits(setup.room, place) and can_tile(setup, place, job.pieces[index]))
+    } else {
+      flaw is :exit_blocked | :bathroom_blocked
+    }
+
+    words = wording.flaw(flaw)
+    expect words.contains("500 mm, measured parallel to a wall") == is_about_a_gap
+    expect words.lines().all(line => line.size <= 80)
+  }
+}
+
 test "fixtures block a line exactly when the model says, even one that grazes them" {
   // A second one shares an edge with the first, meets it at a corner or stands apart.
   var fixtures: List<Rect> = [Rect.sized(2, 2, 3, 2)]

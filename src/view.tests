@@ -615,6 +615,28 @@ test "a refusal for a short reach says nothing about gaps" {
     == [out_of_reach, "The first tile is 400 x 300. The piece at 800, 0 is out of reach."]
 }
 
+type Shift = Int where 0 <= it < 100
+
+// Two counters part the room, and their corners are these distances apart, across it and along it.
+// The far part has room for her, and floor that she can't reach from the near part.
+test "a gap of 500 mm parallel to a wall is enough, and a refusal for a narrower one says so" (
+  corner: (Shift, Shift),
+  gap: (Small, Small),
+  has_bathroom: Bool,
+) {
+  gaps = [480, 500, 0, 399, 400, 499, 501]
+  (across, along) = (gaps[gap.0], gaps[gap.1])
+  (x, y) = (1200 + corner.0, 1700 + corner.1)
+  var window = between_counters("", if has_bathroom { "700 at 100 far" } else { "" })
+  second = "{3000 - x - across} x 100 at {x + across}, {y - along - 100}"
+  window.app.set_field(:fixtures, "{x} x 600 at 0, {y}; {second}")
+  if window.app.reading is :job(_) {
+    expect max(across, along) >= 400
+  } else {
+    expect max(across, along) < 500 and window.press("").contains(gap_rule)
+  }
+}
+
 test "best shares the slivers out, and chooses afresh as she types" {
   var window = long_room("Best")
   expect window.verdict() == [
