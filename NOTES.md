@@ -1,6 +1,9 @@
 # Notes
 
 ## Open questions about the spec
+- **Would she "fit" in an alcove of 400 to 499 mm that doesn't line up with her strides?** No, as
+  everywhere else in the program. So floor at its far end is refused as out of reach, with no word
+  about gaps.
 - **What if Ctrl-T's times bring a warning that she has never answered?** Rules 3 and 4 still hold,
   so she's asked about each one over the form, and nothing changes until she has said `y` to all.
 - **Does a mistake in a field that Ctrl-T ignores, such as Room, stop it?** It does, as it stops
@@ -50,8 +53,12 @@
 - SETTING OUT has a line for each row that has a piece, and a row that's hidden keeps its number. A
   row's near edge is its chalk line, or the near wall, even where a fixture stands on it. Its first
   joint is the leftmost place where two of its pieces share an edge, and a corner isn't enough.
-- She takes up 400 x 400 mm. A gap of 500 mm always lets her through, and one of 400 mm or more does
-  if it lines up with her 100 mm strides. She can kneel in either doorway.
+- She takes up 400 x 400 mm. A gap is measured parallel to a wall, even between two corners. One of
+  500 mm always lets her through, and one of 400 mm or more does if it lines up with her 100 mm
+  strides. She can kneel in either doorway.
+- A refusal for no way in, or none to the bathroom, says that 500 mm, measured parallel to a wall, is
+  enough. So does one for floor that's out of reach, but only if she could work on the piece that it
+  names from somewhere that she'd fit and can't get to.
 - Reach is measured in a straight line from the edge of her body to the middle of a piece, or of its
   largest part if it's notched. She reaches as far as the form says, even around a door's frame.
 - Fixtures block the line from the middle of her body to the piece. It may graze fixtures on one

@@ -44,7 +44,11 @@ pub type Flaw =
   | dries_too_soon
 
 // A position in the job's list of pieces. This job can't be finished, so it's only for drawing.
-pub data Unreached { job: Frozen<Job>, index: Size }
+pub data Unreached {
+  job: Frozen<Job>,
+  index: Size,
+  is_cut_off: Bool,  // she could work on it from a spot where she'd fit, but can't get there
+}
 
 pub type Job {
   pub readonly setup: Setup,
@@ -107,7 +111,8 @@ fn Job.check_work(self) {
   for found, piece in @pieces {
     if not @can_work_from_any(within_walk, piece) {
       index = @first_out_of_reach(within_walk, found)
-      fail Flaw.floor_out_of_reach(Unreached { job: Frozen.of(self), index })
+      is_cut_off = @spots.any(spot => @can_work_from(spot, @pieces[index]))
+      fail Flaw.floor_out_of_reach(Unreached { job: Frozen.of(self), index, is_cut_off })
     }
 
     if @laying_time(piece) > @setup.adhesive.open_time { fail Flaw.dries_too_soon }

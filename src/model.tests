@@ -453,7 +453,7 @@ test "a job is accepted exactly when the model can get to all of it" (variation:
   if room.bathroom is some(door) and not places.any(place => is_through(room, door, place)) {
     expect Job.new(setup) fails :bathroom_blocked
   } else if unreached.min_by(piece => (piece.bounds.top, piece.bounds.left)) is some(first) {
-    expect Job.new(setup) fails :floor_out_of_reach(Unreached { job, index })
+    expect Job.new(setup) fails :floor_out_of_reach(Unreached { job, index, .. })
       and job.pieces[index] == first
   } else {
     job = Job.new(setup)

@@ -87,7 +87,7 @@ fn verdict(reading: Reading) {
       style: alarm_style,
     )
     :flawed(flaw) => {
-      ui.label(wording.flaw(flaw), style: alarm_style)
+      for line in wording.flaw(flaw).lines() { ui.label(line, style: alarm_style) }
       if flaw is :floor_out_of_reach(unreached) {
         ui.label(out_of_reach(unreached), style: alarm_style)
       }

@@ -4,6 +4,7 @@ import ./job { Flaw, Job }
 import ./journal { Obstacle, Question }
 import ./layout { Pattern, Piece }
 import ./rehearsal { Action, Condition, Refusal, Rehearsal }
+import ./room { narrowest_gap }
 
 // A length of time, such as "2h 5m 30s".
 pub fn span(seconds: Int) -> Text {
@@ -32,15 +33,20 @@ pub fn piece_kind(job: Job, index: Size) -> Text {
   if piece.is_notched() { "notched {size}" } else { "cut {size}" }
 }
 
-pub table flaw(found: Flaw) -> Str {
-  :exit_past_corner      => "The door runs past the end of its wall."
-  :bathroom_past_corner  => "The bathroom door runs past the end of its wall."
-  :doors_overlap         => "The two doors overlap."
-  :fixture_outside       => "A fixture sticks out of the room."
-  :exit_blocked          => "The fixtures leave no way in."
-  :bathroom_blocked      => "The fixtures leave no way to the bathroom."
-  :floor_out_of_reach(_) => "Some of the floor is out of reach from anywhere that you can kneel."
-  :dries_too_soon        => "The adhesive would dry before a tile could be cut and laid."
+// One or two lines. Only one is left for floor that's out of reach, since the form names the piece.
+pub fn flaw(found: Flaw) -> Text {
+  gap_rule = "A gap of {narrowest_gap} mm, measured parallel to a wall, is enough."
+  match found {
+    :exit_past_corner => "The door runs past the end of its wall."
+    :bathroom_past_corner => "The bathroom door runs past the end of its wall."
+    :doors_overlap => "The two doors overlap."
+    :fixture_outside => "A fixture sticks out of the room."
+    :exit_blocked => "The fixtures leave no way in.\n{gap_rule}"
+    :bathroom_blocked => "The fixtures leave no way to the bathroom.\n{gap_rule}"
+    :floor_out_of_reach(unreached) if unreached.is_cut_off => "Some floor is cut off. {gap_rule}"
+    :floor_out_of_reach(_) => "Some of the floor is out of reach from anywhere that you can kneel."
+    :dries_too_soon => "The adhesive would dry before a tile could be cut and laid."
+  }
 }
 
 pub fn refusal(reason: Refusal, rehearsal: Rehearsal) -> Text {
