@@ -4,10 +4,6 @@
 - **Would she "fit" in an alcove of 400 to 499 mm that doesn't line up with her strides?** No, as
   everywhere else in the program. So floor at its far end is refused as out of reach, with no word
   about gaps.
-- **What if Ctrl-T's times bring a warning that she has never answered?** Rules 3 and 4 still hold,
-  so she's asked about each one over the form, and nothing changes until she has said `y` to all.
-- **Does a mistake in a field that Ctrl-T ignores, such as Room, stop it?** It does, as it stops
-  Enter, since the ticket says that the form stays up when it has a mistake.
 
 ## Rules that must always hold
 1. Whole and cut tiles cover my floor exactly, with no gap and no overlap.
@@ -94,8 +90,8 @@
 - A `Z` with nothing to wait for under the new times is idle until later times give it something. It
   takes no time and isn't in the plan. Undo passes over it, so strides on both sides of it are one
   run, and it goes for good with any action before it. A `Z` that was refused never counts.
-- Ctrl-T is refused, with the reason, if the form has a mistake, if the rehearsal's own floor can't be
-  finished with those times, or if she couldn't have done one of her actions. It never adds a wait.
+- Ctrl-T is refused, with the reason, if any field has a mistake, if the rehearsal's own floor can't
+  be finished with those times, or if she couldn't have done one of her actions. It never adds a wait.
 - After Ctrl-T, the plan has just the warnings that the new times give. She isn't asked about a loss
   that she has said yes to for that same action, under any times, unless it's now more pieces of
   floor. `n` or Esc at any other goes back to the form, and forgets each yes since that Ctrl-T.
