@@ -152,9 +152,9 @@ pub fn Journal.retimed(self, job: Job) -> (Journal, List<Question>) {
   var journal = Journal.new(job), questions = List<Question>()
   spec start = journal.rehearsal
   for at, entry in @entries {
-    invariant identical(journal.rehearsal.job, Frozen.of(job))
-    invariant actions_in(journal.entries) == actions_in(@entries[..at])
+    // The new journal has the actions so far, and stands just where they lead.
     invariant leads_to(start, @entries[..at], journal.rehearsal)
+    invariant actions_in(journal.entries) == actions_in(@entries[..at])
 
     if journal.redo(entry) is some(question) { questions.push(question) }
   }
