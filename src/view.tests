@@ -1,30 +1,9 @@
-// A Session runs the view with no terminal.
-
 import ./form { Field }
 import ./room { Span }
 import ./samples { cupboard_keys }
-
-const up = "\x1b[A"
-const down = "\x1b[B"
-const right = "\x1b[C"
-const left = "\x1b[D"
-const escape = "\x1b"
-const clear_line = "\x15"
-const ctrl_t = "\x14"
-
-type Window { app: App = App.new(), session: ui.Session = ui.Session.new((80, 24)) }
-
-// Returns the text on the screen after these keys are typed.
-fn Window.press(edit self, keys: Str) -> Text {
-  @session.send_keys(keys)
-  edit app = @app
-  frame = @session.render((edit provider) => with ui.View = edit provider { show(edit app) })
-  frame.text()
-}
-
-fn screen_after(keys: Str) -> Text {
-  var screen = Window {}
-  screen.press(keys)
+import ./window {
+  Window, clear_line, ctrl_t, down, escape, left, longest_fixture, on_one_line, passage, plain_form,
+  right, sample_form, screen_after, up,
 }
 
 test "the form opens on a sample job" {
@@ -124,26 +103,7 @@ test "until she answers, no key changes her typing or her rehearsal" {
   expect form.contains("Reach: out of range")
   asked = window.press("5\r")
   before = copy window.app
-
-  // A bare Esc, and Ctrl-C, which ends the program, aren't among these. The last is a paste.
-  var keys: List<Text> = [
-    up,
-    down,
-    right,
-    left,
-    "\r",
-    "\t",
-    "\x7f",
-    clear_line,
-    "\x1b[3~",
-    "\x1b[200~y\x1b[201~",
-  ]
-  for code in 32..127 { keys.push("{Char(u8(code))}") }
-
-  for key in keys {
-    if key != "y" and key != "n" { expect window.press(key) == asked }
-  }
-
+  window.expect_to_wait_for_answer(asked)
   expect asked.contains(restart_question) and window.app == before
 
   // She's back in the same field, at the same place in it.
@@ -227,7 +187,7 @@ test "the setting time that she types keeps her off a tile, and is in the plan" 
   (typed, hours, before) = each(("1h", 1, ""), ("72h", 72, "71h "), ("30d", 720, "719h "))
   var window = Window {}
   _ = window.press("{down.repeat(7)}{clear_line}{typed}{up.repeat(7)}{cupboard_keys}")
-  expect (window.app.latest_plan() else "").contains("Keep off each tile for {hours}h,")
+  expect window.plan().contains("Keep off each tile for {hours}h,")
 
   // With the last piece undone, the tile to the right of it has only just gone down, at 0:18:00.
   expect window.press("uu{right}{up}").contains("walked on for another {before}59m 59s.")
@@ -238,15 +198,7 @@ test "only y says yes to a warning, and only n or Esc says no" {
   var warned = about_to_block_the_door()
   screen = warned.press(" ")
   before = warned.app.play else panic("there's no rehearsal")
-
-  // A bare Esc, and Ctrl-C, which ends the program, aren't among these.
-  var keys: List<Text> = [up, down, right, left, "\r", "\t", "\x7f", "\x1b[3~", "\x1b[F"]
-  for code in 32..127 { keys.push("{Char(u8(code))}") }
-
-  for key in keys {
-    if key != "y" and key != "n" { expect warned.press(key) == screen }
-  }
-
+  warned.expect_to_wait_for_answer(screen)
   expect warned.app.play == before
   expect not warned.press(each("n", escape)).contains("would cut off")
   expect warned.app.play?.journal == before.journal
@@ -260,13 +212,9 @@ test "a warning names every loss, and the status then shows each one" {
 
   // She leaves the supplies by the door, and spreads between herself and them.
   _ = window.press("{down.repeat(20)}m{up.repeat(20)}s")
-  expect window.press(" ")
-    .words()
-    .list()
-    .join(" ")
-    .contains(
-      "Spreading here would cut off the exit, 2 pieces of bare floor, your supplies and the bathroom."
-    )
+  expect on_one_line(window.press(" ")).contains(
+    "Spreading here would cut off the exit, 2 pieces of bare floor, your supplies and the bathroom."
+  )
   expect window.press("y").contains(
     each("Exit      CUT OFF", "Supplies  CUT OFF", "Bathroom  CUT OFF", "Floor     2 CUT OFF")
   )
@@ -279,7 +227,7 @@ test "a warning names every loss, and the status then shows each one" {
 test "a newer plan replaces the last one" {
   var window = Window {}
   _ = window.press("{cupboard_keys}r\ryzf{" ".repeat(10)}")
-  expect (window.app.latest_plan() else "").contains("Wait until 0:05:00.")
+  expect window.plan().contains("Wait until 0:05:00.")
 }
 
 test "the plan on the screen names every loss, however long that line is" {
@@ -292,7 +240,7 @@ test "the plan on the screen names every loss, however long that line is" {
   expect screen.contains(
     each("The floor is done", "   4   0:15:00    4  0, 1500          the exit")
   )
-  expect screen.words().list().join(" ").contains("of bare floor, your supplies and the bathroom.")
+  expect on_one_line(screen).contains("of bare floor, your supplies and the bathroom.")
 }
 
 test "she can see the plank that she's about to spread for" {
@@ -326,16 +274,6 @@ test "the map always shows both her and her aim, whatever her tiles and reach" (
     expect screen.count("◆") == if play.in_reach.is_empty() { 0 } else { 2 }
     expect screen.contains(`/|\`)
   }
-}
-
-// The sample form with straight rows, the supplies outside, and no bathroom or fixtures, and then
-// with these changes.
-fn plain_form(changes: [(Field, Str)]) -> Window {
-  var window = Window {}
-  plain = [(Field.offset, "0"), (:supplies, "outside"), (:bathroom, ""), (:fixtures, "")]
-  for (field, text) in plain { window.app.set_field(field, text) }
-  for (field, text) in changes { window.app.set_field(field, text) }
-  window
 }
 
 // The far left corner of each piece that she can aim at, row by row.
@@ -390,7 +328,7 @@ test "with the longest reach, she tiles a whole room from the exit" {
   _ = window.press("\rf")
   for _ in 0..30 { expect not window.press(" ").contains("would cut off") }
 
-  page = window.app.latest_plan() else panic("there's no plan")
+  page = window.plan()
   laid = page.lines().filter(line => line.ends_with("whole tile"))
   expect laid.size == 15 and laid.all(line => line.contains("the exit"))
   expect laid[..3] == [
@@ -401,20 +339,12 @@ test "with the longest reach, she tiles a whole room from the exit" {
   expect page.contains("You're out after 39m 30s.")
 }
 
-// The laying order, after these keys tile a passage of three tiles that leads to the bathroom.
+// The laying order below its headings and her first fetch, after these keys tile a passage that
+// leads to the bathroom.
 fn order_in_passage(keys: Str) -> List<Text> {
-  var window = plain_form([
-    (:room, "800 x 1200"),
-    (:door, "800 at 0"),
-    (:bathroom, "800 at 0 far"),
-    (:tile, "800 x 400"),
-    (:setting_time, "10m"),
-    (:reach, "1000"),
-  ])
+  var window = passage([(:bathroom, "800 at 0 far"), (:setting_time, "10m")])
   _ = window.press("\r{keys}")
-  page = window.app.latest_plan() else panic("there's no plan")
-  (_, some(listed)) = page.cut_text("adhesive.\n") else panic("there's no laying order")
-  listed.cut_text("\n\n").0.lines().map(line => copy line)
+  copy window.section("LAYING ORDER")[2..]
 }
 
 test "the plan says when the bathroom opens again, though later tiles keep it shut" {
@@ -463,9 +393,6 @@ test "the plan says how soon the bathroom is cut off again" {
 fn around_a_cupboard() -> Window {
   plain_form([(:room, "1200 x 1500"), (:door, "800 at 200"), (:fixtures, "380 x 280 at 0, 0")])
 }
-
-// The two lines under the hint.
-fn Window.verdict(edit self) -> List<Text> { @press("").lines()[21..23].map(line => copy line) }
 
 test "the narrowest cut counts a notched piece's thin leg" {
   var window = around_a_cupboard()
@@ -540,7 +467,7 @@ test "every field, its whole hint and both lines fit at 80 x 24" {
   for field in Field.all {
     screen = window.press("")
     expect Field.all.all(other => screen.contains("│{other.label.pad_end(14)}{other.sample}"))
-    expect screen.words().list().join(" ").contains(field.hint)
+    expect on_one_line(screen).contains(field.hint)
     expect ["22 whole and 7 cut.", "The first tile is 400 x 300.", "Esc quit"].all(
       text => screen.contains(text)
     )
@@ -577,12 +504,12 @@ const gap_rule = "A gap of 500 mm, measured parallel to a wall, is enough."
 // A counter comes from each side wall. The first ends 1210 from the left one, and the second's near
 // edge is 480 beyond its far one.
 fn between_counters(second_counter: Str, bathroom: Str) -> Window {
-  var window = Window {}
-  window.app.set_field(:room, "3000 x 3000")
-  window.app.set_field(:door, "800 at 2000")
-  window.app.set_field(:bathroom, bathroom)
-  window.app.set_field(:fixtures, "1210 x 600 at 0, 1690; {second_counter}")
-  window
+  sample_form([
+    (:room, "3000 x 3000"),
+    (:door, "800 at 2000"),
+    (:bathroom, bathroom),
+    (:fixtures, "1210 x 600 at 0, 1690; {second_counter}"),
+  ])
 }
 
 test "a refusal for a gap between two corners says how a gap is measured" {
@@ -609,8 +536,7 @@ test "a refusal for no way in says what gap is enough" {
 }
 
 test "a refusal for a short reach says nothing about gaps" {
-  var window = Window {}
-  window.app.set_field(:reach, "100")
+  var window = sample_form([(:reach, "100")])
   expect window.verdict()
     == [out_of_reach, "The first tile is 400 x 300. The piece at 800, 0 is out of reach."]
 }
@@ -701,12 +627,6 @@ test "the form may refuse what best chooses, and accept another first tile" {
   expect window.press("").contains("14 whole and 16 cut.")
 }
 
-fn Window.setting_out(self) -> List<Text> {
-  page = @app.latest_plan() else panic("there's no plan")
-  (_, some(rest)) = page.cut_text("\nSETTING OUT\n") else panic("there's no SETTING OUT")
-  rest.cut_text("\n\nLAYING ORDER").0.lines().map(line => copy line)
-}
-
 test "a hidden row keeps its number, and changing the first tile leaves a rehearsal alone" {
   var window = plain_form([
     (:room, "1000 x 900"),
@@ -724,7 +644,7 @@ test "a hidden row keeps its number, and changing the first tile leaves a rehear
   for _ in 0..18 { expect not window.press(" ").contains("would cut off") }
 
   expect window.app.play?.journal.rehearsal.now == 48 * 60 + 30
-  expect window.setting_out() == [
+  expect window.section("SETTING OUT") == [
     "The first tile is 300 x 100.",
     "Row 2: near edge at 400, first joint at 900.",
     "Row 3: near edge at 700, first joint at 300.",
@@ -733,16 +653,10 @@ test "a hidden row keeps its number, and changing the first tile leaves a rehear
 }
 
 test "best keeps whole tiles if they fit, and a row of one tile has no joint" {
-  var window = plain_form([
-    (:room, "800 x 1200"),
-    (:door, "800 at 0"),
-    (:tile, "800 x 400"),
-    (:reach, "1000"),
-    (:first_tile, "best"),
-  ])
+  var window = passage([(:first_tile, "best")])
   expect window.verdict() == ["3 whole and 0 cut.", "The first tile is 800 x 400."]
   _ = window.press("\rf      ")
-  expect window.setting_out() == [
+  expect window.section("SETTING OUT") == [
     "The first tile is 800 x 400.",
     "Row 1: near edge at 400, no joint.",
     "Row 2: near edge at 800, no joint.",
@@ -750,29 +664,10 @@ test "best keeps whole tiles if they fit, and a row of one tile has no joint" {
   ]
 }
 
-// Three whole tiles, which she can lay from the exit.
-fn passage(changes: [(Field, Str)] = []) -> Window {
-  var window =
-    plain_form([(:room, "800 x 1200"), (:door, "800 at 0"), (:tile, "800 x 400"), (:reach, "1000")])
-  for (field, text) in changes { window.app.set_field(field, text) }
-  window
-}
-
-// Goes to the form, and types in these fields.
-fn Window.change(edit self, changes: [(Field, Str)]) {
-  _ = @press("r")
-  for (field, text) in changes {
-    while not @press("").words().list().join(" ").contains(field.hint) { _ = @press(down) }
-    _ = @press("{clear_line}{text}")
-  }
-}
-
 fn Window.retime(edit self, changes: [(Field, Str)]) -> Text {
   @change(changes)
   @press(ctrl_t)
 }
-
-fn Window.plan(self) -> Text { @app.latest_plan() else panic("there's no plan") }
 
 test "Ctrl-T gives a finished rehearsal new times, and goes back to its plan" {
   var window = passage()
@@ -974,42 +869,19 @@ test "only y says yes to a new warning, and n or Esc keeps the old times" {
   form = window.press("")
   before = copy window.app
   asked = window.press("{ctrl_t}{each("", "y")}")
-
-  var keys: List<Text> = [up, down, "\r", "\t", "\x7f", clear_line, ctrl_t, "\x1b[200~y\x1b[201~"]
-  for code in 32..127 { keys.push("{Char(u8(code))}") }
-  for key in keys {
-    if key != "y" and key != "n" { expect window.press(key) == asked }
-  }
-
+  window.expect_to_wait_for_answer(asked)
   expect window.press(each("n", escape)) == form and window.app == before
 }
 
-// The most slashes that the text has in an unbroken line, across or down.
-fn longest_fixture(text: Str) -> Int {
-  var runs = Map<(Int, Int), (Int, Int)>()
-  for y, line in text.lines() {
-    for x, char in line.char_list() {
-      if char != '/' { continue }
-      runs[(x, y)] = (1 + (runs.get((x - 1, y))?.0 else 0), 1 + (runs.get((x, y - 1))?.1 else 0))
-    }
-  }
-
-  runs.map((_, run) => max(run.0, run.1)).max() else 0
-}
-
 test "a partition is in the form's picture of a large room" {
-  var window = Window {}
-  window.app.set_field(:room, "3000 x 3000")
-  window.app.set_field(:fixtures, "900 x 100 at 0, 1200")
+  var window = sample_form([(:room, "3000 x 3000"), (:fixtures, "900 x 100 at 0, 1200")])
   expect longest_fixture(window.press("")) >= 5
 }
 
 test "a thin fixture is in the form's picture, and on the map at either zoom" {
   (fixtures, offset) =
     each(("900 x 75 at 0, 860", "1/2"), ("10 x 900 at 800, 0", "1/2"), ("900 x 10 at 0, 600", "0"))
-  var window = Window {}
-  window.app.set_field(:fixtures, fixtures)
-  window.app.set_field(:offset, offset)
+  var window = sample_form([(:fixtures, fixtures), (:offset, offset)])
   for keys in ["", "\r", "v"] { expect longest_fixture(window.press(keys)) >= 4 }
 }
 
