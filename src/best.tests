@@ -3,6 +3,7 @@
 import ./geometry { Point, Rect }
 import ./layout { Offset, Piece }
 import ./room { Door }
+import ./samples { UpTo12 }
 
 fn covers(rects: [Rect], point: Point) -> Bool { rects.any(rect => rect.has(point)) }
 
@@ -66,8 +67,6 @@ fn expect_to_be_best(room: Room, whole: Pattern) {
   expect chosen.first_tile() == size
 }
 
-type Small = Int where 0 <= it <= 12
-
 // Every first tile has to be laid out, so the tiles are small, and so is the floor. Two fixtures
 // fill all of the room but this much of its far left corner.
 fn nook(width: Int, depth: Int, fixtures: [Rect]) -> Room {
@@ -81,10 +80,10 @@ fn nook(width: Int, depth: Int, fixtures: [Rect]) -> Room {
 }
 
 test "best is the first tile that the model chooses, and none has a wider narrowest cut" (
-  size: (Small, Small),
-  tile: (Small, Small),
-  shift: Small,
-  blocks: [(Small, Small, Small, Small)?; 3],
+  size: (UpTo12, UpTo12),
+  tile: (UpTo12, UpTo12),
+  shift: UpTo12,
+  blocks: [(UpTo12, UpTo12, UpTo12, UpTo12)?; 3],
 ) {
   set_time_limit(120s)
   fixtures = blocks.filter_map(block => {

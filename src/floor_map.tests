@@ -1,7 +1,7 @@
 import ./form { Form }
 import ./layout { Offset }
 import ./room { Door, Span, Wall }
-import ./samples { plain_setup }
+import ./samples { UpTo6, plain_setup }
 
 fn picture(rehearsal: Rehearsal, size: (Int, Int), zoom: Zoom, marks: Marks = Marks {}) -> Text {
   var frame = Frame.new(size)
@@ -130,14 +130,12 @@ test "a number isn't written over a joint, even on a narrow or a notched piece" 
   expect not picture(Rehearsal.new(job), (78, 40), :plan, numbered(job, 1)).contains("3")
 }
 
-type Small = Int where 0 <= it <= 6
-
 test "each number in the picture is wholly on its own piece, and is there if a plain piece has room" (
-  size: (Small, Small),
-  tile: (Small, Small),
-  shift: Small,
-  block: (Small, Small),
-  digits: Small,
+  size: (UpTo6, UpTo6),
+  tile: (UpTo6, UpTo6),
+  shift: UpTo6,
+  block: (UpTo6, UpTo6),
+  digits: UpTo6,
 ) {
   var setup = plain_setup(1500 + size.0 * 470, 1500 + size.1 * 130)
   setup.pattern.tile_width = 130 + tile.0 * 70
@@ -200,7 +198,7 @@ test "a thin fixture is drawn over a joint, across a piece and beside a wall" {
 
 // How far along one side of the room a fixture starts, and how far it runs. It's often thin, and
 // often against a wall.
-data Stretch { place: Small, shift: u8, length: Small }
+data Stretch { place: UpTo6, shift: u8, length: UpTo6 }
 
 fn Stretch.within(self, side: Int) -> (Int, Int) {
   length = min([10, 900, 1, 75, 100, 260, side][@length], side)

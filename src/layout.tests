@@ -1,3 +1,5 @@
+import ./samples { OneTo12 }
+
 fn pattern_of(width: TileSide, depth: TileSide, numerator: Int, denominator: Int) -> Pattern {
   Pattern { tile_width: width, tile_depth: depth, offset: Offset { numerator, denominator } }
 }
@@ -47,13 +49,11 @@ test "a thin wall across a tile leaves two pieces, and so do two corners that to
   expect widths_in_row(lay_out(tile, corners, pattern), 1) == [200, 100]
 }
 
-type Small = Int where 1 <= it <= 12
-
 test "every piece can be cut from one tile, and they add up to the floor" (
-  room: (Small, Small),
-  tile: (Small, Small),
-  shift: Small,
-  blocks: [(Small, Small, Small, Small); 2],
+  room: (OneTo12, OneTo12),
+  tile: (OneTo12, OneTo12),
+  shift: OneTo12,
+  blocks: [(OneTo12, OneTo12, OneTo12, OneTo12); 2],
 ) {
   area = Rect.sized(0, 0, room.0 * 70, room.1 * 70)
   fixtures =
@@ -102,11 +102,11 @@ fn tile_at(pattern: Pattern, first: (Int, Int), point: Point) -> (Int, Int) {
 
 // The claims would allow a floor of tiny pieces, or of rows that ignore the offset.
 test "the joints are where the pattern puts them, and nowhere else" (
-  room: (Small, Small),
-  tile: (Small, Small),
-  shift: Small,
+  room: (OneTo12, OneTo12),
+  tile: (OneTo12, OneTo12),
+  shift: OneTo12,
   cut: (u8, u8),
-  blocks: [(Small, Small, Small, Small); 2],
+  blocks: [(OneTo12, OneTo12, OneTo12, OneTo12); 2],
 ) {
   area = Rect.sized(0, 0, room.0 * 30, room.1 * 30)
   fixtures =
@@ -182,10 +182,10 @@ fn shortest_walk(piece: Piece) -> Int {
 fn Piece.covers(self, x: Int, y: Int) -> Bool { @parts.any(part => part.has(Point { x, y })) }
 
 test "the narrowest cut is the shortest walk across any cut piece" (
-  room: (Small, Small),
-  tile: (Small, Small),
-  shift: Small,
-  blocks: [(Small, Small, Small, Small); 4],
+  room: (OneTo12, OneTo12),
+  tile: (OneTo12, OneTo12),
+  shift: OneTo12,
+  blocks: [(OneTo12, OneTo12, OneTo12, OneTo12); 4],
 ) {
   area = Rect.sized(0, 0, 100 + room.0 * 20, 100 + room.1 * 20)
   fixtures =

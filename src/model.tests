@@ -8,7 +8,7 @@ import ./layout { Offset, Piece }
 import ./play { Play }
 import ./rehearsal { Action, Cover, Rehearsal }
 import ./room { Door, Room, Wall }
-import ./samples { Closet, plain_setup }
+import ./samples { Closet, UpTo6, plain_setup }
 import ./walking { Direction, Spot }
 import ./wording
 
@@ -389,19 +389,17 @@ test "she's warned exactly when the model says" (moves: [Move; 24]) {
   _ = rehearse(Job.new(small_setup()), moves)
 }
 
-type Small = Int where 0 <= it <= 6
-
 // The numbers that vary the small room. Its fixtures notch some of the tiles.
 data Variation {
-  size: (Small, Small),
-  tile: (Small, Small),
-  shift: Small,
-  trim: (Small, Small),
-  exit: Small,
-  bathroom: (Wall, Small)?,
-  blocks: [(Small, Small, Small, Small); 2],
-  reach: Small,
-  load: Small,
+  size: (UpTo6, UpTo6),
+  tile: (UpTo6, UpTo6),
+  shift: UpTo6,
+  trim: (UpTo6, UpTo6),
+  exit: UpTo6,
+  bathroom: (Wall, UpTo6)?,
+  blocks: [(UpTo6, UpTo6, UpTo6, UpTo6); 2],
+  reach: UpTo6,
+  load: UpTo6,
 }
 
 fn Variation.setup(self) -> Setup {
@@ -468,7 +466,7 @@ test "a job is accepted exactly when the model can get to all of it" (variation:
 // A partition may leave a gap at its left end, and may have room for her behind it.
 test "a refusal gives the gap that's enough exactly when she'd be fine if she could get there" (
   variation: Variation,
-  partition: (Small, Small),
+  partition: (UpTo6, UpTo6),
 ) {
   var setup = variation.setup()
   setup.room.depth += 600
@@ -564,7 +562,7 @@ test "she aims, works and is warned as far as the model says, whatever her reach
 }
 
 // Six times, close enough to a wait's five minutes that tiles set and adhesive dries as she works.
-data Times { setting: Small, open: Small, work: [Small; 4] }
+data Times { setting: UpTo6, open: UpTo6, work: [UpTo6; 4] }
 
 fn Times.setup(self) -> Setup {
   var setup = small_setup()
@@ -675,7 +673,7 @@ fn undo(edit deeds: List<Deed>) {
 // She lays a tile and waits for it both ways, with and without strides on either side of the Z.
 test "a Z comes back with later times, unless she has undone something before it" (
   rounds: [(u8, Bool, Bool); 3],
-  later: [(Times, Small); 4],
+  later: [(Times, UpTo6); 4],
 ) {
   set_time_limit(120s)
   moves = rounds.flat_map(((choice, walks_before, walks_after)) => {

@@ -6,7 +6,7 @@ import ./job { Tiler }
 import ./layout { Offset, Pattern }
 import ./rehearsal { Action }
 import ./room { Door, Room, Wall }
-import ./samples { plain_setup }
+import ./samples { UpTo6, plain_setup }
 import ./walking { Direction }
 
 fn Journal.does(edit self, actions: [Action]) {
@@ -119,13 +119,11 @@ fn Journal.tile_patiently(edit self, index: Size) {
   @does([:spread(index), :lay(index), :wait_until_set])
 }
 
-type Small = Int where 0 <= it <= 6
-
 test "any job that's accepted can be finished, and its plan has each piece once" (
-  size: (Small, Small),
-  tile: (Small, Small),
-  shift: Small,
-  corner: (Small, Small),
+  size: (UpTo6, UpTo6),
+  tile: (UpTo6, UpTo6),
+  shift: UpTo6,
+  corner: (UpTo6, UpTo6),
   seed: u64,
 ) {
   var setup = plain_setup(900 + size.0 * 71, 900 + size.1 * 71)
@@ -325,11 +323,11 @@ test "every piece of one size is listed, however many lines that takes" {
 }
 
 test "the pieces that are printed fit together into the floor, and meet where SETTING OUT says" (
-  size: (Small, Small),
-  tile: (Small, Small),
-  shift: Small,
-  trim: (Small, Small),
-  blocks: [(Small, Small, Small, Small); 3],
+  size: (UpTo6, UpTo6),
+  tile: (UpTo6, UpTo6),
+  shift: UpTo6,
+  trim: (UpTo6, UpTo6),
+  blocks: [(UpTo6, UpTo6, UpTo6, UpTo6); 3],
   seed: u64,
 ) {
   var setup = plain_setup(1000 + size.0 * 37, 1000 + size.1 * 37)
@@ -459,7 +457,7 @@ fn actions_as_printed(page: Str, job: Job) -> List<(Action, Text)> {
 // She kneels in the middle of nine tiles, and spreads, lays and scrapes around herself in any
 // order.
 test "the plan ties each loss to what caused it, and says what became of that adhesive" (
-  moves: [(Small, Bool); 16],
+  moves: [(UpTo6, Bool); 16],
 ) {
   var setup = plain_setup(1500, 1500)
   setup.room.bathroom = Door { wall: :far, start: 0, width: 500 }
@@ -565,10 +563,10 @@ fn bathroom_closings(journal: Journal) -> List<Int> {
 // There are two ways around her, and each door is two tiles wide. Most times are a multiple of 30
 // seconds, so a tile often sets just as an action starts or ends, or a second to either side.
 test "the bathroom opens again just when the plan says, and the plan says for how long" (
-  setting: (Small, Small),
-  spreading: Small,
-  wall: Small,
-  moves: [(Small, Small); 24],
+  setting: (UpTo6, UpTo6),
+  spreading: UpTo6,
+  wall: UpTo6,
+  moves: [(UpTo6, UpTo6); 24],
 ) {
   door = Door { wall: [Wall.far, :right, :left][wall % 3], start: 0, width: 1000 }
   var setup = plain_setup(1500, 1500)
@@ -633,7 +631,7 @@ test "the bathroom opens again just when the plan says, and the plan says for ho
 // After each tile she may wait five minutes, and then waits until it has set and walks on.
 test "retiming twice gives the plan that the second times would have given from the start" (
   pauses: [Bool; 4],
-  choices: (Small, Small),
+  choices: (UpTo6, UpTo6),
 ) {
   var setup = plain_setup(1000, 1000)
   setup.room.bathroom = Door { wall: :far, start: 500, width: 500 }

@@ -1,4 +1,4 @@
-import ./samples { Closet }
+import ./samples { Closet, UpTo3 }
 
 fn room_with(fixtures: [Rect]) -> Room {
   Room { width: 2000, depth: 1500, exit: Door { wall: :near, start: 0, width: 800 }, fixtures }
@@ -57,8 +57,6 @@ test "she leans around her own door's post, and doesn't reach in by the door bes
   expect not room.can_reach(spot, point, 600)
 }
 
-type Small = Int where 0 <= it <= 3
-
 // Everything is on a coarse grid, so that many lines run along an edge or through a corner.
 fn on_grid(x: Int, y: Int) -> Point { Point { x: 600 + x * 100, y: 600 + y * 100 } }
 
@@ -74,8 +72,8 @@ fn expect_same_reach(first: [Rect], second: [Rect]) {
 }
 
 test "what she can reach doesn't depend on how a fixture is divided up" (
-  before: (Small, Small),
-  after: (Small, Small),
+  before: (UpTo3, UpTo3),
+  after: (UpTo3, UpTo3),
 ) {
   corner = on_grid(0, 0)
   cut = on_grid(before.0, before.1)
@@ -92,7 +90,7 @@ test "what she can reach doesn't depend on how a fixture is divided up" (
 }
 
 // Each fixture shares an edge with the next, or meets it only at a corner.
-test "she can't reach across an unbroken row of fixtures" (drops: [Small; 5]) {
+test "she can't reach across an unbroken row of fixtures" (drops: [UpTo3; 5]) {
   var fixtures = List<Rect>(), top = 800
   for at, drop in drops {
     top += [-100, 0, 0, 100][drop]

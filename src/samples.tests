@@ -1,8 +1,14 @@
-// Rooms for the tests of several modules.
+// Rooms and small numbers for the tests of several modules.
 import ./geometry { Rect }
 import ./job { Adhesive, Setup, Tiler }
 import ./layout { Offset, Pattern }
 import ./room { Door, Room, Span, Wall }
+
+// A test draws these, and then scales them up or chooses from a list with them.
+pub type UpTo3 = Int where 0 <= it <= 3
+pub type UpTo6 = Int where 0 <= it <= 6
+pub type UpTo12 = Int where 0 <= it <= 12
+pub type OneTo12 = Int where 1 <= it <= 12
 
 // A room of 500 mm tiles in straight rows, with its door and the supplies at the near left corner.
 // Its pieces are numbered from 0, row by row from the far left.
@@ -24,18 +30,16 @@ pub fn plain_setup(width: Span, depth: Span) -> Setup {
 pub const cupboard_keys =
   "\x15800x500\t\x15800 at 0\t\x15\t\x15\t\t\t\t\t\t\t\t\x15outside\rf          "
 
-type Choice = Int where 0 <= it <= 3
-
 // A closet beside a door, made of thin fixtures. Its edges are often on a wall or a post, or a
 // millimeter from one. It's described as if the door were in the far wall, from 600 to 1200.
 pub data Closet {
   is_mirrored: Bool,
-  from_post: Choice,
-  from_wall: Choice,
-  width: Choice,
-  depth: Choice,
+  from_post: UpTo3,
+  from_wall: UpTo3,
+  width: UpTo3,
+  depth: UpTo3,
   has_corners: Bool,  // or else its sides only just touch each other
-  missing_side: Choice?,
+  missing_side: UpTo3?,
 }
 
 // A square room with that door in this wall. It's the bathroom's, unless the wall is the near one.

@@ -1,6 +1,6 @@
 import ./form { Field }
 import ./room { Span }
-import ./samples { cupboard_keys }
+import ./samples { UpTo6, cupboard_keys }
 import ./window {
   Window, clear_line, ctrl_t, down, escape, left, longest_fixture, on_one_line, passage, plain_form,
   right, sample_form, screen_after, up,
@@ -249,13 +249,11 @@ test "she can see the plank that she's about to spread for" {
   expect window.press("\rf{up.repeat(12)} ").contains(each("≈◆≈", "_Λ_"))
 }
 
-type Small = Int where 0 <= it <= 6
-
 test "the map always shows both her and her aim, whatever her tiles and reach" (
-  tile: (Small, Small),
-  reach: Small,
-  strides: (Small, Small),
-  extra: (Small, Small),
+  tile: (UpTo6, UpTo6),
+  reach: UpTo6,
+  strides: (UpTo6, UpTo6),
+  extra: (UpTo6, UpTo6),
 ) {
   var window = Window { session: ui.Session.new((80 + extra.0, 24 + extra.1)) }
   sides = [50, 90, 100, 150, 200, 300, 450]
@@ -448,7 +446,7 @@ test "with no cut piece, the form names and marks none" {
 
 test "the mark shows in a room of any size, on a piece of any thinness" (
   size: (Span, Span),
-  first: (Small, Small),
+  first: (UpTo6, UpTo6),
 ) {
   sides = [1, 2, 20, 150, 500, 998, 999]
   var window = plain_form([
@@ -547,7 +545,7 @@ type Shift = Int where 0 <= it < 100
 // The far part has room for her, and floor that she can't reach from the near part.
 test "a gap of 500 mm parallel to a wall is enough, and a refusal for a narrower one says so" (
   corner: (Shift, Shift),
-  gap: (Small, Small),
+  gap: (UpTo6, UpTo6),
   has_bathroom: Bool,
 ) {
   gaps = [480, 500, 0, 399, 400, 499, 501]
