@@ -38,6 +38,10 @@ pub fn passage(changes: [(Field, Str)] = []) -> Window {
   window
 }
 
+pub fn beside_the_door(tile: Str, fixtures: Str) -> Window {
+  plain_form([(:room, "2000 x 1500"), (:door, "800 at 500"), (:tile, tile), (:fixtures, fixtures)])
+}
+
 fn Window.fill_in(edit self, changes: [(Field, Str)]) {
   for (field, text) in changes { @app.set_field(field, text) }
 }
