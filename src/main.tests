@@ -12,6 +12,10 @@ with Env = FakeEnv.new(),
   Stdout, Console = FakeStdout.new(),
   Terminal = FakeTerminal.new()
 
+// Keys that enter a passage of three whole tiles on the form.
+const passage_keys =
+  "\x15800x1200\t\x15800 at 0\t\x15\t\x15\t\x15800x400\t\x150\t\t\t\t\x151000\t\t\x15outside"
+
 test "Esc quits, and the terminal is put back" {
   // If the key were lost, the program would rightly keep running.
   run_as_written()
@@ -67,11 +71,18 @@ test "an unfinished rehearsal leaves the file alone" {
   expect main() == 0 and io.read_text("plan.txt") == "an older plan"
 }
 
+test "with no finished rehearsal, it says that there's no plan, and writes no file" {
+  run_as_written()
+  Env.arguments = ["--save", "plan.txt"]
+  Stdin.after(1s, "{passage_keys}\rfur\rfuq")
+  expect main() == 0 and not io.exists("plan.txt")
+  expect Log.lines == ["tiling: no rehearsal was finished, so there's no plan to save"]
+}
+
 test "the plan that's printed and saved has the times from Ctrl-T" {
   run_as_written()
   Env.arguments = ["--save", "plan.txt"]
-  form = "\x15800x1200\t\x15800 at 0\t\x15\t\x15\t\x15800x400\t\x150\t\t\t\t\x151000\t\t\x15outside"
-  Stdin.after(1s, "{form}\rf      r{"\t".repeat(7)}\x153h{"\t".repeat(6)}\x152m\x14q")
+  Stdin.after(1s, "{passage_keys}\rf      r{"\t".repeat(7)}\x153h{"\t".repeat(6)}\x152m\x14q")
   expect main() == 0
 
   saved = io.read_text("plan.txt")

@@ -1,7 +1,8 @@
 // The rehearsal: its keys, its warnings and its map.
 import ./samples { UpTo6, cupboard_keys }
 import ./window {
-  Window, beside_the_door, clear_line, down, escape, left, on_one_line, plain_form, right, up,
+  Window, beside_the_door, clear_line, down, escape, left, on_one_line, passage, plain_form,
+  sample_form, right, up,
 }
 
 // The far left corner of each piece that she can aim at, row by row.
@@ -10,6 +11,19 @@ fn Window.corners_in_reach(self) -> List<(Int, Int)> {
   pieces = play.journal.rehearsal.job.pieces
   play.in_reach.sorted().map(index => (pieces[index].bounds.left, pieces[index].bounds.top))
 }
+
+// What the status says on the line below the piece that she's aiming at.
+fn Window.state_of_aim(edit self) -> Text {
+  screen = @press("")
+  lines = screen.lines()
+  aim = lines.find_where(line => line.contains("◆ whole tile")) else panic("she has no aim")
+  lines[aim + 1].char_list()[56..].map(char => "{char}").join("").trim()
+}
+
+fn shows_all(screen: Str, texts: [Str]) -> Bool { texts.all(text => screen.contains(text)) }
+
+// The map starts on the line below the title.
+fn has_far_wall(screen: Str) -> Bool { screen.lines()[1].trim().starts_with("┏━━━━━━━━") }
 
 // She kneels in the room, has spread one half of the doorway, and aims at the other half.
 fn about_to_block_the_door() -> Window {
@@ -26,6 +40,33 @@ test "the arrows move her, and Space spreads and then lays" {
   expect window.press("f{up.repeat(10)}{right.repeat(8)} ").contains(each("wet for 20m", "≈◆≈"))
   expect window.press(" ").contains(each("Laid      1 of 29", "Carrying  7 tiles", "▒▒▒┗"))
   expect window.press("uu").contains("Time      0:02:42")
+}
+
+test "an action that's refused says why, and takes no time" {
+  var window = passage()
+  expect window.press("\ru").contains("There's nothing to undo.")
+  expect window.press("e").contains("You're already outside.")
+  expect window.press("m").contains("Your supplies are already here.")
+  expect window.press("ff").contains("You can't carry any more.")
+  expect window.press(left.repeat(3))
+    .contains(each("There's no room for you there.", "Time      0:02:02"))
+}
+
+test "Space lays until the adhesive has dried, and then scrapes it up" {
+  var window = passage()
+  expect shows_all(window.press("\rf "), ["wet for 20m", "Space lay"])
+  expect shows_all(window.press("zzzz"), ["wet for 0s", "Space lay"])
+  expect window.press("z").contains("Space scrape") and window.state_of_aim() == "dried"
+  expect shows_all(window.press(" "), ["Time      0:29:30", "Space spread"])
+  expect window.state_of_aim() == "bare"
+}
+
+test "once every tile is down, she's told to go out" {
+  var window = passage()
+  screen = window.press("\rf\t\t  Z{up.repeat(4)}    ")
+  expect shows_all(screen, ["Time      24:09:34", "That's every tile. Go out with e."])
+  expect window.press(" ").contains("There's nothing to tile within reach. Move with the arrows.")
+  expect window.press("e").contains("You're out after 24h 9m 38s.")
 }
 
 test "the setting time that she types keeps her off a tile, and is in the plan" {
@@ -127,6 +168,22 @@ test "a warning counts the floor that she could only reach through a wall" {
 }
 
 // --- The map ---
+
+test "v shows the whole of a large room, and then zooms in again" {
+  var window = sample_form([(:room, "9000 x 9000")])
+  close = window.press("\r")
+  expect shows_all(close, ["  O  ", `/|\`, "_Λ_"]) and not has_far_wall(close)
+  whole = window.press("v")
+  expect has_far_wall(whole) and whole.contains("@") and not whole.contains("_Λ_")
+  expect window.press("v") == close
+}
+
+test "tiles that are less than 200 mm deep are drawn twice as large" {
+  (tile, her_width) = each(("100 x 200", 9), ("100 x 150", 17))
+  var window = sample_form([(:room, "3000 x 3000"), (:tile, tile)])
+  inside = " ".repeat((her_width - 5) / 2)
+  expect window.press("\r").contains("│{inside}/|\\{inside}│")
+}
 
 test "she can see the plank that she's about to spread for" {
   var window = Window {}

@@ -186,6 +186,18 @@ test "best widens a notched piece's legs" {
   ]
 }
 
+test "best allows for each of several fixtures" {
+  three = "600 x 450 at 0, 0; 300 x 200 at 700, 0; 300 x 300 at 0, 700"
+  var window = sample_form([(:first_tile, "best"), (:fixtures, "{three}; 350 x 600 at 1850, 900")])
+  expect window.verdict() == [
+    "15 whole and 14 cut. The narrowest cut piece is 100 mm.",
+    "The first tile is 300 x 300. The narrowest piece is at 600, 0.",
+  ]
+
+  window.app.set_field(:fixtures, three)
+  expect window.verdict()[1].starts_with("The first tile is 400 x 100.")
+}
+
 test "a gap that nothing can widen doesn't stop best from setting out the rest" {
   var window = with_a_gap(100)
   expect window.verdict() == [
@@ -240,6 +252,20 @@ test "a refusal for a short reach says nothing about gaps" {
   var window = sample_form([(:reach, "100")])
   expect window.verdict()
     == [reach_refusal, "The first tile is 400 x 300. The piece at 800, 0 is out of reach."]
+}
+
+test "she fits in an alcove of 450 mm only if it's on her strides" {
+  var window = sample_form([
+    (:room, "2000 x 2500"),
+    (:bathroom, ""),
+    (:fixtures, "1210 x 1500 at 0, 0; 340 x 1500 at 1660, 0"),
+  ])
+  expect window.verdict()
+    == [reach_refusal, "The first tile is 400 x 300. The piece at 1210, 0 is out of reach."]
+
+  window.app.set_field(:fixtures, "1200 x 1500 at 0, 0; 350 x 1500 at 1650, 0")
+  expect window.verdict()[0].starts_with("16 whole and 16 cut.")
+  expect window.press("\r").contains("Time      0:00:00")
 }
 
 test "a refusal for no way in says what gap is enough" {
@@ -297,4 +323,14 @@ test "a thin fixture is in the form's picture, and on the map at either zoom" {
     each(("900 x 75 at 0, 860", "1/2"), ("10 x 900 at 800, 0", "1/2"), ("900 x 10 at 0, 600", "0"))
   var window = sample_form([(:fixtures, fixtures), (:offset, offset)])
   for keys in ["", "\r", "v"] { expect longest_fixture(window.press(keys)) >= 4 }
+}
+
+test "each of several thin fixtures has its own row in the form's picture" {
+  var window = sample_form([
+    (:room, "3000 x 3000"),
+    (:bathroom, ""),
+    (:supplies, "outside"),
+    (:fixtures, [300, 900, 1500, 2100].map(top => "600 x 10 at 0, {top}").join("; ")),
+  ])
+  expect window.picture().count(line => line.trim().starts_with("┃////")) == 4
 }

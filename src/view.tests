@@ -72,6 +72,14 @@ test "Enter doesn't ask while the form has a mistake" {
   expect screen.contains("Room: out of range") and not screen.contains(restart_question)
 }
 
+test "neither Enter nor q asks once she has undone everything" {
+  var window = passage()
+  screen = window.press("\rfur\r")
+  expect screen.contains("Time      0:00:00") and not screen.contains(restart_question)
+  _ = window.press("fuq")
+  expect window.session.has_quit()
+}
+
 test "until she answers, no key changes her typing or her rehearsal" {
   var window = Window {}
   form = window.press("\rfr{down.repeat(9)}{clear_line}70{left}")
