@@ -3,10 +3,14 @@ import ./room { Door }
 import ./samples { plain_setup }
 import ./walking { Direction }
 
-fn Journal.does(edit self, action: Action) { expect @request(action) is none }
+fn Journal.does_unwarned(edit self, action: Action) { expect @request(action) is none }
+
+fn Journal.insists(edit self, action: Action) {
+  @insist(@request(action) else panic("there was no warning"))
+}
 
 fn Journal.walk(edit self, direction: Direction, strides: Int) {
-  for _ in 0..strides { @does(:step(direction)) }
+  for _ in 0..strides { @does_unwarned(:step(direction)) }
 }
 
 fn Journal.warnings_for(edit self, action: Action) -> List<Warning> {
@@ -19,7 +23,7 @@ fn in_corridor(bathroom: Door? = none) -> Journal {
   var setup = plain_setup(500, 2000)
   setup.room.bathroom = bathroom
   var journal = Journal.new(Job.new(setup))
-  journal.does(:fetch)
+  journal.does_unwarned(:fetch)
   journal.walk(:up, 10)
   journal
 }
@@ -32,12 +36,12 @@ test "spreading between her and the door is warned about, and not done" {
 
 test "if she insists, she's warned again before the tile makes it final" {
   var journal = in_corridor()
-  journal.insist(journal.request(:spread(3)) else panic("there was no warning"))
+  journal.insists(:spread(3))
   expect not journal.access.has_exit and journal.rehearsal.covers[3] == :adhesive(100)
   expect journal.warnings_for(:lay(3)) == [:exit]
 
-  journal.does(:step(:left))
-  journal.does(:scrape(3))
+  journal.does_unwarned(:step(:left))
+  journal.does_unwarned(:scrape(3))
   expect journal.access.has_exit
 }
 
@@ -48,15 +52,15 @@ test "bare floor is isolated only if she couldn't reach over to it" {
   var setup = plain_setup(500, 2000)
   setup.tiler.reach = 750
   var long_armed = Journal.new(Job.new(setup))
-  long_armed.does(:fetch)
+  long_armed.does_unwarned(:fetch)
   long_armed.walk(:up, 10)
-  long_armed.does(:spread(1))
+  long_armed.does_unwarned(:spread(1))
 }
 
 test "the supplies can be cut off while the exit isn't" {
   var journal = in_corridor()
   journal.walk(:up, 10)
-  journal.does(:bring_supplies)
+  journal.does_unwarned(:bring_supplies)
   journal.walk(:down, 10)
   expect journal.warnings_for(:spread(1)) == [:floor(1), :supplies]
 }
@@ -68,9 +72,9 @@ test "the bathroom is warned about once, and opens again when the tile has set" 
   expect risk.warnings == [:bathroom]
 
   journal.insist(risk)
-  journal.does(:lay(0))
+  journal.does_unwarned(:lay(0))
   expect not journal.access.has_bathroom
-  journal.does(:wait_until_set)
+  journal.does_unwarned(:wait_until_set)
   expect journal.access.has_bathroom
 }
 
@@ -84,11 +88,11 @@ test "undo takes back a whole walk at once" {
 test "undo restores each earlier state, on both sides of a checkpoint" {
   var journal = in_corridor(), states = List<Journal>()
   journal.walk(:up, 5)
-  journal.does(:spread(0))
+  journal.does_unwarned(:spread(0))
   for round in 0..2 {
     for _ in 0..70 {
       states.push(journal)
-      journal.does(:wait)
+      journal.does_unwarned(:wait)
     }
 
     for _ in 0..50 + round * 40 { expect journal.undo() and journal == states.pop() }
@@ -109,7 +113,7 @@ test "undo takes back a walk that was the first thing she did" {
 test "undo takes back what she insisted on, and she's warned of it again" {
   var journal = in_corridor()
   before = copy journal
-  journal.insist(journal.request(:spread(3)) else panic("there was no warning"))
+  journal.insists(:spread(3))
   expect journal.undo() and journal == before
   expect journal.warnings_for(:spread(3)) == [:exit, :supplies]
 }
@@ -127,14 +131,13 @@ fn Journal.questions_at(self, setting_time: Seconds) -> List<Question> {
   @retimed(@job_with(setting_time)).1
 }
 
-fn Journal.insists(edit self, action: Action) {
-  @insist(@request(action) else panic("there was no warning"))
-}
-
 test "a wait until the tiles have set follows the new times, or is idle" {
   var journal = in_corridor()
   journal.walk(:up, 5)
-  for action in [Action.spread(0), :lay(0), :wait, :wait_until_set] { journal.does(action) }
+  for action in [Action.spread(0), :lay(0), :wait, :wait_until_set] {
+    journal.does_unwarned(action)
+  }
+
   expect journal.with_adhesive(3600) == journal
 
   (setting_time, ended) = each((7200, 7345), (301, 446), (300, 445), (1, 445))
@@ -147,15 +150,15 @@ test "a wait until the tiles have set follows the new times, or is idle" {
 test "undo passes over an idle wait, which stays until something before it is undone" {
   var journal = in_corridor()
   journal.walk(:up, 5)
-  for action in [Action.spread(0), :lay(0), :wait] { journal.does(action) }
+  for action in [Action.spread(0), :lay(0), :wait] { journal.does_unwarned(action) }
   (before, after) = (each(0, 1, 32), each(1, 32))
   for at in 0..before {
-    journal.does(:step(if at % 2 == 0 { :down } else { :up }))
+    journal.does_unwarned(:step(if at % 2 == 0 { :down } else { :up }))
   }
 
-  journal.does(:wait_until_set)
+  journal.does_unwarned(:wait_until_set)
   for at in 0..after {
-    journal.does(:step(if at % 2 == 0 { :down } else { :up }))
+    journal.does_unwarned(:step(if at % 2 == 0 { :down } else { :up }))
   }
 
   // Strides on both sides of it are one walk.
@@ -168,8 +171,8 @@ test "undo passes over an idle wait, which stays until something before it is un
 test "undo keeps the new times, on both sides of a checkpoint" {
   var journal = in_corridor()
   journal.walk(:up, 5)
-  for action in [Action.spread(0), :lay(0), :wait_until_set] { journal.does(action) }
-  for _ in 0..70 { journal.does(:wait) }
+  for action in [Action.spread(0), :lay(0), :wait_until_set] { journal.does_unwarned(action) }
+  for _ in 0..70 { journal.does_unwarned(:wait) }
 
   var retimed = journal.with_adhesive(7200)
   for left in reverse 0..70 {
@@ -180,7 +183,7 @@ test "undo keeps the new times, on both sides of a checkpoint" {
 test "other times are refused if her adhesive would have dried" {
   var journal = in_corridor()
   journal.walk(:up, 5)
-  for action in [Action.spread(0), :wait, :lay(0)] { journal.does(action) }
+  for action in [Action.spread(0), :wait, :lay(0)] { journal.does_unwarned(action) }
   expect journal.with_adhesive(3600, 340).rehearsal.covers[0] == :tile(445)
   expect journal.with_adhesive(3600, 339) fails Obstacle { action: :lay(0), reason: :would_dry, .. }
   expect journal.with_adhesive(3600, 299) fails Obstacle { reason: :wrong_condition(:dried), .. }
@@ -192,14 +195,14 @@ test "other times are refused if she'd have crossed a tile before it had set" {
   journal.insists(:spread(3))
   journal.walk(:down, 1)
   journal.insists(:lay(3))
-  journal.does(:wait)
+  journal.does_unwarned(:wait)
   (action, reason) = each(
     (Action.step(:down), Refusal.in_the_way(3)),
     (:fetch, :supplies_cut_off),
     (:bring_supplies, :supplies_cut_off),
     (:leave, :exit_cut_off),
   )
-  journal.does(action)
+  journal.does_unwarned(action)
   expect journal.with_adhesive(301) fails Obstacle(found)
     and found == Obstacle { action, laid: 1, reason }
 }
@@ -210,9 +213,9 @@ fn past_the_bathroom() -> Journal {
   var journal = in_corridor(Door { wall: :far, start: 0, width: 500 })
   journal.walk(:up, 5)
   journal.insists(:spread(0))
-  for action in [Action.lay(0), :wait] { journal.does(action) }
+  for action in [Action.lay(0), :wait] { journal.does_unwarned(action) }
   journal.walk(:down, 5)
-  journal.does(:spread(1))
+  journal.does_unwarned(:spread(1))
   journal
 }
 
@@ -235,7 +238,7 @@ test "she's asked only about the losses that are new" {
   var journal = in_corridor(Door { wall: :far, start: 0, width: 500 })
   journal.walk(:up, 5)
   journal.insists(:spread(0))
-  for action in [Action.lay(0), :wait] { journal.does(action) }
+  for action in [Action.lay(0), :wait] { journal.does_unwarned(action) }
   journal.insists(:spread(2))
   expect journal.entries.last()?.ignored == [:exit, :floor(2), :supplies]
   expect journal.questions_at(60).map(question => question.warnings) == [[:bathroom]]

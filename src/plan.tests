@@ -2,17 +2,64 @@ import random
 import ./best
 import ./cuts { Shape }
 import ./geometry { Point, Rect }
-import ./job { Tiler }
+import ./job { Setup, Tiler }
 import ./layout { Offset, Pattern }
 import ./rehearsal { Action }
 import ./room { Door, Room, Wall }
-import ./samples { UpTo6, plain_setup }
+import ./samples { UpTo6, plain_setup, section_of }
 import ./walking { Direction }
 
-fn Journal.does(edit self, actions: [Action]) {
+// She says yes to every warning.
+fn Journal.does_anyway(edit self, actions: [Action]) {
   for action in actions {
     if @request(action) is some(risk) { @insist(risk) }
   }
+}
+
+fn Journal.walk_to(edit self, goal: Spot) {
+  strides = walking.distances(@rehearsal.open_spots(), goal)
+  while @rehearsal.at != goal {
+    at = copy @rehearsal.at
+    direction = Direction.all.min_by(way => strides.get(at.next(way)) else Size.largest())
+    @does_anyway([:step(direction else panic("there are four directions"))])
+  }
+}
+
+// The slowest way that's sure to work: she lets each tile set before she goes on.
+fn Journal.tile_patiently(edit self, index: Size) {
+  job = copy @rehearsal.job
+  piece = job.pieces[index]
+  spots = walking.distances(job.spots, @rehearsal.at).keys()
+  @walk_to(
+    spots.first_where(spot => job.can_work_from(spot, piece)) else panic("it's out of reach")
+  )
+  if piece.is_under(@rehearsal.supplies) { @does_anyway([:bring_supplies]) }
+  if @rehearsal.tiles_in_hand == 0 { @does_anyway([:fetch]) }
+  @does_anyway([:spread(index), :lay(index), :wait_until_set])
+}
+
+// She tiles the bare pieces in this order, and goes out.
+fn Journal.finish(edit self, order: [Size]) -> Text {
+  for index in order {
+    if @rehearsal.covers[index] is :bare { @tile_patiently(index) }
+  }
+
+  if not @rehearsal.is_outside() { @does_anyway([:leave]) }
+  write(self) else panic("there's no plan")
+}
+
+fn in_order(job: Job) -> List<Size> { List.filled_by(job.pieces.size, index => index) }
+
+fn shuffled(job: Job, seed: u64) -> List<Size> {
+  var order = in_order(job), rng = random.new(seed)
+  rng.shuffle(edit order)
+  order
+}
+
+// The plan of a floor that's tiled in a shuffled order.
+fn plan_for(job: Job, seed: u64) -> Text {
+  var journal = Journal.new(job)
+  journal.finish(shuffled(job, seed))
 }
 
 // A whole tile, a notched one and two strips, which are all within reach of the doorway.
@@ -25,20 +72,20 @@ fn cupboard() -> Journal {
 
 test "there's no plan until every tile is down and she's outside" {
   var journal = cupboard()
-  journal.does([:fetch, :spread(0), :lay(0), :spread(1), :lay(1), :spread(2), :lay(2)])
-  journal.does([:fetch, :spread(3)])
+  journal.does_anyway([:fetch, :spread(0), :lay(0), :spread(1), :lay(1), :spread(2), :lay(2)])
+  journal.does_anyway([:fetch, :spread(3)])
   expect write(journal) is none
 
-  journal.does([:lay(3), :wait_until_set, :step(:up)])
+  journal.does_anyway([:lay(3), :wait_until_set, :step(:up)])
   expect write(journal) is none
-  journal.does([:leave])
+  journal.does_anyway([:leave])
   expect write(journal) is not none
 }
 
 test "the plan numbers the tiles as they were laid, and lists the cuts" {
   var journal = cupboard()
-  journal.does([:fetch, :spread(0), :spread(1), :lay(1), :lay(0), :wait, :wait, :fetch])
-  journal.does([:step(:left), :bring_supplies, :spread(2), :lay(2), :spread(3), :lay(3)])
+  journal.does_anyway([:fetch, :spread(0), :spread(1), :lay(1), :lay(0), :wait, :wait, :fetch])
+  journal.does_anyway([:step(:left), :bring_supplies, :spread(2), :lay(2), :spread(3), :lay(3)])
   lines = (write(journal) else panic("there's no plan")).lines().map(line => copy line)
   expect lines[1..3] == [
     "A room of 1000 x 620 mm, in tiles of 500 x 500: 1 whole and 3 cut.",
@@ -67,10 +114,10 @@ test "the plan numbers the tiles as they were laid, and lists the cuts" {
 
 test "a tile that was undone isn't in the plan, and a warning that she ignored is" {
   var journal = Journal.new(Job.new(plain_setup(500, 1000)))
-  journal.does([:fetch] + List.filled(5, Action.step(:up)) + [:spread(0), :lay(0)])
+  journal.does_anyway([:fetch] + List.filled(5, Action.step(:up)) + [:spread(0), :lay(0)])
   expect journal.undo() and journal.undo()
-  journal.does(List.filled(5, Action.step(:up)) + [:spread(1), :lay(1), :wait_until_set])
-  journal.does(List.filled(5, Action.step(:down)) + [:spread(0), :lay(0), :leave])
+  journal.does_anyway(List.filled(5, Action.step(:up)) + [:spread(1), :lay(1), :wait_until_set])
+  journal.does_anyway(List.filled(5, Action.step(:down)) + [:spread(0), :lay(0), :leave])
 
   page = write(journal) else panic("there's no plan")
   expect page.contains(
@@ -85,9 +132,11 @@ test "a tile that was undone isn't in the plan, and a warning that she ignored i
 
 test "a warning about adhesive that she scraped up isn't blamed on the next tile" {
   var journal = Journal.new(Job.new(plain_setup(500, 1500)))
-  journal.does([:fetch] + List.filled(10, Action.step(:up)) + [:spread(2), :scrape(2)])
-  journal.does([:spread(0), :lay(0)] + List.filled(5, Action.step(:down)) + [:spread(1), :lay(1)])
-  journal.does([:leave, :fetch, :spread(2), :lay(2)])
+  journal.does_anyway([:fetch] + List.filled(10, Action.step(:up)) + [:spread(2), :scrape(2)])
+  journal.does_anyway(
+    [:spread(0), :lay(0)] + List.filled(5, Action.step(:down)) + [:spread(1), :lay(1)]
+  )
+  journal.does_anyway([:leave, :fetch, :spread(2), :lay(2)])
 
   page = write(journal) else panic("there's no plan")
   expect page.lines().last_items(9)[..3] == [
@@ -95,28 +144,6 @@ test "a warning about adhesive that she scraped up isn't blamed on the next tile
     "       Scrape up the adhesive for no. 3.",
     "   1   0:04:20    1  0, 0             300, 700      whole tile",
   ]
-}
-
-fn Journal.walk_to(edit self, goal: Spot) {
-  strides = walking.distances(@rehearsal.open_spots(), goal)
-  while @rehearsal.at != goal {
-    at = copy @rehearsal.at
-    direction = Direction.all.min_by(way => strides.get(at.next(way)) else Size.largest())
-    @does([:step(direction else panic("there are four directions"))])
-  }
-}
-
-// The slowest way that's sure to work: she lets each tile set before she goes on.
-fn Journal.tile_patiently(edit self, index: Size) {
-  job = copy @rehearsal.job
-  piece = job.pieces[index]
-  spots = walking.distances(job.spots, @rehearsal.at).keys()
-  @walk_to(
-    spots.first_where(spot => job.can_work_from(spot, piece)) else panic("it's out of reach")
-  )
-  if piece.is_under(@rehearsal.supplies) { @does([:bring_supplies]) }
-  if @rehearsal.tiles_in_hand == 0 { @does([:fetch]) }
-  @does([:spread(index), :lay(index), :wait_until_set])
 }
 
 test "any job that's accepted can be finished, and its plan has each piece once" (
@@ -137,38 +164,11 @@ test "any job that's accepted can be finished, and its plan has each piece once"
     return
   }
 
-  var order: List<Size> = List.filled_by(job.pieces.size, index => index), rng = random.new(seed)
-  rng.shuffle(edit order)
-  var journal = Journal.new(job)
-  for index in order { journal.tile_patiently(index) }
-  if not journal.rehearsal.is_outside() { journal.does([:leave]) }
-
-  page = write(journal) else panic("there's no plan")
-  (before_cuts, some(cuts)) = page.cut_text("CUT PIECES") else panic("there's no list of cuts")
-  (_, some(listed)) = before_cuts.cut_text("LAYING ORDER") else panic("there's no laying order")
-  rows = listed.lines().map(line => line.replace(",", "").words().filter_map(word => word.to_int()))
-  numbered = rows.filter_map(row => if row.size >= 4 { (row[0], row[2], row[3]) } else { none })
-  expect numbered == List.filled_by(order.size, position => {
-    bounds = job.pieces[order[position]].bounds
-    (position + 1, bounds.left, bounds.top)
-  })
-
-  // Each line of cuts is a count, a width, a depth and then the pieces' numbers.
-  var cut_sizes = Map<Int, (Int, Int)>()
-  for line in cuts.lines() {
-    row = line.replace(",", "").words().filter_map(word => word.to_int())
-    if line.contains("Cut out") or row.is_empty() { continue }
-    expect row[0] == row.size - 3
-    for number in row[3..] { cut_sizes[number] = (row[1], row[2]) }
-  }
-
-  for position, index in order {
-    piece = job.pieces[index]
-    is_whole =
-      piece.parts.sum(part => part.area()) == setup.pattern.tile_width * setup.pattern.tile_depth
-    expect cut_sizes.get(position + 1)
-      == if is_whole { none } else { (piece.bounds.width(), piece.bounds.depth()) }
-  }
+  printed = pieces_as_printed(plan_for(job, seed))
+  laid = shuffled(job, seed).map(index => job.pieces[index])
+  tile_area = setup.pattern.tile_width * setup.pattern.tile_depth
+  expect printed.map(piece => (piece.outline, piece.is_cut))
+    == laid.map(piece => (piece.bounds, piece.parts.sum(part => part.area()) != tile_area))
 }
 
 // The numbers on a line, apart from a time.
@@ -176,15 +176,22 @@ fn numbers_in(line: Str) -> List<Int> {
   line.replace(",", "").replace(":", "/").words().filter_map(word => word.trim_suffix("/").to_int())
 }
 
+// A piece as the page gives it. Its outline and notches are where they'd lie on the floor.
+data Printed { row: Int, is_cut: Bool, outline: Rect, notches: List<Rect> }
+
+fn Printed.has(self, point: Point) -> Bool {
+  @outline.has(point) and not @notches.any(notch => notch.has(point))
+}
+
+fn Printed.rects(self) -> List<Rect> { @notches + [@outline] }
+
 // Cuts each piece as the page says, and puts it where the page says. It reads nothing but the page.
-fn pieces_as_printed(page: Str) -> List<(Rect, List<Rect>)> {
-  (before_cuts, some(cuts)) = page.cut_text("CUT PIECES") else panic("there's no list of cuts")
-  (_, some(listed)) = before_cuts.cut_text("LAYING ORDER") else panic("there's no laying order")
+fn pieces_as_printed(page: Str) -> List<Printed> {
   [_, _, tile_width, tile_depth, whole, cut] =
     numbers_in(page.lines()[1]) else panic("there's no summary")
 
   var groups = List<(Shape, List<Int>)>(), counts = List<Int>()
-  for line in cuts.lines() {
+  for line in section_of(page, "CUT PIECES") {
     row = numbers_in(line)
     if line.contains("Cut out") {
       groups[groups.size - 1].0.notches.push(Rect.sized(row[2], row[3], row[0], row[1]))
@@ -198,14 +205,13 @@ fn pieces_as_printed(page: Str) -> List<(Rect, List<Rect>)> {
 
   expect groups.map(group => Int(group.1.size)) == counts and counts.sum() == cut
 
-  var pieces = List<(Rect, List<Rect>)>(), uncut = 0
-  for line in listed.lines() {
-    [number, _, left, top, ..] = numbers_in(line) else continue
+  var pieces = List<Printed>()
+  for line in section_of(page, "LAYING ORDER") {
+    [number, row, left, top, ..] = numbers_in(line) else continue
     expect number == pieces.size + 1
     found = groups.first_where(group => group.1.has(number))
     shape = found?.0 else Shape { width: tile_width, depth: tile_depth, notches: [] }
     expect shape.width <= tile_width and shape.depth <= tile_depth
-    if found is none { uncut += 1 }
     kind = if shape.notches.is_empty() { "cut" } else { "notched" }
     expect line.ends_with(
       if found is none { "whole tile" } else { "{kind} {shape.width} x {shape.depth}" }
@@ -216,10 +222,10 @@ fn pieces_as_printed(page: Str) -> List<(Rect, List<Rect>)> {
     )
     outline = Rect.sized(left, top, shape.width, shape.depth)
     expect notches.all(notch => outline.encloses(notch))
-    pieces.push((outline, notches))
+    pieces.push(Printed { row, is_cut: found is not none, outline, notches })
   }
 
-  expect uncut == whole and pieces.size == whole + cut
+  expect pieces.count(piece => not piece.is_cut) == whole and pieces.size == whole + cut
   pieces
 }
 
@@ -228,7 +234,7 @@ fn expect_to_cover_floor(page: Str, room: Room) {
   pieces = pieces_as_printed(page)
   area = Rect.sized(0, 0, room.width, room.depth)
   var xs = Set<Int>(), ys = Set<Int>()
-  for rect in pieces.flat_map(piece => piece.1 + [piece.0]) + room.fixtures + [area] {
+  for rect in pieces.flat_map(piece => piece.rects()) + room.fixtures + [area] {
     xs.extend([rect.left, rect.right])
     ys.extend([rect.top, rect.bottom])
   }
@@ -237,10 +243,7 @@ fn expect_to_cover_floor(page: Str, room: Room) {
     for y in ys {
       point = Point { x, y }
       is_floor = area.has(point) and not room.fixtures.any(fixture => fixture.has(point))
-      tiles = pieces.count(
-        ((outline, notches)) => outline.has(point) and not notches.any(notch => notch.has(point))
-      )
-      expect tiles == if is_floor { 1 } else { 0 }
+      expect pieces.count(piece => piece.has(point)) == if is_floor { 1 } else { 0 }
     }
   }
 }
@@ -248,23 +251,17 @@ fn expect_to_cover_floor(page: Str, room: Room) {
 // Works SETTING OUT out again from the pieces as they're printed, and the first tile as it's typed.
 fn expect_to_meet_as_set_out(page: Str, first: (Int, Int), tile_depth: Int) {
   pieces = pieces_as_printed(page)
-  (_, some(listed)) = page.cut_text("LAYING ORDER") else panic("there's no laying order")
-  steps = listed.cut_text("CUT PIECES").0.lines().map(numbers_in).filter(step => step.size >= 4)
   room_depth = numbers_in(page.lines()[1])[1]
 
   var expected: List<Text> = ["The first tile is {first.0} x {first.1}."]
   var far_edge = 0, row = 1
   while far_edge < room_depth {
     near_edge = min(far_edge + if row == 1 { first.1 } else { tile_depth }, room_depth)
-    var own = List<(Rect, List<Rect>)>()
-    for at, (outline, notches) in pieces {
-      if steps[at][1] != row { continue }
-      expect far_edge <= outline.top and outline.bottom <= near_edge
-      own.push((outline, notches))
-    }
+    own = pieces.filter(piece => piece.row == row)
+    expect own.all(piece => far_edge <= piece.outline.top and piece.outline.bottom <= near_edge)
 
     // A piece can only start at an edge of an outline or a notch.
-    rects = own.flat_map(piece => piece.1 + [piece.0])
+    rects = own.flat_map(piece => piece.rects())
     joints = rects.flat_map(rect => [rect.left, rect.right]).filter(x => {
       rects.flat_map(rect => [rect.top, rect.bottom]).any(y => {
         (left, right) = (piece_on(own, Point { x: x - 1, y }), piece_on(own, Point { x, y }))
@@ -283,20 +280,8 @@ fn expect_to_meet_as_set_out(page: Str, first: (Int, Int), tile_depth: Int) {
   expect page.contains("\n\nSETTING OUT\n{expected.join("\n")}\n\nLAYING ORDER\n")
 }
 
-fn piece_on(pieces: [(Rect, List<Rect>)], point: Point) -> Size? {
-  pieces.find_where(
-    ((outline, notches)) => outline.has(point) and not notches.any(notch => notch.has(point))
-  )
-}
-
-// Tiles the floor in a shuffled order, and returns its plan.
-fn plan_for(job: Job, seed: u64) -> Text {
-  var order: List<Size> = List.filled_by(job.pieces.size, index => index), rng = random.new(seed)
-  rng.shuffle(edit order)
-  var journal = Journal.new(job)
-  for index in order { journal.tile_patiently(index) }
-  if not journal.rehearsal.is_outside() { journal.does([:leave]) }
-  write(journal) else panic("there's no plan")
+fn piece_on(pieces: [Printed], point: Point) -> Size? {
+  pieces.find_where(piece => piece.has(point))
 }
 
 test "a piece with several notches has them all, measured from its own corner" {
@@ -394,11 +379,11 @@ test "there's no plan if she has finished the floor from the bathroom" {
   setup.room.exit.start = 500
   setup.tiler.reach = 1500
   var journal = Journal.new(Job.new(setup))
-  journal.does([:fetch])
+  journal.does_anyway([:fetch])
   journal.walk_to(setup.room.beyond(setup.room.bathroom else panic("it has a bathroom")))
-  journal.does([:spread(0), :lay(0), :spread(1), :lay(1), :wait_until_set])
+  journal.does_anyway([:spread(0), :lay(0), :spread(1), :lay(1), :wait_until_set])
   expect write(journal) is none
-  journal.does([:leave])
+  journal.does_anyway([:leave])
   expect write(journal) is not none
 }
 
@@ -407,9 +392,9 @@ test "each step has its time, its row and where she kneels, and the picture has 
   setup.room.bathroom = Door { wall: :far, start: 0, width: 500 }
   setup.adhesive.setting_time = 72 * 3600
   var journal = Journal.new(Job.new(setup))
-  journal.does([:fetch, :spread(2), :lay(2), :wait_until_set])
-  journal.does(List.filled(19, Action.step(:up)) + [:spread(0), :lay(0), :wait_until_set])
-  journal.does(List.filled(14, Action.step(:down)) + [:spread(1), :lay(1), :leave])
+  journal.does_anyway([:fetch, :spread(2), :lay(2), :wait_until_set])
+  journal.does_anyway(List.filled(19, Action.step(:up)) + [:spread(0), :lay(0), :wait_until_set])
+  journal.does_anyway(List.filled(14, Action.step(:down)) + [:spread(1), :lay(1), :leave])
 
   page = write(journal) else panic("there's no plan")
   lines = page.lines()
@@ -423,10 +408,9 @@ test "each step has its time, its row and where she kneels, and the picture has 
 
 // What the laying order says that she did, in order, and what it says that each action cut off.
 fn actions_as_printed(page: Str, job: Job) -> List<(Action, Text)> {
-  (before_cuts, _) = page.cut_text("CUT PIECES")
-  (_, some(listed)) = before_cuts.cut_text("LAYING ORDER") else panic("there's no laying order")
+  listed = section_of(page, "LAYING ORDER")
   var pieces = Map<Int, Size>()
-  for line in listed.lines() {
+  for line in listed {
     [number, _, left, top, ..] = numbers_in(line) else continue
     pieces[number] = job.pieces.find_where(
       piece => (piece.bounds.left, piece.bounds.top) == (left, top)
@@ -434,7 +418,7 @@ fn actions_as_printed(page: Str, job: Job) -> List<(Action, Text)> {
   }
 
   var actions = List<(Action, Text)>(), by_laying: (Int, Text)? = none
-  for line in listed.lines() {
+  for line in listed {
     text = line.trim().trim_suffix(".")
     [number, ..] = numbers_in(text) else continue
     lost: Text = text.cut_text(" cuts off ").1 else ""
@@ -454,38 +438,49 @@ fn actions_as_printed(page: Str, job: Job) -> List<(Action, Text)> {
   actions
 }
 
-// She kneels in the middle of nine tiles, and spreads, lays and scrapes around herself in any
-// order.
+// Nine tiles, with a bathroom. She can carry all that she needs, and her adhesive doesn't dry.
+fn nine_tiles(bathroom: Door) -> Setup {
+  var setup = plain_setup(1500, 1500)
+  setup.room.bathroom = bathroom
+  setup.adhesive.open_time = 86_400
+  setup.tiler.load = 40
+  setup
+}
+
+// The pieces that she works on from the middle one.
+const around_her: [Size; 7] = [0, 1, 2, 3, 5, 6, 7]
+
+fn in_the_middle(setup: Setup) -> Journal {
+  var journal = Journal.new(Job.new(setup))
+  journal.does_anyway([:fetch])
+  journal.walk_to(Spot { column: 5, row: 5 })
+  journal
+}
+
+fn Journal.lay_on_all_adhesive(edit self) {
+  for index, cover in copy @rehearsal.covers {
+    if cover is :adhesive(_) { @does_anyway([:lay(index)]) }
+  }
+}
+
+// She spreads, lays and scrapes around herself in any order.
 test "the plan ties each loss to what caused it, and says what became of that adhesive" (
   moves: [(UpTo6, Bool); 16],
 ) {
-  var setup = plain_setup(1500, 1500)
-  setup.room.bathroom = Door { wall: :far, start: 0, width: 500 }
-  setup.adhesive.open_time = 3600
-  setup.tiler.load = 30
-  var journal = Journal.new(Job.new(setup))
-  journal.does([:fetch])
-  journal.walk_to(Spot { column: 5, row: 5 })
+  var journal = in_the_middle(nine_tiles(Door { wall: :far, start: 0, width: 500 }))
   for (choice, is_kept) in moves {
-    index = [0, 1, 2, 3, 5, 6, 7][choice]
+    index = around_her[choice]
     match journal.rehearsal.covers[index] {
-      :bare => journal.does([:spread(index)])
-      :adhesive(_) => journal.does([if is_kept { :lay(index) } else { :scrape(index) }])
+      :bare => journal.does_anyway([:spread(index)])
+      :adhesive(_) => journal.does_anyway([if is_kept { :lay(index) } else { :scrape(index) }])
       :tile(_) => {}
     }
   }
 
-  for index, cover in copy journal.rehearsal.covers {
-    if cover is :adhesive(_) { journal.does([:lay(index)]) }
-  }
-
-  if journal.rehearsal.laid_count() > 0 { journal.does([:wait_until_set]) }
-  for index, cover in copy journal.rehearsal.covers {
-    if cover is :bare { journal.tile_patiently(index) }
-  }
-
-  if not journal.rehearsal.is_outside() { journal.does([:leave]) }
-  printed = actions_as_printed(write(journal) else panic("there's no plan"), journal.rehearsal.job)
+  journal.lay_on_all_adhesive()
+  if journal.rehearsal.laid_count() > 0 { journal.does_anyway([:wait_until_set]) }
+  page = journal.finish(in_order(journal.rehearsal.job))
+  printed = actions_as_printed(page, journal.rehearsal.job)
   done = journal.entries.map(
     entry => (
       entry.action,
@@ -569,36 +564,24 @@ test "the bathroom opens again just when the plan says, and the plan says for ho
   moves: [(UpTo6, UpTo6); 24],
 ) {
   door = Door { wall: [Wall.far, :right, :left][wall % 3], start: 0, width: 1000 }
-  var setup = plain_setup(1500, 1500)
+  var setup = nine_tiles(door)
   setup.room.exit.width = 1000
-  setup.room.bathroom = door
-  setup.adhesive.open_time = 86_400
   setup.adhesive.setting_time =
     [120, 30, 60, 90, 210, 330, 600][setting.0] + [0, 1, -1][setting.1 % 3]
-  setup.tiler = Tiler { ..setup.tiler, load: 40, spreading: 30 + spreading * 30, laying: 30 }
-  var journal = Journal.new(Job.new(setup))
-  journal.does([:fetch])
-  journal.walk_to(Spot { column: 5, row: 5 })
+  setup.tiler = Tiler { ..setup.tiler, spreading: 30 + spreading * 30, laying: 30 }
+  var journal = in_the_middle(setup)
   for (choice, how) in moves {
-    index = [0, 1, 2, 3, 5, 6, 7][choice]
-    journal.does(match journal.rehearsal.covers[index] {
+    index = around_her[choice]
+    journal.does_anyway(match journal.rehearsal.covers[index] {
       :bare => if how < 3 { [:spread(index), :lay(index)] } else { [:spread(index)] }
       :adhesive(_) => [if how < 3 { :lay(index) } else { :scrape(index) }]
       :tile(_) => if how == 6 { [:wait] } else { [] }
     })
   }
 
-  for index, cover in copy journal.rehearsal.covers {
-    if cover is :adhesive(_) { journal.does([:lay(index)]) }
-  }
-
-  journal.does([:wait, :wait, :wait])
-  for index, cover in copy journal.rehearsal.covers {
-    if cover is :bare { journal.tile_patiently(index) }
-  }
-
-  if not journal.rehearsal.is_outside() { journal.does([:leave]) }
-  page = write(journal) else panic("there's no plan")
+  journal.lay_on_all_adhesive()
+  journal.does_anyway([:wait, :wait, :wait])
+  page = journal.finish(in_order(journal.rehearsal.job))
   lines = page.lines()
   var below_losses = List<Text>(), below_openings = List<Text>()
   for at, line in lines {
@@ -636,14 +619,14 @@ test "retiming twice gives the plan that the second times would have given from 
   var setup = plain_setup(1000, 1000)
   setup.room.bathroom = Door { wall: :far, start: 500, width: 500 }
   var journal = Journal.new(Job.new(setup))
-  journal.does([:fetch])
+  journal.does_anyway([:fetch])
   for index, pauses_here in pauses {
     journal.walk_to(Spot { column: 1, row: if index < 2 { 5 } else { 10 } })
-    if journal.rehearsal.tiles_in_hand == 0 { journal.does([:fetch]) }
-    journal.does([:spread(index), :lay(index)])
-    if pauses_here { journal.does([:wait]) }
-    if index == 1 { journal.does([:step(:down)]) }
-    journal.does([:wait_until_set])
+    if journal.rehearsal.tiles_in_hand == 0 { journal.does_anyway([:fetch]) }
+    journal.does_anyway([:spread(index), :lay(index)])
+    if pauses_here { journal.does_anyway([:wait]) }
+    if index == 1 { journal.does_anyway([:step(:down)]) }
+    journal.does_anyway([:wait_until_set])
   }
 
   [first, second] = [choices.0, choices.1].map(choice => {
@@ -654,7 +637,7 @@ test "retiming twice gives the plan that the second times would have given from 
 
   var by_hand = Journal.new(second)
   for entry in journal.entries {
-    by_hand.does([entry.action]) catch :nothing_setting {}
+    by_hand.does_anyway([entry.action]) catch :nothing_setting {}
   }
 
   page = write(by_hand) else panic("there's no plan")

@@ -1,4 +1,4 @@
-// Rooms and small numbers for the tests of several modules.
+// Rooms, small numbers and a reader of the plan, for the tests of several modules.
 import ./geometry { Rect }
 import ./job { Adhesive, Setup, Tiler }
 import ./layout { Offset, Pattern }
@@ -29,6 +29,12 @@ pub fn plain_setup(width: Span, depth: Span) -> Setup {
 // Keys that enter an 800 x 500 cupboard on the form, and tile its five pieces from the doorway.
 pub const cupboard_keys =
   "\x15800x500\t\x15800 at 0\t\x15\t\x15\t\t\t\t\t\t\t\t\x15outside\rf          "
+
+// The lines of a plan that are under this heading.
+pub fn section_of(page: Str, heading: Str) -> List<Text> {
+  (_, some(rest)) = page.cut_text("\n{heading}\n") else panic("there's no {heading}")
+  rest.cut_text("\n\n").0.lines().map(line => copy line)
+}
 
 // A closet beside a door, made of thin fixtures. Its edges are often on a wall or a post, or a
 // millimeter from one. It's described as if the door were in the far wall, from 600 to 1200.

@@ -2,6 +2,7 @@
 import extra/term_ui as ui
 import ./app { App }
 import ./form { Field }
+import ./samples { section_of }
 import ./view
 
 pub const up = "\x1b[A"
@@ -98,12 +99,7 @@ pub fn Window.verdict(edit self) -> List<Text> { @press("").lines()[21..23].map(
 
 pub fn Window.plan(self) -> Text { @app.latest_plan() else panic("there's no plan") }
 
-// The lines of the plan that are under this heading.
-pub fn Window.section(self, heading: Str) -> List<Text> {
-  page = @plan()
-  (_, some(rest)) = page.cut_text("\n{heading}\n") else panic("there's no {heading}")
-  rest.cut_text("\n\n").0.lines().map(line => copy line)
-}
+pub fn Window.section(self, heading: Str) -> List<Text> { section_of(@plan(), heading) }
 
 // For finding a sentence that may have been wrapped.
 pub fn on_one_line(screen: Str) -> Text { screen.words().list().join(" ") }
