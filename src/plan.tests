@@ -9,6 +9,8 @@ import ./room { Door, Room, Wall }
 import ./samples { UpTo6, plain_setup, section_of }
 import ./walking { Direction }
 
+// --- Playing a rehearsal ---
+
 // She says yes to every warning.
 fn Journal.does_anyway(edit self, actions: [Action]) {
   for action in actions {
@@ -36,6 +38,12 @@ fn Journal.tile_patiently(edit self, index: Size) {
   if piece.is_under(@rehearsal.supplies) { @does_anyway([:bring_supplies]) }
   if @rehearsal.tiles_in_hand == 0 { @does_anyway([:fetch]) }
   @does_anyway([:spread(index), :lay(index), :wait_until_set])
+}
+
+fn Journal.lay_on_all_adhesive(edit self) {
+  for index, cover in copy @rehearsal.covers {
+    if cover is :adhesive(_) { @does_anyway([:lay(index)]) }
+  }
 }
 
 // She tiles the bare pieces in this order, and goes out.
@@ -70,106 +78,26 @@ fn cupboard() -> Journal {
   Journal.new(Job.new(setup))
 }
 
-test "there's no plan until every tile is down and she's outside" {
-  var journal = cupboard()
-  journal.does_anyway([:fetch, :spread(0), :lay(0), :spread(1), :lay(1), :spread(2), :lay(2)])
-  journal.does_anyway([:fetch, :spread(3)])
-  expect write(journal) is none
-
-  journal.does_anyway([:lay(3), :wait_until_set, :step(:up)])
-  expect write(journal) is none
-  journal.does_anyway([:leave])
-  expect write(journal) is not none
+// Nine tiles, with a bathroom. She can carry all that she needs, and her adhesive doesn't dry.
+fn nine_tiles(bathroom: Door) -> Setup {
+  var setup = plain_setup(1500, 1500)
+  setup.room.bathroom = bathroom
+  setup.adhesive.open_time = 86_400
+  setup.tiler.load = 40
+  setup
 }
 
-test "the plan numbers the tiles as they were laid, and lists the cuts" {
-  var journal = cupboard()
-  journal.does_anyway([:fetch, :spread(0), :spread(1), :lay(1), :lay(0), :wait, :wait, :fetch])
-  journal.does_anyway([:step(:left), :bring_supplies, :spread(2), :lay(2), :spread(3), :lay(3)])
-  lines = (write(journal) else panic("there's no plan")).lines().map(line => copy line)
-  expect lines[1..3] == [
-    "A room of 1000 x 620 mm, in tiles of 500 x 500: 1 whole and 3 cut.",
-    "You're out after 22m 43s. The last tile has set after 1h 22m 43s.",
-  ]
-  expect lines.last_items(16) == [
-    "LAYING ORDER",
-    " No.   Laid at  Row  Far left corner  Kneel at      Piece",
-    "       Fetch tiles and adhesive.",
-    "   1   0:04:20    1  500, 0           the exit      notched 500 x 500",
-    "   2   0:05:00    1  0, 0             the exit      whole tile",
-    "       Wait until 0:15:00.",
-    "       Fetch tiles and adhesive.",
-    "       Move the supplies to the exit.",
-    "   3   0:19:53    2  0, 500           the exit      cut 500 x 120",
-    "   4   0:22:43    2  500, 500         the exit      cut 500 x 120",
-    "",
-    "CUT PIECES",
-    "Count  Size         Numbers",
-    "    1  500 x 500    1",
-    "       Cut out 100 x 150, at 400 from its left edge and 0 from its far edge.",
-    "    2  500 x 120    3, 4",
-  ]
-  expect lines.any(line => line.words().list() == ["┃", "3", "│", "4", "┃"])
+// The pieces that she works on from the middle one.
+const around_her: [Size; 7] = [0, 1, 2, 3, 5, 6, 7]
+
+fn in_the_middle(setup: Setup) -> Journal {
+  var journal = Journal.new(Job.new(setup))
+  journal.does_anyway([:fetch])
+  journal.walk_to(Spot { column: 5, row: 5 })
+  journal
 }
 
-test "a tile that was undone isn't in the plan, and a warning that she ignored is" {
-  var journal = Journal.new(Job.new(plain_setup(500, 1000)))
-  journal.does_anyway([:fetch] + List.filled(5, Action.step(:up)) + [:spread(0), :lay(0)])
-  expect journal.undo() and journal.undo()
-  journal.does_anyway(List.filled(5, Action.step(:up)) + [:spread(1), :lay(1), :wait_until_set])
-  journal.does_anyway(List.filled(5, Action.step(:down)) + [:spread(0), :lay(0), :leave])
-
-  page = write(journal) else panic("there's no plan")
-  expect page.contains(
-    each(
-      "Spreading for no. 1 cuts off the exit, 1 piece of bare floor and your supplies.",
-      "Laying no. 1 cuts off the exit.",
-      "   1   0:02:20    2  0, 500           300, 200      whole tile\n       Wait until 1:02:20.",
-      "   2   1:03:35    1  0, 0             300, 700      whole tile\n\nCUT PIECES\nNone.\n",
-    )
-  )
-}
-
-test "a warning about adhesive that she scraped up isn't blamed on the next tile" {
-  var journal = Journal.new(Job.new(plain_setup(500, 1500)))
-  journal.does_anyway([:fetch] + List.filled(10, Action.step(:up)) + [:spread(2), :scrape(2)])
-  journal.does_anyway(
-    [:spread(0), :lay(0)] + List.filled(5, Action.step(:down)) + [:spread(1), :lay(1)]
-  )
-  journal.does_anyway([:leave, :fetch, :spread(2), :lay(2)])
-
-  page = write(journal) else panic("there's no plan")
-  expect page.lines().last_items(9)[..3] == [
-    "       Spreading for no. 3 cuts off the exit and your supplies.",
-    "       Scrape up the adhesive for no. 3.",
-    "   1   0:04:20    1  0, 0             300, 700      whole tile",
-  ]
-}
-
-test "any job that's accepted can be finished, and its plan has each piece once" (
-  size: (UpTo6, UpTo6),
-  tile: (UpTo6, UpTo6),
-  shift: UpTo6,
-  corner: (UpTo6, UpTo6),
-  seed: u64,
-) {
-  var setup = plain_setup(900 + size.0 * 71, 900 + size.1 * 71)
-  setup.pattern.tile_width = 300 + tile.0 * 50
-  setup.pattern.tile_depth = 300 + tile.1 * 50
-  setup.pattern.offset = Offset { numerator: shift, denominator: 7 }
-  setup.room.fixtures = [Rect.sized(corner.0 * 100, corner.1 * 50, 230, 170)]
-  setup.supplies = :inside
-  job = Job.new(setup) catch flaw {
-    expect flaw is :floor_out_of_reach(_)
-    return
-  }
-
-  printed = pieces_as_printed(plan_for(job, seed))
-  laid = shuffled(job, seed).map(index => job.pieces[index])
-  tile_area = setup.pattern.tile_width * setup.pattern.tile_depth
-  expect printed.map(piece => (piece.outline, piece.is_cut))
-    == laid.map(piece => (piece.bounds, piece.parts.sum(part => part.area()) != tile_area))
-}
+// --- Reading the page ---
 
 // The numbers on a line, apart from a time.
 fn numbers_in(line: Str) -> List<Int> {
@@ -184,6 +112,10 @@ fn Printed.has(self, point: Point) -> Bool {
 }
 
 fn Printed.rects(self) -> List<Rect> { @notches + [@outline] }
+
+fn piece_on(pieces: [Printed], point: Point) -> Size? {
+  pieces.find_where(piece => piece.has(point))
+}
 
 // Cuts each piece as the page says, and puts it where the page says. It reads nothing but the page.
 fn pieces_as_printed(page: Str) -> List<Printed> {
@@ -228,6 +160,253 @@ fn pieces_as_printed(page: Str) -> List<Printed> {
   expect pieces.count(piece => not piece.is_cut) == whole and pieces.size == whole + cut
   pieces
 }
+
+// What the laying order says that she did, in order, and what it says that each action cut off.
+fn actions_as_printed(page: Str, job: Job) -> List<(Action, Text)> {
+  listed = section_of(page, "LAYING ORDER")
+  var pieces = Map<Int, Size>()
+  for line in listed {
+    [number, _, left, top, ..] = numbers_in(line) else continue
+    pieces[number] = job.pieces.find_where(
+      piece => (piece.bounds.left, piece.bounds.top) == (left, top)
+    ) else panic("no piece is there")
+  }
+
+  var actions = List<(Action, Text)>(), by_laying: (Int, Text)? = none
+  for line in listed {
+    text = line.trim().trim_suffix(".")
+    [number, ..] = numbers_in(text) else continue
+    lost: Text = text.cut_text(" cuts off ").1 else ""
+    if text.starts_with("Spreading") {
+      actions.push((:spread(pieces[number]), lost))
+    } else if text.starts_with("Scrape") {
+      actions.push((:scrape(pieces[number]), lost))
+    } else if text.starts_with("Laying") {
+      by_laying = (number, lost)
+    } else if text.ends_with("whole tile") {
+      (named, losses) = by_laying.take() else (number, "")
+      expect named == number
+      actions.push((:lay(pieces[number]), losses))
+    }
+  }
+
+  actions
+}
+
+// --- The laying order ---
+
+test "there's no plan until every tile is down and she's outside" {
+  var journal = cupboard()
+  journal.does_anyway([:fetch, :spread(0), :lay(0), :spread(1), :lay(1), :spread(2), :lay(2)])
+  journal.does_anyway([:fetch, :spread(3)])
+  expect write(journal) is none
+
+  journal.does_anyway([:lay(3), :wait_until_set, :step(:up)])
+  expect write(journal) is none
+  journal.does_anyway([:leave])
+  expect write(journal) is not none
+}
+
+test "there's no plan if she has finished the floor from the bathroom" {
+  var setup = plain_setup(1000, 500)
+  setup.room.bathroom = Door { wall: each(Wall.all), start: 0, width: 500 }
+  setup.room.exit.start = 500
+  setup.tiler.reach = 1500
+  var journal = Journal.new(Job.new(setup))
+  journal.does_anyway([:fetch])
+  journal.walk_to(setup.room.beyond(setup.room.bathroom else panic("it has a bathroom")))
+  journal.does_anyway([:spread(0), :lay(0), :spread(1), :lay(1), :wait_until_set])
+  expect write(journal) is none
+  journal.does_anyway([:leave])
+  expect write(journal) is not none
+}
+
+test "the plan numbers the tiles as they were laid, and lists the cuts" {
+  var journal = cupboard()
+  journal.does_anyway([:fetch, :spread(0), :spread(1), :lay(1), :lay(0), :wait, :wait, :fetch])
+  journal.does_anyway([:step(:left), :bring_supplies, :spread(2), :lay(2), :spread(3), :lay(3)])
+  lines = (write(journal) else panic("there's no plan")).lines().map(line => copy line)
+  expect lines[1..3] == [
+    "A room of 1000 x 620 mm, in tiles of 500 x 500: 1 whole and 3 cut.",
+    "You're out after 22m 43s. The last tile has set after 1h 22m 43s.",
+  ]
+  expect lines.last_items(16) == [
+    "LAYING ORDER",
+    " No.   Laid at  Row  Far left corner  Kneel at      Piece",
+    "       Fetch tiles and adhesive.",
+    "   1   0:04:20    1  500, 0           the exit      notched 500 x 500",
+    "   2   0:05:00    1  0, 0             the exit      whole tile",
+    "       Wait until 0:15:00.",
+    "       Fetch tiles and adhesive.",
+    "       Move the supplies to the exit.",
+    "   3   0:19:53    2  0, 500           the exit      cut 500 x 120",
+    "   4   0:22:43    2  500, 500         the exit      cut 500 x 120",
+    "",
+    "CUT PIECES",
+    "Count  Size         Numbers",
+    "    1  500 x 500    1",
+    "       Cut out 100 x 150, at 400 from its left edge and 0 from its far edge.",
+    "    2  500 x 120    3, 4",
+  ]
+  expect lines.any(line => line.words().list() == ["┃", "3", "│", "4", "┃"])
+}
+
+test "each step has its time, its row and where she kneels, and the picture has its number" {
+  var setup = plain_setup(500, 1500)
+  setup.room.bathroom = Door { wall: :far, start: 0, width: 500 }
+  setup.adhesive.setting_time = 72 * 3600
+  var journal = Journal.new(Job.new(setup))
+  journal.does_anyway([:fetch, :spread(2), :lay(2), :wait_until_set])
+  journal.does_anyway(List.filled(19, Action.step(:up)) + [:spread(0), :lay(0), :wait_until_set])
+  journal.does_anyway(List.filled(14, Action.step(:down)) + [:spread(1), :lay(1), :leave])
+
+  page = write(journal) else panic("there's no plan")
+  lines = page.lines()
+  expect lines.filter(line => line.ends_with("whole tile")) == [
+    "   1   0:02:10    3  0, 1000          the exit      whole tile",
+    "   2  72:03:39    1  0, 0             the bathroom  whole tile",
+    "   3 144:05:03    2  0, 500           300, 1200     whole tile",
+  ]
+  expect lines.filter(line => line.contains("┃")).flat_map(numbers_in) == [2, 3, 1]
+}
+
+test "any job that's accepted can be finished, and its plan has each piece once" (
+  size: (UpTo6, UpTo6),
+  tile: (UpTo6, UpTo6),
+  shift: UpTo6,
+  corner: (UpTo6, UpTo6),
+  seed: u64,
+) {
+  var setup = plain_setup(900 + size.0 * 71, 900 + size.1 * 71)
+  setup.pattern.tile_width = 300 + tile.0 * 50
+  setup.pattern.tile_depth = 300 + tile.1 * 50
+  setup.pattern.offset = Offset { numerator: shift, denominator: 7 }
+  setup.room.fixtures = [Rect.sized(corner.0 * 100, corner.1 * 50, 230, 170)]
+  setup.supplies = :inside
+  job = Job.new(setup) catch flaw {
+    expect flaw is :floor_out_of_reach(_)
+    return
+  }
+
+  printed = pieces_as_printed(plan_for(job, seed))
+  laid = shuffled(job, seed).map(index => job.pieces[index])
+  tile_area = setup.pattern.tile_width * setup.pattern.tile_depth
+  expect printed.map(piece => (piece.outline, piece.is_cut))
+    == laid.map(piece => (piece.bounds, piece.parts.sum(part => part.area()) != tile_area))
+}
+
+test "a tile that was undone isn't in the plan, and a warning that she ignored is" {
+  var journal = Journal.new(Job.new(plain_setup(500, 1000)))
+  journal.does_anyway([:fetch] + List.filled(5, Action.step(:up)) + [:spread(0), :lay(0)])
+  expect journal.undo() and journal.undo()
+  journal.does_anyway(List.filled(5, Action.step(:up)) + [:spread(1), :lay(1), :wait_until_set])
+  journal.does_anyway(List.filled(5, Action.step(:down)) + [:spread(0), :lay(0), :leave])
+
+  page = write(journal) else panic("there's no plan")
+  expect page.contains(
+    each(
+      "Spreading for no. 1 cuts off the exit, 1 piece of bare floor and your supplies.",
+      "Laying no. 1 cuts off the exit.",
+      "   1   0:02:20    2  0, 500           300, 200      whole tile\n       Wait until 1:02:20.",
+      "   2   1:03:35    1  0, 0             300, 700      whole tile\n\nCUT PIECES\nNone.\n",
+    )
+  )
+}
+
+test "a warning about adhesive that she scraped up isn't blamed on the next tile" {
+  var journal = Journal.new(Job.new(plain_setup(500, 1500)))
+  journal.does_anyway([:fetch] + List.filled(10, Action.step(:up)) + [:spread(2), :scrape(2)])
+  journal.does_anyway(
+    [:spread(0), :lay(0)] + List.filled(5, Action.step(:down)) + [:spread(1), :lay(1)]
+  )
+  journal.does_anyway([:leave, :fetch, :spread(2), :lay(2)])
+
+  page = write(journal) else panic("there's no plan")
+  expect page.lines().last_items(9)[..3] == [
+    "       Spreading for no. 3 cuts off the exit and your supplies.",
+    "       Scrape up the adhesive for no. 3.",
+    "   1   0:04:20    1  0, 0             300, 700      whole tile",
+  ]
+}
+
+// She spreads, lays and scrapes around herself in any order.
+test "the plan ties each loss to what caused it, and says what became of that adhesive" (
+  moves: [(UpTo6, Bool); 16],
+) {
+  var journal = in_the_middle(nine_tiles(Door { wall: :far, start: 0, width: 500 }))
+  for (choice, is_kept) in moves {
+    index = around_her[choice]
+    match journal.rehearsal.covers[index] {
+      :bare => journal.does_anyway([:spread(index)])
+      :adhesive(_) => journal.does_anyway([if is_kept { :lay(index) } else { :scrape(index) }])
+      :tile(_) => {}
+    }
+  }
+
+  journal.lay_on_all_adhesive()
+  if journal.rehearsal.laid_count() > 0 { journal.does_anyway([:wait_until_set]) }
+  page = journal.finish(in_order(journal.rehearsal.job))
+  printed = actions_as_printed(page, journal.rehearsal.job)
+  done = journal.entries.map(
+    entry => (
+      entry.action,
+      if entry.ignored.is_empty() { "" } else { wording.losses(entry.ignored) },
+    )
+  )
+  expect printed.filter(step => step.0 is :lay(_) or step.1 != "")
+    == done.filter(step => step.0 is :lay(_) or step.1 != "")
+
+  // What comes next for each spread that she was warned of is the same on the page as it was for
+  // her.
+  for index in 0..9 {
+    ends: [Action; 2] = [:lay(index), :scrape(index)]
+    fates = [printed, done].map(steps => {
+      own = steps.filter(step => step.0 == :spread(index) or ends.has(step.0))
+      List
+        .filled_by(own.size, at => at)
+        .filter(at => own[at].0 is :spread(_) and own[at].1 != "")
+        .map(at => own[at + 1].0)
+    })
+
+    expect fates[0] == fates[1]
+  }
+}
+
+// After each tile she may wait five minutes, and then waits until it has set and walks on.
+test "retiming twice gives the plan that the second times would have given from the start" (
+  pauses: [Bool; 4],
+  choices: (UpTo6, UpTo6),
+) {
+  var setup = plain_setup(1000, 1000)
+  setup.room.bathroom = Door { wall: :far, start: 500, width: 500 }
+  var journal = Journal.new(Job.new(setup))
+  journal.does_anyway([:fetch])
+  for index, pauses_here in pauses {
+    journal.walk_to(Spot { column: 1, row: if index < 2 { 5 } else { 10 } })
+    if journal.rehearsal.tiles_in_hand == 0 { journal.does_anyway([:fetch]) }
+    journal.does_anyway([:spread(index), :lay(index)])
+    if pauses_here { journal.does_anyway([:wait]) }
+    if index == 1 { journal.does_anyway([:step(:down)]) }
+    journal.does_anyway([:wait_until_set])
+  }
+
+  [first, second] = [choices.0, choices.1].map(choice => {
+    var other = copy setup
+    other.adhesive.setting_time = [1, 300, 3600, 301, 2, 302, 86_400][choice]
+    Job.new(other)
+  }) else panic("there are two")
+
+  var by_hand = Journal.new(second)
+  for entry in journal.entries {
+    by_hand.does_anyway([entry.action]) catch :nothing_setting {}
+  }
+
+  page = write(by_hand) else panic("there's no plan")
+  expect write(journal.retimed(second).0) == page
+  expect write(journal.retimed(first).0.retimed(second).0) == page
+}
+
+// --- The cuts, and setting out ---
 
 // Nothing changes between one edge and the next, so it's enough to look where two edges cross.
 fn expect_to_cover_floor(page: Str, room: Room) {
@@ -278,10 +457,6 @@ fn expect_to_meet_as_set_out(page: Str, first: (Int, Int), tile_depth: Int) {
   }
 
   expect page.contains("\n\nSETTING OUT\n{expected.join("\n")}\n\nLAYING ORDER\n")
-}
-
-fn piece_on(pieces: [Printed], point: Point) -> Size? {
-  pieces.find_where(piece => piece.has(point))
 }
 
 test "a piece with several notches has them all, measured from its own corner" {
@@ -373,138 +548,7 @@ test "SETTING OUT gives each row of the best pattern beside a bath" {
     """)
 }
 
-test "there's no plan if she has finished the floor from the bathroom" {
-  var setup = plain_setup(1000, 500)
-  setup.room.bathroom = Door { wall: each(Wall.all), start: 0, width: 500 }
-  setup.room.exit.start = 500
-  setup.tiler.reach = 1500
-  var journal = Journal.new(Job.new(setup))
-  journal.does_anyway([:fetch])
-  journal.walk_to(setup.room.beyond(setup.room.bathroom else panic("it has a bathroom")))
-  journal.does_anyway([:spread(0), :lay(0), :spread(1), :lay(1), :wait_until_set])
-  expect write(journal) is none
-  journal.does_anyway([:leave])
-  expect write(journal) is not none
-}
-
-test "each step has its time, its row and where she kneels, and the picture has its number" {
-  var setup = plain_setup(500, 1500)
-  setup.room.bathroom = Door { wall: :far, start: 0, width: 500 }
-  setup.adhesive.setting_time = 72 * 3600
-  var journal = Journal.new(Job.new(setup))
-  journal.does_anyway([:fetch, :spread(2), :lay(2), :wait_until_set])
-  journal.does_anyway(List.filled(19, Action.step(:up)) + [:spread(0), :lay(0), :wait_until_set])
-  journal.does_anyway(List.filled(14, Action.step(:down)) + [:spread(1), :lay(1), :leave])
-
-  page = write(journal) else panic("there's no plan")
-  lines = page.lines()
-  expect lines.filter(line => line.ends_with("whole tile")) == [
-    "   1   0:02:10    3  0, 1000          the exit      whole tile",
-    "   2  72:03:39    1  0, 0             the bathroom  whole tile",
-    "   3 144:05:03    2  0, 500           300, 1200     whole tile",
-  ]
-  expect lines.filter(line => line.contains("┃")).flat_map(numbers_in) == [2, 3, 1]
-}
-
-// What the laying order says that she did, in order, and what it says that each action cut off.
-fn actions_as_printed(page: Str, job: Job) -> List<(Action, Text)> {
-  listed = section_of(page, "LAYING ORDER")
-  var pieces = Map<Int, Size>()
-  for line in listed {
-    [number, _, left, top, ..] = numbers_in(line) else continue
-    pieces[number] = job.pieces.find_where(
-      piece => (piece.bounds.left, piece.bounds.top) == (left, top)
-    ) else panic("no piece is there")
-  }
-
-  var actions = List<(Action, Text)>(), by_laying: (Int, Text)? = none
-  for line in listed {
-    text = line.trim().trim_suffix(".")
-    [number, ..] = numbers_in(text) else continue
-    lost: Text = text.cut_text(" cuts off ").1 else ""
-    if text.starts_with("Spreading") {
-      actions.push((:spread(pieces[number]), lost))
-    } else if text.starts_with("Scrape") {
-      actions.push((:scrape(pieces[number]), lost))
-    } else if text.starts_with("Laying") {
-      by_laying = (number, lost)
-    } else if text.ends_with("whole tile") {
-      (named, losses) = by_laying.take() else (number, "")
-      expect named == number
-      actions.push((:lay(pieces[number]), losses))
-    }
-  }
-
-  actions
-}
-
-// Nine tiles, with a bathroom. She can carry all that she needs, and her adhesive doesn't dry.
-fn nine_tiles(bathroom: Door) -> Setup {
-  var setup = plain_setup(1500, 1500)
-  setup.room.bathroom = bathroom
-  setup.adhesive.open_time = 86_400
-  setup.tiler.load = 40
-  setup
-}
-
-// The pieces that she works on from the middle one.
-const around_her: [Size; 7] = [0, 1, 2, 3, 5, 6, 7]
-
-fn in_the_middle(setup: Setup) -> Journal {
-  var journal = Journal.new(Job.new(setup))
-  journal.does_anyway([:fetch])
-  journal.walk_to(Spot { column: 5, row: 5 })
-  journal
-}
-
-fn Journal.lay_on_all_adhesive(edit self) {
-  for index, cover in copy @rehearsal.covers {
-    if cover is :adhesive(_) { @does_anyway([:lay(index)]) }
-  }
-}
-
-// She spreads, lays and scrapes around herself in any order.
-test "the plan ties each loss to what caused it, and says what became of that adhesive" (
-  moves: [(UpTo6, Bool); 16],
-) {
-  var journal = in_the_middle(nine_tiles(Door { wall: :far, start: 0, width: 500 }))
-  for (choice, is_kept) in moves {
-    index = around_her[choice]
-    match journal.rehearsal.covers[index] {
-      :bare => journal.does_anyway([:spread(index)])
-      :adhesive(_) => journal.does_anyway([if is_kept { :lay(index) } else { :scrape(index) }])
-      :tile(_) => {}
-    }
-  }
-
-  journal.lay_on_all_adhesive()
-  if journal.rehearsal.laid_count() > 0 { journal.does_anyway([:wait_until_set]) }
-  page = journal.finish(in_order(journal.rehearsal.job))
-  printed = actions_as_printed(page, journal.rehearsal.job)
-  done = journal.entries.map(
-    entry => (
-      entry.action,
-      if entry.ignored.is_empty() { "" } else { wording.losses(entry.ignored) },
-    )
-  )
-  expect printed.filter(step => step.0 is :lay(_) or step.1 != "")
-    == done.filter(step => step.0 is :lay(_) or step.1 != "")
-
-  // What comes next for each spread that she was warned of is the same on the page as it was for
-  // her.
-  for index in 0..9 {
-    ends: [Action; 2] = [:lay(index), :scrape(index)]
-    fates = [printed, done].map(steps => {
-      own = steps.filter(step => step.0 == :spread(index) or ends.has(step.0))
-      List
-        .filled_by(own.size, at => at)
-        .filter(at => own[at].0 is :spread(_) and own[at].1 != "")
-        .map(at => own[at + 1].0)
-    })
-
-    expect fates[0] == fates[1]
-  }
-}
+// --- The bathroom ---
 
 // The pieces that can't be stepped on at some second of an action, from its first to its last.
 fn closed_during(before: Rehearsal, after: Rehearsal, second: Int) -> List<Int> {
@@ -609,38 +653,4 @@ test "the bathroom opens again just when the plan says, and the plan says for ho
   }
 
   expect below_openings.first_items(ends.size) == ends and page.count("cut off again") == ends.size
-}
-
-// After each tile she may wait five minutes, and then waits until it has set and walks on.
-test "retiming twice gives the plan that the second times would have given from the start" (
-  pauses: [Bool; 4],
-  choices: (UpTo6, UpTo6),
-) {
-  var setup = plain_setup(1000, 1000)
-  setup.room.bathroom = Door { wall: :far, start: 500, width: 500 }
-  var journal = Journal.new(Job.new(setup))
-  journal.does_anyway([:fetch])
-  for index, pauses_here in pauses {
-    journal.walk_to(Spot { column: 1, row: if index < 2 { 5 } else { 10 } })
-    if journal.rehearsal.tiles_in_hand == 0 { journal.does_anyway([:fetch]) }
-    journal.does_anyway([:spread(index), :lay(index)])
-    if pauses_here { journal.does_anyway([:wait]) }
-    if index == 1 { journal.does_anyway([:step(:down)]) }
-    journal.does_anyway([:wait_until_set])
-  }
-
-  [first, second] = [choices.0, choices.1].map(choice => {
-    var other = copy setup
-    other.adhesive.setting_time = [1, 300, 3600, 301, 2, 302, 86_400][choice]
-    Job.new(other)
-  }) else panic("there are two")
-
-  var by_hand = Journal.new(second)
-  for entry in journal.entries {
-    by_hand.does_anyway([entry.action]) catch :nothing_setting {}
-  }
-
-  page = write(by_hand) else panic("there's no plan")
-  expect write(journal.retimed(second).0) == page
-  expect write(journal.retimed(first).0.retimed(second).0) == page
 }
