@@ -1,6 +1,6 @@
 // A rehearsal as she plays it: the piece that she's aiming at, and the warning that she has to
 // answer.
-import ./access { are_warnings_for, cuts_nothing_off, has_way_out }
+import ./access { are_warnings_for, cuts_nothing_off }
 import ./job { Job }
 import ./journal { Journal, Risk }
 import ./plan
@@ -57,7 +57,6 @@ pub fn Play.resumed_with(self, take journal: Journal) -> Play {
 }
 
 pub fn Play.request(edit self, action: Action) {
-  claim if has_way_out((old @journal).rehearsal) { has_way_out(@journal.rehearsal) }
   claim if old @risk is not none or @risk is not none { identical(@journal, old @journal) }
 
   // What she asked for is what's done, or what she's warned about.
