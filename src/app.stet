@@ -19,7 +19,11 @@ pub type Screen =
   | quitting
 
 // The rehearsal with new times, which waits until she has said yes to each question in turn.
-pub data Retiming { play: Frozen<Play>, questions: List<Question>, answered: Size = 0 }
+pub data Retiming {
+  play: Frozen<Play>,
+  questions: List<Question>,
+  position: Size = 0,  // of the question that's showing
+}
 
 pub type App {
   pub readonly form: Form,
@@ -124,11 +128,11 @@ spec fn App.is_retimed_as(self, retimed: Play) -> Bool {
 // Says yes to the question that's showing.
 pub fn App.accept_question(edit self) {
   :retiming(retiming) = @screen else return
-  @ask_or_resume(Retiming { ..retiming, answered: retiming.answered + 1 })
+  @ask_or_resume(Retiming { ..retiming, position: retiming.position + 1 })
 }
 
 fn App.ask_or_resume(edit self, take retiming: Retiming) {
-  if retiming.answered < retiming.questions.size {
+  if retiming.position < retiming.questions.size {
     @screen = :retiming(retiming)
   } else {
     @play = retiming.play

@@ -9,13 +9,15 @@ import ./walking { Spot }
 // Undoing replays from the last checkpoint, so that a large floor isn't copied for every step.
 const entries_per_checkpoint = 32
 
-// An action that she did, when and where it ended, and what she was warned of.
+// An action that she did, and when and where it ended.
 pub data Entry {
   action: Action,
   ended: Int,
   at: Spot,
-  ignored: List<Warning>,
-  answered: List<Warning>,  // all that she has said yes to for it, with these times or any others
+  warnings: List<Warning>,  // what it cuts off with these times
+  // Each warning that she has said yes to for it, with any times, so that a retime needn't ask
+  // again.
+  ever_accepted: List<Warning>,
   // A wait with nothing to wait for under these times. It's kept only for the next retime.
   is_idle: Bool = false,
 } where not is_idle or action is :wait_until_set
@@ -56,11 +58,11 @@ pub type Journal {
   claim every pub method { identical(@rehearsal.job, (old @rehearsal).job) }
 
 // Whether the entries are the earlier ones, and then this action as it has just ended.
-pub spec fn Journal.has_added(self, action: Action, ignored: [Warning], earlier: [Entry]) -> Bool {
+pub spec fn Journal.has_added(self, action: Action, warnings: [Warning], earlier: [Entry]) -> Bool {
   @entries.last() is some(last)
     and @entries == earlier + [last]
     and last.action == action
-    and last.ignored == ignored
+    and last.warnings == warnings
     and last.ended == @rehearsal.now
     and last.at == @rehearsal.at
 }
@@ -95,7 +97,11 @@ pub fn Journal.request(edit self, action: Action) -> Risk? {
   warnings = access.warnings(@access, action, after)
   proof access.surveys_suffice(warnings, @access, after, @rehearsal, action, next)
   if not warnings.is_empty() { return Risk { action, warnings, isolated: after.isolated } }
-  @record(Entry { action, ended: next.now, at: next.at, ignored: [], answered: [] }, next, after)
+  @record(
+    Entry { action, ended: next.now, at: next.at, warnings: [], ever_accepted: [] },
+    next,
+    after,
+  )
   none
 }
 
@@ -106,7 +112,7 @@ pub fn Journal.insist(edit self, risk: Risk) {
 
   (next, after) = @preview(risk.action)
   Risk { action, warnings, .. } = risk
-  entry = Entry { action, ended: next.now, at: next.at, ignored: warnings, answered: warnings }
+  entry = Entry { action, ended: next.now, at: next.at, warnings, ever_accepted: warnings }
   @record(entry, next, after)
 }
 

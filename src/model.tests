@@ -605,7 +605,7 @@ fn retime(journal: Journal, setup: Setup, edit deeds: List<Deed>) -> Journal? {
     }
 
     play(edit by_hand, action)
-    losses = by_hand.entries[by_hand.entries.size - 1].ignored
+    losses = by_hand.entries[by_hand.entries.size - 1].warnings
     warnings = losses.filter(loss => not deed.said_yes.has(loss))
     if not warnings.is_empty() { asked.push(Question { action, laid, warnings }) }
     kept.push(Deed { action, said_yes: deed.said_yes.union(with_lesser_losses(losses)) })
@@ -614,8 +614,8 @@ fn retime(journal: Journal, setup: Setup, edit deeds: List<Deed>) -> Journal? {
   (retimed, questions) = journal.retimed(job)
   expect questions == asked and retimed.rehearsal == by_hand.rehearsal
   done = retimed.entries.filter(entry => not entry.is_idle)
-  expect done.map(entry => (entry.action, entry.ended, entry.at, entry.ignored))
-    == by_hand.entries.map(entry => (entry.action, entry.ended, entry.at, entry.ignored))
+  expect done.map(entry => (entry.action, entry.ended, entry.at, entry.warnings))
+    == by_hand.entries.map(entry => (entry.action, entry.ended, entry.at, entry.warnings))
   expect questions.all(question => wording.question(question, job).contains("would cut off"))
 
   // Nothing differs from before but the times.
@@ -654,7 +654,7 @@ test "retiming gives what she'd have got by doing the same things with those tim
 fn deeds_in(journal: Journal) -> List<Deed> {
   journal.entries.map(entry => Deed {
     action: entry.action,
-    said_yes: with_lesser_losses(entry.ignored),
+    said_yes: with_lesser_losses(entry.warnings),
   })
 }
 

@@ -98,7 +98,7 @@ fn steps(job: Job, entries: [Entry], numbers: Map<Size, Int>) -> Text {
   for position, entry in entries {
     later = entries[position + 1..]
     match entry.action {
-      :spread(index) => if not entry.ignored.is_empty() {
+      :spread(index) => if not entry.warnings.is_empty() {
         mentioned.add(index)
         page.add(loss_notes("Spreading for no. {numbers[index]}", entry, later, job, closures))
       }
@@ -106,7 +106,7 @@ fn steps(job: Job, entries: [Entry], numbers: Map<Size, Int>) -> Text {
         page.add(note("Scrape up the adhesive for no. {numbers[index]}."))
       }
       :lay(index) => {
-        if not entry.ignored.is_empty() {
+        if not entry.warnings.is_empty() {
           page.add(loss_notes("Laying no. {numbers[index]}", entry, later, job, closures))
         }
 
@@ -142,8 +142,8 @@ fn step_line(number: Str, time: Str, row: Str, corner: Str, kneeling: Str, piece
 fn note(text: Str) -> Text { "{" ".repeat(7)}{text}\n" }
 
 fn loss_notes(cause: Str, entry: Entry, later: [Entry], job: Job, closures: [Closure]) -> Text {
-  losses = note("{cause} cuts off {wording.losses(entry.ignored)}.")
-  if not entry.ignored.has(:bathroom) { return losses }
+  losses = note("{cause} cuts off {wording.losses(entry.warnings)}.")
+  if not entry.warnings.has(:bathroom) { return losses }
   door = job.setup.room.bathroom else panic("only a room with a bathroom can lose it")
   opens = bathroom.opens_after(job, door, closures, entry.ended)
   losses
@@ -153,7 +153,7 @@ fn loss_notes(cause: Str, entry: Entry, later: [Entry], job: Job, closures: [Clo
 
 // Only a spread can cut the bathroom off, since a tile goes where adhesive is already in the way.
 fn next_loss(opens: Int, later: [Entry], job: Job) -> Text {
-  spread = later.first_where(entry => entry.ignored.has(:bathroom)) else return ""
+  spread = later.first_where(entry => entry.warnings.has(:bathroom)) else return ""
   starts = spread.ended - job.setup.tiler.spreading
   if starts == opens {
     return note("It's cut off again at once, unless you pause here.")

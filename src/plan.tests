@@ -350,7 +350,7 @@ test "the plan ties each loss to what caused it, and says what became of that ad
   done = journal.entries.map(
     entry => (
       entry.action,
-      if entry.ignored.is_empty() { "" } else { wording.losses(entry.ignored) },
+      if entry.warnings.is_empty() { "" } else { wording.losses(entry.warnings) },
     )
   )
   expect printed.filter(step => step.0 is :lay(_) or step.1 != "")
@@ -565,7 +565,7 @@ fn bathroom_openings(journal: Journal, door: Door) -> List<Int> {
   room = job.setup.room
   var state = Rehearsal.new(job), openings = List<Int>(), warnings = 0
   var ways = Map<List<Int>, Bool>()
-  steps = journal.entries.map(entry => (entry.action, entry.ignored.has(:bathroom)))
+  steps = journal.entries.map(entry => (entry.action, entry.warnings.has(:bathroom)))
   for (action, is_warned) in steps + List.filled(3, (Action.wait, false)) {
     next = state.after(action)
     for second in state.now + 1..=next.now {
@@ -592,7 +592,7 @@ fn bathroom_openings(journal: Journal, door: Door) -> List<Int> {
 fn bathroom_closings(journal: Journal) -> List<Int> {
   var state = Rehearsal.new(journal.rehearsal.job), closings = List<Int>()
   for entry in journal.entries {
-    if entry.ignored.has(:bathroom) { closings.push(state.now) }
+    if entry.warnings.has(:bathroom) { closings.push(state.now) }
     state.act(entry.action)
   }
 

@@ -60,10 +60,10 @@ fn Journal.redo(edit self, entry: Entry) -> Question? {
   // It's recorded with just the warnings that are due, and she's asked any that are new.
   claim if succeeds and (old @rehearsal).after(entry.action) returns _ {
     @entries.last() is some(last)
-      and @has_added(entry.action, last.ignored, old @entries)
-      and are_warnings_for(last.ignored, old @rehearsal, entry.action, @rehearsal)
-      and every warning in last.ignored {
-        is_answered(warning, entry.answered)
+      and @has_added(entry.action, last.warnings, old @entries)
+      and are_warnings_for(last.warnings, old @rehearsal, entry.action, @rehearsal)
+      and every warning in last.warnings {
+        is_accepted(warning, entry.ever_accepted)
           != (result is some(asked) and asked.warnings.has(warning))
       }
   }
@@ -71,21 +71,21 @@ fn Journal.redo(edit self, entry: Entry) -> Question? {
   (action, laid) = (entry.action, @rehearsal.laid_count())
   (next, after) = @preview(action) catch reason {
     if reason is not :nothing_setting { fail Obstacle { action, laid, reason } }
-    idle = Entry { ..entry, ended: @rehearsal.now, at: @rehearsal.at, ignored: [], is_idle: true }
+    idle = Entry { ..entry, ended: @rehearsal.now, at: @rehearsal.at, warnings: [], is_idle: true }
     @record(idle, @rehearsal, @access)
     return none
   }
 
-  ignored = access.warnings(@access, action, after)
-  proof access.surveys_suffice(ignored, @access, after, @rehearsal, action, next)
-  unanswered = ignored.filter(warning => not is_answered(warning, entry.answered))
-  answered = entry.answered + unanswered
-  @record(Entry { action, ended: next.now, at: next.at, ignored, answered }, next, after)
-  if unanswered.is_empty() { none } else { Question { action, laid, warnings: unanswered } }
+  warnings = access.warnings(@access, action, after)
+  proof access.surveys_suffice(warnings, @access, after, @rehearsal, action, next)
+  unasked = warnings.filter(warning => not is_accepted(warning, entry.ever_accepted))
+  ever_accepted = entry.ever_accepted + unasked
+  @record(Entry { action, ended: next.now, at: next.at, warnings, ever_accepted }, next, after)
+  if unasked.is_empty() { none } else { Question { action, laid, warnings: unasked } }
 }
 
 // A yes to losing some pieces of floor isn't a yes to losing more.
-fn is_answered(warning: Warning, answered: [Warning]) -> Bool {
-  :floor(count) = warning else return answered.has(warning)
-  answered.any(earlier => earlier is :floor(allowed) and count <= allowed)
+fn is_accepted(warning: Warning, accepted: [Warning]) -> Bool {
+  :floor(count) = warning else return accepted.has(warning)
+  accepted.any(earlier => earlier is :floor(allowed) and count <= allowed)
 }

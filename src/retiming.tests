@@ -105,8 +105,8 @@ fn past_the_bathroom() -> Journal {
 test "other times bring their own warnings, and take away those that no longer apply" {
   journal = past_the_bathroom()
   quicker = journal.with_adhesive(60)
-  expect quicker.entries.last()?.ignored == [:bathroom]
-  expect quicker.with_adhesive(3600).entries.last()?.ignored == []
+  expect quicker.entries.last()?.warnings == [:bathroom]
+  expect quicker.with_adhesive(3600).entries.last()?.warnings == []
 }
 
 test "she's asked about a new warning once, however often the times change" {
@@ -123,11 +123,11 @@ test "she's asked only about the losses that are new" {
   journal.insists(:spread(0))
   for action in [Action.lay(0), :wait] { journal.does_unwarned(action) }
   journal.insists(:spread(2))
-  expect journal.entries.last()?.ignored == [:exit, :floor(2), :supplies]
+  expect journal.entries.last()?.warnings == [:exit, :floor(2), :supplies]
   expect journal.questions_at(60).map(question => question.warnings) == [[:bathroom]]
 }
 
 test "a yes to losing some floor covers as many pieces, and no more" {
-  expect is_answered(:floor(each(1, 2)), [:exit, :floor(2)])
-  expect not is_answered(each(Warning.floor(3), :supplies, :bathroom), [:exit, :floor(2)])
+  expect is_accepted(:floor(each(1, 2)), [:exit, :floor(2)])
+  expect not is_accepted(each(Warning.floor(3), :supplies, :bathroom), [:exit, :floor(2)])
 }

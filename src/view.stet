@@ -55,8 +55,8 @@ fn help_dialog(edit app: App) {
 }
 
 fn retime_dialog(edit app: App, retiming: Retiming) {
-  question = retiming.questions[retiming.answered]
-  title = "These times bring a new warning ({retiming.answered + 1} of {retiming.questions.size})"
+  question = retiming.questions[retiming.position]
+  title = "These times bring a new warning ({retiming.position + 1} of {retiming.questions.size})"
   ui.dialog("retime", title, width: :fixed(66), () => {
     ui.text(wording.question(question, retiming.play.journal.rehearsal.job), style: alarm_style)
     if ui.is_pressed(:char('n'), help: "keep the old times") or ui.is_pressed(:escape) {
