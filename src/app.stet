@@ -121,7 +121,7 @@ spec fn App.is_retimed_as(self, retimed: Play) -> Bool {
     and @form.has_times_of(job.setup)
     and job.pieces == play.journal.rehearsal.job.pieces
     and actions_in(retimed.journal.entries) == actions_in(play.journal.entries)
-    and leads_to(Rehearsal.new(job), play.journal.entries, retimed.journal.rehearsal)
+    and leads_to(Rehearsal.new(job), actions_in(play.journal.entries), retimed.journal.rehearsal)
     and retimed.has_current_plan()
 }
 

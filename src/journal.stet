@@ -18,9 +18,14 @@ pub data Entry {
   // Each warning that she has said yes to for it, with any times, so that a retime needn't ask
   // again.
   ever_accepted: List<Warning>,
-  // A wait with nothing to wait for under these times. It's kept only for the next retime.
-  is_idle: Bool = false,
-} where not is_idle or action is :wait_until_set
+  // How many times she pressed Z next, with nothing to wait for under these times. Such a wait has
+  // no entry of its own, and only a retime looks at it.
+  idle_waits: Size = 0,
+}
+
+fn Entry.new(action: Action, after: Rehearsal, warnings: [Warning]) -> Entry {
+  Entry { action, ended: after.now, at: after.at, warnings, ever_accepted: warnings }
+}
 
 // An action that she has been warned about, and the pieces that would be isolated after it.
 pub data Risk { action: Action, warnings: List<Warning>, isolated: Set<Size> }
@@ -65,6 +70,7 @@ pub spec fn Journal.has_added(self, action: Action, warnings: [Warning], earlier
     and last.warnings == warnings
     and last.ended == @rehearsal.now
     and last.at == @rehearsal.at
+    and last.idle_waits == 0
 }
 
 pub fn Journal.new(job: Job) -> Journal {
@@ -93,15 +99,9 @@ pub fn Journal.request(edit self, action: Action) -> Risk? {
   // Nothing is cut off without a warning.
   claim cuts_nothing_off(old @rehearsal, @rehearsal)
 
-  (next, after) = @preview(action)
-  warnings = access.warnings(@access, action, after)
-  proof access.surveys_suffice(warnings, @access, after, @rehearsal, action, next)
+  (next, after, warnings) = @preview(action)
   if not warnings.is_empty() { return Risk { action, warnings, isolated: after.isolated } }
-  @record(
-    Entry { action, ended: next.now, at: next.at, warnings: [], ever_accepted: [] },
-    next,
-    after,
-  )
+  @record(Entry.new(action, next, []), next, after)
   none
 }
 
@@ -110,15 +110,18 @@ pub fn Journal.insist(edit self, risk: Risk) {
   claim if succeeds { identical(@rehearsal, (old @rehearsal).after(risk.action)) }
   claim if succeeds { @has_added(risk.action, risk.warnings, old @entries) }
 
-  (next, after) = @preview(risk.action)
-  Risk { action, warnings, .. } = risk
-  entry = Entry { action, ended: next.now, at: next.at, warnings, ever_accepted: warnings }
-  @record(entry, next, after)
+  next = @rehearsal.after(risk.action)
+  after = access.survey(next)
+  @record(Entry.new(risk.action, next, risk.warnings), next, after)
 }
 
-fn Journal.preview(self, action: Action) -> (Rehearsal, Access) {
+// How things would stand after the action, and what it would cut off.
+fn Journal.preview(self, action: Action) -> (Rehearsal, Access, List<Warning>) {
   next = @rehearsal.after(action)
-  (next, access.survey(next))
+  after = access.survey(next)
+  warnings = access.warnings(@access, action, after)
+  proof access.surveys_suffice(warnings, @access, after, @rehearsal, action, next)
+  (next, after, warnings)
 }
 
 fn Journal.record(edit self, take entry: Entry, take next: Rehearsal, take after: Access) {
@@ -146,19 +149,13 @@ pub fn Journal.undo(edit self) -> Bool {
   true
 }
 
-// An idle wait is passed over, even in the middle of a walk. It goes only with what came before it.
 fn first_to_undo(entries: [Entry]) -> Size? {
   claim if result is some(first) { first < entries.size }
 
-  var first = try entries.find_last_where(entry => not entry.is_idle)
-  if entries[first].action is not :step(_) { return first }
-  for at in reverse 0..first {
-    if entries[at].is_idle { continue }
-    if entries[at].action is not :step(_) { break }
-    first = at
-  }
-
-  first
+  last = try entries.last()
+  if last.action is not :step(_) { return entries.size - 1 }
+  before_walk = entries.find_last_where(entry => entry.action is not :step(_)) else return 0
+  before_walk + 1
 }
 
 fn replayed(start: Rehearsal, entries: [Entry]) -> Rehearsal {
@@ -167,7 +164,6 @@ fn replayed(start: Rehearsal, entries: [Entry]) -> Rehearsal {
 
   var rehearsal = copy start
   for entry in entries {
-    if entry.is_idle { continue }
     rehearsal.act(entry.action) catch _ { panic("an action that was done once can be done again") }
   }
 

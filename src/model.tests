@@ -613,8 +613,7 @@ fn retime(journal: Journal, setup: Setup, edit deeds: List<Deed>) -> Journal? {
 
   (retimed, questions) = journal.retimed(job)
   expect questions == asked and retimed.rehearsal == by_hand.rehearsal
-  done = retimed.entries.filter(entry => not entry.is_idle)
-  expect done.map(entry => (entry.action, entry.ended, entry.at, entry.warnings))
+  expect retimed.entries.map(entry => (entry.action, entry.ended, entry.at, entry.warnings))
     == by_hand.entries.map(entry => (entry.action, entry.ended, entry.at, entry.warnings))
   expect questions.all(question => wording.question(question, job).contains("would cut off"))
 

@@ -28,12 +28,11 @@ pub fn write(journal: Journal) -> Text? {
   var numbers = Map<Size, Int>()
   for position, index in order { numbers[index] = position + 1 }
 
-  done = journal.entries.filter(entry => not entry.is_idle)
   sections = [
     summary(rehearsal),
     numbered_map(rehearsal, numbers),
     "SETTING OUT\n{setting_out(rehearsal.job)}",
-    "LAYING ORDER\n{steps(rehearsal.job, done, numbers)}",
+    "LAYING ORDER\n{steps(rehearsal.job, journal.entries, numbers)}",
     "CUT PIECES\n{cut_list(rehearsal.job, order)}",
   ]
 

@@ -115,6 +115,12 @@ pub fn Rehearsal.all_set_at(self) -> Int? {
   last + @job.setup.adhesive.setting_time
 }
 
+// The same, but none if every tile has set by now.
+pub fn Rehearsal.setting_until(self) -> Int? {
+  all_set = try @all_set_at()
+  if all_set > @now { all_set } else { none }
+}
+
 // The spots where she could kneel now.
 pub fn Rehearsal.open_spots(self) -> Set<Spot> {
   claim every spot: Spot {
@@ -290,8 +296,4 @@ fn Rehearsal.leave(edit self) {
   @now += time
 }
 
-fn Rehearsal.wait_until_set(edit self) {
-  all_set = @all_set_at() else fail Refusal.nothing_setting
-  if all_set <= @now { fail Refusal.nothing_setting }
-  @now = all_set
-}
+fn Rehearsal.wait_until_set(edit self) { @now = @setting_until() else fail Refusal.nothing_setting }

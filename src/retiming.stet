@@ -8,6 +8,9 @@ pub data Obstacle { action: Action, laid: Size, reason: Refusal }
 // The same, for an action that would have brought warnings that she hasn't answered.
 pub data Question { action: Action, laid: Size, warnings: List<Warning> }
 
+// Something to do again, with the warnings that she needn't be asked about.
+data Deed { action: Action, accepted: List<Warning> }
+
 // All that she has done, done again from the start on the same job with other times. It fails
 // with an Obstacle if it can't be. The new journal is as if she had said yes to the questions, so
 // it mustn't replace this one until she has.
@@ -16,28 +19,44 @@ pub fn Journal.retimed(self, job: Job) -> (Journal, List<Question>) {
 
   // Nothing is lost or reordered, so the next retime has the same actions to work from as this one.
   claim if succeeds { actions_in(result.0.entries) == actions_in(@entries) }
-  claim if succeeds { leads_to(Rehearsal.new(job), @entries, result.0.rehearsal) }
+  claim if succeeds {
+    leads_to(Rehearsal.new(job), actions_in(@entries), result.0.rehearsal)
+  }
 
   var journal = Journal.new(job), questions = List<Question>()
   spec start = journal.rehearsal
-  for at, entry in @entries {
+  for at, deed in deeds_in(@entries) {
     // The new journal has the actions so far, and stands just where they lead.
-    invariant leads_to(start, @entries[..at], journal.rehearsal)
-    invariant actions_in(journal.entries) == actions_in(@entries[..at])
+    invariant actions_in(journal.entries) == actions_in(@entries)[..at]
+    invariant leads_to(start, actions_in(@entries)[..at], journal.rehearsal)
 
-    if journal.redo(entry) is some(question) { questions.push(question) }
+    if is_idle(deed.action, journal.rehearsal) {
+      journal.keep_idle_wait()
+    } else if journal.redo(deed) is some(question) {
+      questions.push(question)
+    }
   }
 
   (journal, questions)
 }
 
-pub spec fn actions_in(entries: [Entry]) -> [Action] { entries.map(entry => entry.action) }
+// All that she did, in order, including each wait that's idle.
+pub spec fn actions_in(entries: [Entry]) -> [Action] {
+  last = entries.last() else return []
+  actions_in(entries[..entries.size - 1]) + [last.action] + waits(last.idle_waits)
+}
+
+spec fn waits(count: Int) -> [Action] {
+  decreases count
+
+  if count <= 0 { [] } else { waits(count - 1) + [:wait_until_set] }
+}
 
 // Whether doing these things in order, by the ordinary rules, leads from one state to the other.
-pub spec fn leads_to(start: Rehearsal, entries: [Entry], end: Rehearsal) -> Bool {
-  last = entries.last() else return identical(start, end)
+pub spec fn leads_to(start: Rehearsal, actions: [Action], end: Rehearsal) -> Bool {
+  last = actions.last() else return identical(start, end)
   any before: Rehearsal {
-    leads_to(start, entries[..entries.size - 1], before) and follows(before, last.action, end)
+    leads_to(start, actions[..actions.size - 1], before) and follows(before, last, end)
   }
 }
 
@@ -49,39 +68,65 @@ spec fn follows(before: Rehearsal, action: Action, after: Rehearsal) -> Bool {
     or (action is :wait_until_set and before.after(action) fails and identical(before, after))
 }
 
+fn deeds_in(entries: [Entry]) -> List<Deed> {
+  claim result.map(deed => deed.action) == actions_in(entries)
+
+  var deeds = List<Deed>()
+  for entry in entries {
+    deeds.push(Deed { action: entry.action, accepted: entry.ever_accepted })
+    for _ in 0..entry.idle_waits { deeds.push(Deed { action: :wait_until_set, accepted: [] }) }
+  }
+
+  deeds
+}
+
+// Whether this is a wait with nothing to wait for.
+fn is_idle(action: Action, rehearsal: Rehearsal) -> Bool {
+  claim result == (action is :wait_until_set and rehearsal.after(action) fails)
+  claim if result { follows(rehearsal, action, rehearsal) }
+
+  action is :wait_until_set and rehearsal.setting_until() is none
+}
+
+// It's kept on the entry before it, so undo passes over it, and takes it back with that entry.
+fn Journal.keep_idle_wait(edit self) {
+  claim actions_in(@entries) == actions_in(old @entries) + [:wait_until_set]
+  claim identical(@rehearsal, old @rehearsal)
+
+  edit last = @entries.last() else panic("she could only wait once she had laid a tile")
+  last.idle_waits += 1
+}
+
 // The warnings are worked out afresh, since they depend on which tiles have set.
-fn Journal.redo(edit self, entry: Entry) -> Question? {
+fn Journal.redo(edit self, deed: Deed) -> Question? {
   claim identical(@rehearsal.job, (old @rehearsal).job)
-  claim fails
-    == ((old @rehearsal).after(entry.action) fails and entry.action is not :wait_until_set)
-  claim if succeeds { follows(old @rehearsal, entry.action, @rehearsal) }
-  claim if succeeds { actions_in(@entries) == actions_in(old @entries + [entry]) }
+  claim fails == ((old @rehearsal).after(deed.action) fails)
+  claim if succeeds { follows(old @rehearsal, deed.action, @rehearsal) }
+  claim if succeeds {
+    actions_in(@entries) == actions_in(old @entries) + [deed.action]
+  }
 
   // It's recorded with just the warnings that are due, and she's asked any that are new.
-  claim if succeeds and (old @rehearsal).after(entry.action) returns _ {
+  claim if succeeds and (old @rehearsal).after(deed.action) returns _ {
     @entries.last() is some(last)
-      and @has_added(entry.action, last.warnings, old @entries)
-      and are_warnings_for(last.warnings, old @rehearsal, entry.action, @rehearsal)
+      and @has_added(deed.action, last.warnings, old @entries)
+      and are_warnings_for(last.warnings, old @rehearsal, deed.action, @rehearsal)
       and every warning in last.warnings {
-        is_accepted(warning, entry.ever_accepted)
+        is_accepted(warning, deed.accepted)
           != (result is some(asked) and asked.warnings.has(warning))
       }
   }
 
-  (action, laid) = (entry.action, @rehearsal.laid_count())
-  (next, after) = @preview(action) catch reason {
-    if reason is not :nothing_setting { fail Obstacle { action, laid, reason } }
-    idle = Entry { ..entry, ended: @rehearsal.now, at: @rehearsal.at, warnings: [], is_idle: true }
-    @record(idle, @rehearsal, @access)
-    return none
-  }
+  (action, laid) = (deed.action, @rehearsal.laid_count())
+  (next, after, warnings) = @preview(action) catch reason { fail Obstacle { action, laid, reason } }
+  to_ask = deed.not_yet_accepted(warnings)
+  entry = Entry { ..Entry.new(action, next, warnings), ever_accepted: deed.accepted + to_ask }
+  @record(entry, next, after)
+  if to_ask.is_empty() { none } else { Question { action, laid, warnings: to_ask } }
+}
 
-  warnings = access.warnings(@access, action, after)
-  proof access.surveys_suffice(warnings, @access, after, @rehearsal, action, next)
-  unasked = warnings.filter(warning => not is_accepted(warning, entry.ever_accepted))
-  ever_accepted = entry.ever_accepted + unasked
-  @record(Entry { action, ended: next.now, at: next.at, warnings, ever_accepted }, next, after)
-  if unasked.is_empty() { none } else { Question { action, laid, warnings: unasked } }
+fn Deed.not_yet_accepted(self, warnings: [Warning]) -> List<Warning> {
+  warnings.filter(warning => not is_accepted(warning, @accepted))
 }
 
 // A yes to losing some pieces of floor isn't a yes to losing more.

@@ -26,7 +26,9 @@ test "a wait until the tiles have set follows the new times, or is idle" {
   (setting_time, ended) = each((7200, 7345), (301, 446), (300, 445), (1, 445))
   retimed = journal.with_adhesive(setting_time)
   expect retimed.rehearsal.now == ended
-  expect retimed.entries.last()?.is_idle == (setting_time <= 300)
+  last = retimed.entries.last() else panic("she has done nothing")
+  expect (last.action, last.idle_waits)
+    == if setting_time <= 300 { (:wait, 1) } else { (:wait_until_set, 0) }
   expect retimed.with_adhesive(3600) == journal
 }
 
