@@ -5,6 +5,7 @@ import ./job { Flaw, Unreached }
 import ./journal { Obstacle, Question, actions_in, leads_to }
 import ./play { Play }
 import ./rehearsal { Rehearsal }
+import ./verdict
 import ./wording
 
 // `not_retimed` is the form, saying why. `retiming` and `restarting` are dialogs over the form, and
@@ -105,7 +106,7 @@ pub fn App.retime(edit self) {
   job = play.journal.rehearsal.job
   (journal, questions) = play.journal.retimed(job.with_times_of(typed.setup)) catch e {
     @screen = :not_retimed(match e {
-      Flaw(flaw) => wording.flaw(flaw)
+      Flaw(flaw) => verdict.refusal(flaw)
       Obstacle(obstacle) => wording.obstacle(obstacle, job)
     })
 

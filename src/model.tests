@@ -9,6 +9,7 @@ import ./play { Play }
 import ./rehearsal { Action, Cover, Rehearsal }
 import ./room { Door, Room, Wall }
 import ./samples { Closet, UpTo6, plain_setup }
+import ./verdict
 import ./walking { Direction, Spot }
 import ./wording
 
@@ -484,7 +485,7 @@ test "a refusal gives the gap that's enough exactly when she'd be fine if she co
       flaw is :exit_blocked | :bathroom_blocked
     }
 
-    words = wording.flaw(flaw)
+    words = verdict.refusal(flaw)
     expect words.contains("500 mm, measured parallel to a wall") == is_about_a_gap
     expect words.lines().all(line => line.size <= 80)
   }

@@ -58,11 +58,10 @@ fn laying_order(journal: Journal) -> List<Size> {
 
 fn summary(rehearsal: Rehearsal) -> Text {
   setup = rehearsal.job.setup
-  cut = rehearsal.job.pieces.count(piece => not piece.is_whole(setup.pattern))
   all_set = rehearsal.all_set_at() else panic("every floor has at least one tile")
   """
     LAYING PLAN
-    A room of {setup.room.width} x {setup.room.depth} mm, in tiles of {setup.pattern.tile_width} x {setup.pattern.tile_depth}: {rehearsal.covers.size - cut} whole and {cut} cut.
+    A room of {setup.room.width} x {setup.room.depth} mm, in tiles of {setup.pattern.tile_width} x {setup.pattern.tile_depth}: {wording.tile_counts(rehearsal.job)}
     You're out after {wording.span(rehearsal.now)}. The last tile has set after {wording.span(all_set)}.
     Keep off each tile for {wording.span(setup.adhesive.setting_time)}, even if you work faster than this.
     Sizes are width x depth as seen from the door, and include one joint.

@@ -4,8 +4,7 @@ import extra/tui { Style }
 import ./app { App }
 import ./floor_map { Marks, alarm_style }
 import ./form { Field, Reading }
-import ./job { Job, Unreached }
-import ./wording
+import ./verdict
 
 pub fn show(edit app: App) {
   ui.row(height: :fill, () => {
@@ -17,7 +16,7 @@ pub fn show(edit app: App) {
 
     ui.panel("The floor", width: :fill, () => {
       if app.preview is some(preview) {
-        marks = Marks { shows_figure: false, aim: named_piece(app.reading) }
+        marks = Marks { shows_figure: false, aim: verdict.named_piece(app.reading) }
         ui.canvas((edit frame) => floor_map.draw(edit frame, preview, marks, :whole_room))
       }
     })
@@ -29,7 +28,7 @@ pub fn show(edit app: App) {
     if app.screen is :not_retimed(why) {
       ui.text(why, style: alarm_style)
     } else {
-      verdict(app.reading)
+      show_verdict(app.reading)
     }
   })
 
@@ -66,49 +65,7 @@ fn focus_beside(field: Field, offset: Int) {
   ui.focus(Field.all[(Int(field) + offset).floor_mod(Field.all.size)].name)
 }
 
-fn named_piece(reading: Reading) -> Size? {
-  match reading {
-    :job(job) => job.narrowest_cut?.index
-    :flawed(:floor_out_of_reach(unreached)) => unreached.index
-    :flawed(_) | :unreadable(_) => none
-  }
-}
-
-fn verdict(reading: Reading) {
-  match reading {
-    :job(job) => {
-      ui.label(tile_counts(job), style: Style { color: :green })
-      ui.label(setting_out(job), style: Style { color: :green })
-    }
-    :unreadable(:first_tile) =>
-      ui.label("First tile: whole, best, or a size no larger than the tile.", style: alarm_style)
-    :unreadable(field) => ui.label(
-      "{field.label}: out of range, or not written like {field.sample}",
-      style: alarm_style,
-    )
-    :flawed(flaw) => {
-      for line in wording.flaw(flaw).lines() { ui.label(line, style: alarm_style) }
-      if flaw is :floor_out_of_reach(unreached) {
-        ui.label(out_of_reach(unreached), style: alarm_style)
-      }
-    }
-  }
-}
-
-fn tile_counts(job: Job) -> Text {
-  cut = job.pieces.count(piece => not piece.is_whole(job.setup.pattern))
-  counts = "{job.pieces.size - cut} whole and {cut} cut."
-  narrowest = job.narrowest_cut else return counts
-  "{counts} The narrowest cut piece is {narrowest.length} mm."
-}
-
-fn setting_out(job: Job) -> Text {
-  first_tile = wording.first_tile(job.setup.pattern)
-  narrowest = job.narrowest_cut else return first_tile
-  "{first_tile} The narrowest piece is at {wording.corner(job.pieces[narrowest.index])}."
-}
-
-fn out_of_reach(unreached: Unreached) -> Text {
-  corner = wording.corner(unreached.job.pieces[unreached.index])
-  "{wording.first_tile(unreached.job.setup.pattern)} The piece at {corner} is out of reach."
+fn show_verdict(reading: Reading) {
+  style = if reading is :job(_) { Style { color: :green } } else { alarm_style }
+  for line in verdict.text(reading).lines() { ui.label(line, style: style) }
 }

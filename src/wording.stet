@@ -1,10 +1,9 @@
-// How times, pieces, flaws, refusals and warnings are put to her.
+// How times, pieces, refusals and warnings are put to her.
 import ./access { Warning }
-import ./job { Flaw, Job }
+import ./job { Job }
 import ./journal { Obstacle, Question }
 import ./layout { Pattern, Piece }
 import ./rehearsal { Action, Condition, Refusal, Rehearsal }
-import ./room { narrowest_gap }
 
 // A length of time, such as "2h 5m 30s".
 pub fn span(seconds: Int) -> Text {
@@ -16,6 +15,11 @@ pub fn span(seconds: Int) -> Text {
 // The time since she started, such as "2:05:30".
 pub fn clock(seconds: Int) -> Text {
   "{seconds / 3600}:{(seconds / 60 % 60).zero_pad(2)}:{(seconds % 60).zero_pad(2)}"
+}
+
+pub fn tile_counts(job: Job) -> Text {
+  cut = job.pieces.count(piece => not piece.is_whole(job.setup.pattern))
+  "{job.pieces.size - cut} whole and {cut} cut."
 }
 
 pub fn first_tile(pattern: Pattern) -> Text {
@@ -31,22 +35,6 @@ pub fn piece_kind(job: Job, index: Size) -> Text {
   if piece.is_whole(job.setup.pattern) { return "whole tile" }
   size = "{piece.bounds.width()} x {piece.bounds.depth()}"
   if piece.is_notched() { "notched {size}" } else { "cut {size}" }
-}
-
-// One or two lines. Only one is left for floor that's out of reach, since the form names the piece.
-pub fn flaw(found: Flaw) -> Text {
-  gap_rule = "A gap of {narrowest_gap} mm, measured parallel to a wall, is enough."
-  match found {
-    :exit_past_corner => "The door runs past the end of its wall."
-    :bathroom_past_corner => "The bathroom door runs past the end of its wall."
-    :doors_overlap => "The two doors overlap."
-    :fixture_outside => "A fixture sticks out of the room."
-    :exit_blocked => "The fixtures leave no way in.\n{gap_rule}"
-    :bathroom_blocked => "The fixtures leave no way to the bathroom.\n{gap_rule}"
-    :floor_out_of_reach(unreached) if unreached.is_cut_off => "Some floor is cut off. {gap_rule}"
-    :floor_out_of_reach(_) => "Some of the floor is out of reach from anywhere that you can kneel."
-    :dries_too_soon => "The adhesive would dry before a tile could be cut and laid."
-  }
 }
 
 pub fn refusal(reason: Refusal, rehearsal: Rehearsal) -> Text {
