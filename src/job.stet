@@ -101,35 +101,42 @@ fn check_measurements(room: Room) {
 
 // A job that passes can always be finished, if only by waiting for each tile to set.
 fn Job.check_work(self) {
-  room = @setup.room
-  within_walk = walking.distances(@spots, room.outside())
+  within_walk = walking.distances(@spots, @setup.room.outside())
+  check_ways_in(@setup.room, within_walk)
+
+  // If the job has both of these flaws, she's told of the one that an earlier piece has.
+  too_slow = @first_too_slow_to_lay()
+  @check_reach(within_walk, up_to: too_slow else @pieces.size)
+  if too_slow is not none { fail Flaw.dries_too_soon }
+}
+
+fn check_ways_in(room: Room, within_walk: Map<Spot, Size>) {
   if not within_walk.any((spot, _) => room.area().encloses(spot.body())) { fail Flaw.exit_blocked }
   if room.bathroom is some(door) and not within_walk.has(room.beyond(door)) {
     fail Flaw.bathroom_blocked
   }
-
-  for found, piece in @pieces {
-    if not @can_work_from_any(within_walk, piece) {
-      index = @first_out_of_reach(within_walk, found)
-      is_cut_off = @spots.any(spot => @can_work_from(spot, @pieces[index]))
-      fail Flaw.floor_out_of_reach(Unreached { job: Frozen.of(self), index, is_cut_off })
-    }
-
-    if @laying_time(piece) > @setup.adhesive.open_time { fail Flaw.dries_too_soon }
-  }
 }
 
-// The first that's found may not be the first in rank, if a fixture takes the far edge off it.
-fn Job.first_out_of_reach(self, spots: Map<Spot, Size>, found: Size) -> Size {
-  var first = found
-  for index in found + 1..@pieces.size {
-    piece = @pieces[index]
-    if piece.rank() < @pieces[first].rank() and not @can_work_from_any(spots, piece) {
-      first = index
+fn Job.first_too_slow_to_lay(self) -> Size? {
+  @pieces.find_where(piece => @laying_time(piece) > @setup.adhesive.open_time)
+}
+
+// Fails if any piece up to this one is out of reach. It names the first in rank on the whole floor,
+// which may not be the first in the list, if a fixture takes the far edge off that.
+fn Job.check_reach(self, within_walk: Map<Spot, Size>, up_to: Size) {
+  var named: Size? = none
+  for index, piece in @pieces {
+    could_be_named = match named {
+      some(earlier) => piece.rank() < @pieces[earlier].rank()
+      none => index <= up_to
     }
+
+    if could_be_named and not @can_work_from_any(within_walk, piece) { named = index }
   }
 
-  first
+  index = named else return
+  is_cut_off = @spots.any(spot => @can_work_from(spot, @pieces[index]))
+  fail Flaw.floor_out_of_reach(Unreached { job: Frozen.of(self), index, is_cut_off })
 }
 
 pub fn Job.laying_time(self, piece: Piece) -> Int {

@@ -75,6 +75,29 @@ test "cutting counts against the open time only if something has to be cut" {
   expect Job.new(setup) fails Flaw.dries_too_soon
 }
 
+// Thin fixtures all around this floor, except where it has a wall.
+fn sealed_off(floor: Rect, room: Room) -> List<Rect> {
+  around = Rect.sized(floor.left - 10, floor.top - 10, floor.width() + 20, floor.depth() + 20)
+  around.shared_with(room.area()).without_all([floor])
+}
+
+test "of adhesive that dries and floor that's out of reach, the earlier piece's flaw is given" {
+  // The last piece in each row is cut, and so is too slow to lay.
+  var setup = plain_setup(2100, 2000)
+  setup.adhesive.open_time = 139
+
+  setup.room.fixtures = sealed_off(Rect.sized(1000, 1000, 500, 500), setup.room)
+  expect Job.new(setup) fails :dries_too_soon
+
+  // The first piece has only the one flaw, or both.
+  setup.room.fixtures = sealed_off(Rect.sized(0, 0, each(500, 400), 500), setup.room)
+  expect Job.new(setup) fails :floor_out_of_reach(Unreached { index: 0, .. })
+
+  // The piece that's named comes after the first that's too slow to lay.
+  setup.room.fixtures = [Rect.sized(0, 600, 2100, 50), Rect.sized(0, 0, 500, 100)]
+  expect Job.new(setup) fails :floor_out_of_reach(Unreached { index: 1, .. })
+}
+
 test "the supplies start outside the door, or in the middle of the room" {
   setup = plain_setup(2000, 1000)
   expect Job.new(setup).first_supply_spot() == Spot { column: 1, row: 10 }

@@ -212,7 +212,7 @@ pub fn Piece.is_notched(self) -> Bool {
     layers(@notches(), Point { x: notch.left, y: notch.top }) > 0
   }
 
-  not @notches().is_empty()
+  @parts.size > 1 and not @notches().is_empty()
 }
 
 // How thin the piece is at its thinnest, which may be on one leg if it's notched.
