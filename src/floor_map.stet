@@ -1,12 +1,9 @@
 // Draws the room from above, with its door at the bottom.
-//
-// The floor is divided into cells, and each character stands on the corner where four cells meet.
-// So a character is a line wherever those cells belong to different things.
 import extra/tui { Frame, Style }
+import ./floor_cells { Cells, to_cell, to_cells }
 import ./geometry { Point, Rect }
 import ./job { Job }
 import ./rehearsal { Condition, Rehearsal }
-import ./room { Room }
 import ./walking { Spot, body_size, stride }
 
 // What to point out. A number is a position in the job's list of pieces.
@@ -22,7 +19,7 @@ pub data Marks {
 // `plan` is the whole room, with nothing on it but the numbers.
 pub type Zoom = close | whole_room | plan
 
-// Millimeters per column. A row is twice as much, which is about the shape of a character.
+// In millimeters per column.
 const scales = [10, 15, 20, 25, 30, 40, 50, 60, 75, 100, 125, 150, 200, 250, 300, 400, 600, 1000]
 const finest_printed_scale = 25
 
@@ -41,7 +38,7 @@ pub table texture(condition: Condition) -> (Str, Style) {
   :set   => ("░", Style { color: :green })
 }
 
-// These are indexed by the arms that a character has: 1 for up, 2 down, 4 left and 8 right.
+// These are indexed by the sum of a line's arms.
 const joints = " │││─┘┐┤─└┌├─┴┬┼".char_list()
 const walls = " ┃┃┃━┛┓┫━┗┏┣━┻┳╋".char_list()
 
@@ -49,14 +46,9 @@ const walls = " ┃┃┃━┛┓┫━┗┏┣━┻┳╋".char_list()
 // Its right and bottom edges are drawn too. `margin` centers it.
 data Camera { scale: Int, shown: Rect, margin: Point }
 
-type Owner = nothing | doorway | fixture | piece(Size)
-
-// Who owns each cell that touches a character on the screen.
-data Cells { area: Rect, owners: List<Owner> }
-
 pub fn draw(edit frame: Frame, rehearsal: Rehearsal, marks: Marks, zoom: Zoom) {
   camera = camera_for(rehearsal, marks.aim, frame.columns, frame.rows, zoom)
-  cells = Cells.new(camera, rehearsal.job)
+  cells = Cells.new(rehearsal.job, camera.scale, camera.shown)
   draw_floor(edit frame, camera, cells, rehearsal, marks, zoom)
   draw_labels(edit frame, camera, cells, rehearsal.job, marks)
   if zoom is :plan { return }
@@ -87,16 +79,6 @@ pub fn rows_needed(job: Job, columns: Size) -> Int {
 fn extent(job: Job) -> Rect {
   room = job.setup.room
   geometry.bounds_of(room.doors().map(door => room.beyond(door).body()) + [room.area()])
-}
-
-fn to_cell(point: Point, scale: Int) -> Point {
-  Point { x: (point.x + scale / 2).floor_div(scale), y: (point.y + scale).floor_div(2 * scale) }
-}
-
-fn to_cells(rect: Rect, scale: Int) -> Rect {
-  first = to_cell(Point { x: rect.left, y: rect.top }, scale)
-  last = to_cell(Point { x: rect.right, y: rect.bottom }, scale)
-  Rect { left: first.x, top: first.y, right: last.x, bottom: last.y }
 }
 
 fn fitting_scale(job: Job, columns: Int, rows: Int) -> Int {
@@ -155,100 +137,6 @@ fn Camera.put_centered(self, edit frame: Frame, at: Point, text: Str, style: Sty
   @put(edit frame, Point { ..at, x: at.x - text.char_count() / 2 }, text, style)
 }
 
-fn Cells.new(camera: Camera, job: Job) -> Cells {
-  shown = camera.shown
-  area = Rect.sized(shown.left - 1, shown.top - 1, shown.width() + 2, shown.depth() + 2)
-  var cells = Cells { area, owners: List.filled(area.area(), Owner.nothing) }
-  room = job.setup.room
-  for door in room.doors() {
-    // It's drawn longer than what's shown of it, so that its outer end is open.
-    var passage = to_cells(room.passage(door), camera.scale)
-    match door.wall {
-      :left => passage.left -= 2
-      :right => passage.right += 2
-      :far => passage.top -= 2
-      :near => passage.bottom += 2
-    }
-
-    cells.fill(passage, :doorway)
-  }
-
-  // At the coarsest scales, a shallow room would round to no rows at all.
-  floor = to_cells(room.area(), camera.scale)
-  cells.fill(Rect { ..floor, bottom: max(floor.bottom, 1) }, :fixture)
-  for index, piece in job.pieces {
-    for part in piece.parts { cells.fill(to_cells(part, camera.scale), :piece(index)) }
-  }
-
-  cells
-}
-
-fn Cells.position(self, x: Int, y: Int) -> Int { (y - @area.top) * @area.width() + x - @area.left }
-
-fn Cells.fill(edit self, rect: Rect, owner: Owner) {
-  visible = rect.shared_with(@area)
-  for y in visible.top..visible.bottom {
-    for x in visible.left..visible.right { @owners[@position(x, y)] = owner }
-  }
-}
-
-// The owners of the cells above left, above right, below left and below right of a character.
-fn Cells.around(self, at: Point) -> [Owner; 4] {
-  (above, below) = (@position(at.x, at.y - 1), @position(at.x, at.y))
-  [@owners[above - 1], @owners[above], @owners[below - 1], @owners[below]]
-}
-
-// Where a text of this size could start within the bounds, and touch only this owner's cells.
-fn Cells.places_on(self, owner: Owner, bounds: Rect, size: Size) -> List<Point> {
-  visible = bounds.shared_with(@area)
-  var places = List<Point>()
-  for y in visible.top + 1..visible.bottom {
-    var run = 0
-    for x in visible.left + 1..visible.right {
-      run = if @around(Point { x, y }).all(cell => cell == owner) { run + 1 } else { 0 }
-      if run >= size { places.push(Point { x: x + 1 - size, y }) }
-    }
-  }
-
-  places
-}
-
-fn arms(around: [Owner; 4], is_divided: fn(Owner, Owner) -> Bool) -> Int {
-  var found = 0
-  for arm, (a, b) in [(0, 1), (2, 3), (0, 2), (1, 3)] {
-    if is_divided(around[a], around[b]) { found += 1 << arm }
-  }
-
-  found
-}
-
-// A fixture that's less than two cells thick has no character inside its outline, so it's drawn
-// over whatever else is there. These are the columns and rows of each such fixture.
-fn thin_fixtures(room: Room, scale: Int) -> List<Rect> {
-  floor = to_cells(room.area(), scale)
-  room.fixtures.filter_map(fixture => {
-    cells = to_cells(fixture, scale)
-    if cells.width() >= 2 and cells.depth() >= 2 { return none }
-    (left, right) = characters_on(fixture.left, fixture.right, scale, floor.right)
-    (top, bottom) = characters_on(fixture.top, fixture.bottom, 2 * scale, floor.bottom)
-    Rect { left, top, right, bottom }
-  })
-}
-
-// The columns or rows that stand on a stretch of floor, or else the nearest one. They keep off the
-// walls, at 0 and at `wall`, which would hide them.
-fn characters_on(start: Int, end: Int, spacing: Int, wall: Int) -> (Int, Int) {
-  claim result.0 < result.1
-
-  var first = start.ceil_div(spacing), last = end.ceil_div(spacing) - 1
-  if last < first {
-    first = (start + end + spacing) / (2 * spacing)
-    last = first
-  }
-
-  (max(min(first, wall - 1), 1), max(min(last, wall - 1), 1) + 1)
-}
-
 fn draw_floor(
   edit frame: Frame,
   camera: Camera,
@@ -257,28 +145,21 @@ fn draw_floor(
   marks: Marks,
   zoom: Zoom,
 ) {
-  pattern = rehearsal.job.setup.pattern
-  thin = thin_fixtures(rehearsal.job.setup.room, camera.scale)
-
-  // Around very small tiles, lines would leave no room to show what state they're in.
-  shows_joints = pattern.tile_width >= 2 * camera.scale and pattern.tile_depth >= 3 * camera.scale
   for y in camera.shown.top..=camera.shown.bottom {
     for x in camera.shown.left..=camera.shown.right {
       at = Point { x, y }
-      around = cells.around(at)
-      wall = arms(around, (a, b) => (a is :nothing) != (b is :nothing))
-      joint =
-        arms(around, (a, b) => a != b and (shows_joints or not (a is :piece(_) and b is :piece(_))))
-      is_aimed = marks.aim is some(index) and around.has(:piece(index))
-      if wall > 0 {
-        camera.put(edit frame, at, "{walls[wall]}", if is_aimed { aim_style } else { Style {} })
-      } else if around.all(cell => cell is :fixture) or thin.any(fixture => fixture.has(at)) {
-        camera.put(edit frame, at, "/", faint)
-      } else if joint > 0 {
-        camera.put(edit frame, at, "{joints[joint]}", if is_aimed { aim_style } else { faint })
-      } else if around[3] is :piece(index) and zoom is not :plan {
-        (glyph, style) = surface(rehearsal.condition(index), index, marks)
-        camera.put(edit frame, at, glyph, style)
+      is_aimed = marks.aim is some(index) and cells.touches_piece(at, index)
+      match cells.feature(at) {
+        :wall(arms) =>
+          camera.put(edit frame, at, "{walls[arms]}", if is_aimed { aim_style } else { Style {} })
+        :fixture => camera.put(edit frame, at, "/", faint)
+        :joint(arms) =>
+          camera.put(edit frame, at, "{joints[arms]}", if is_aimed { aim_style } else { faint })
+        :surface(index) => if zoom is not :plan {
+          (glyph, style) = surface(rehearsal.condition(index), index, marks)
+          camera.put(edit frame, at, glyph, style)
+        }
+        :blank => {}
       }
     }
   }
@@ -304,7 +185,7 @@ fn draw_labels(edit frame: Frame, camera: Camera, cells: Cells, job: Job, marks:
     label = "{number}"
     middle = to_cell(piece.middle(), camera.scale)
     centered = Point { ..middle, x: middle.x - label.size / 2 }
-    places = cells.places_on(:piece(index), to_cells(piece.bounds, camera.scale), label.size)
+    places = cells.places_on(index, piece.bounds, label.size)
     if places.min_by(place => place.squared_distance_to(centered)) is some(place) {
       camera.put(edit frame, place, label, Style { bold: true })
     }
