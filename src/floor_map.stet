@@ -4,26 +4,25 @@ import ./floor_cells { Cells, to_cell, to_cells }
 import ./geometry { Point, Rect }
 import ./job { Job }
 import ./rehearsal { Condition, Rehearsal }
+import ./room { Room }
 import ./walking { Spot, body_size, stride }
 
 // What to point out. A number is a position in the job's list of pieces.
 pub data Marks {
   shows_figure: Bool = true,
-  aim: Size? = none,  // or on the form, the piece that it names
+  highlighted: Size? = none,  // the piece that has the ◆
   in_reach: Set<Size> = Set(),
   isolated: Set<Size> = Set(),
-  numbers: Map<Size, Int> = Map(),
 }
 
 // `close` keeps every stride visible, and scrolls with her and her aim if the room doesn't fit.
-// `plan` is the whole room, with nothing on it but the numbers.
-pub type Zoom = close | whole_room | plan
+pub type Zoom = close | whole_room
 
 // In millimeters per column.
 const scales = [10, 15, 20, 25, 30, 40, 50, 60, 75, 100, 125, 150, 200, 250, 300, 400, 600, 1000]
 const finest_printed_scale = 25
 
-// How many characters the map keeps between its edge and the middle of her, or of her aim.
+// How many characters the map keeps between its edge and the middle of her, or the ◆.
 const clearance = 1
 
 pub const aim_style = Style { color: :yellow, bold: true }
@@ -47,11 +46,16 @@ const walls = " ┃┃┃━┛┓┫━┗┏┣━┻┳╋".char_list()
 data Camera { scale: Int, shown: Rect, margin: Point }
 
 pub fn draw(edit frame: Frame, rehearsal: Rehearsal, marks: Marks, zoom: Zoom) {
-  camera = camera_for(rehearsal, marks.aim, frame.columns, frame.rows, zoom)
+  camera = camera_for(rehearsal, marks.highlighted, frame.columns, frame.rows, zoom)
   cells = Cells.new(rehearsal.job, camera.scale, camera.shown)
-  draw_floor(edit frame, camera, cells, rehearsal, marks, zoom)
-  draw_labels(edit frame, camera, cells, rehearsal.job, marks)
-  if zoom is :plan { return }
+  draw_floor(
+    edit frame,
+    camera,
+    cells,
+    marks.highlighted,
+    index => surface(rehearsal, index, marks),
+  )
+  draw_door_labels(edit frame, camera, rehearsal.job.setup.room)
 
   draw_square(edit frame, camera, rehearsal.supplies, ["▄▄▄▄▄", "█████", "stock"], "S", :magenta)
   if marks.shows_figure {
@@ -59,7 +63,7 @@ pub fn draw(edit frame: Frame, rehearsal: Rehearsal, marks: Marks, zoom: Zoom) {
   }
 
   // This comes last, so that it shows however thin the piece is and whatever stands on it.
-  if marks.aim is some(index) {
+  if marks.highlighted is some(index) {
     camera.put(
       edit frame,
       to_cell(rehearsal.job.pieces[index].middle(), camera.scale),
@@ -67,6 +71,15 @@ pub fn draw(edit frame: Frame, rehearsal: Rehearsal, marks: Marks, zoom: Zoom) {
       aim_style,
     )
   }
+}
+
+// The whole room, with nothing on its pieces but their numbers. Those are by each piece's position.
+pub fn draw_plan(edit frame: Frame, rehearsal: Rehearsal, numbers: Map<Size, Int>) {
+  camera = camera_for(rehearsal, none, frame.columns, frame.rows, :whole_room)
+  cells = Cells.new(rehearsal.job, camera.scale, camera.shown)
+  draw_floor(edit frame, camera, cells, none, _ => none)
+  draw_door_labels(edit frame, camera, rehearsal.job.setup.room)
+  draw_numbers(edit frame, camera, cells, rehearsal.job, numbers)
 }
 
 // How many rows the whole room needs on a page, if it's given this many columns.
@@ -101,18 +114,24 @@ fn close_scale(job: Job, columns: Int, rows: Int) -> Int {
   if has_small_tiles and would_fit { fine } else { stride / 2 }
 }
 
-// Centers her in a span of columns or rows, and then slides that just far enough to show her aim.
-// If it can't hold both, it keeps her.
-fn first_shown(her: Int, aim: Int, span: Int) -> Int {
+// Centers her in a span of columns or rows, and then slides that just far enough to show another
+// place. If it can't hold both, it keeps her.
+fn first_shown(her: Int, other: Int, span: Int) -> Int {
   var first = her - span / 2
-  for kept in [aim, her] {
+  for kept in [other, her] {
     first = min(max(first, kept + clearance - span), kept - clearance)
   }
 
   first
 }
 
-fn camera_for(rehearsal: Rehearsal, aim: Size?, columns: Int, rows: Int, zoom: Zoom) -> Camera {
+fn camera_for(
+  rehearsal: Rehearsal,
+  highlighted: Size?,
+  columns: Int,
+  rows: Int,
+  zoom: Zoom,
+) -> Camera {
   var scale = fitting_scale(rehearsal.job, columns, rows)
   if zoom is :close {
     scale = min(scale, close_scale(rehearsal.job, columns, rows))
@@ -122,9 +141,9 @@ fn camera_for(rehearsal: Rehearsal, aim: Size?, columns: Int, rows: Int, zoom: Z
   width = min(all.width(), columns - 1)
   depth = min(all.depth(), rows - 1)
   her = to_cell(rehearsal.at.center(), scale)
-  aimed = aim.map(index => to_cell(rehearsal.job.pieces[index].middle(), scale)) else her
-  left = first_shown(her.x, aimed.x, width).clamp(all.left, all.right - width)
-  top = first_shown(her.y, aimed.y, depth).clamp(all.top, all.bottom - depth)
+  other = highlighted.map(index => to_cell(rehearsal.job.pieces[index].middle(), scale)) else her
+  left = first_shown(her.x, other.x, width).clamp(all.left, all.right - width)
+  top = first_shown(her.y, other.y, depth).clamp(all.top, all.bottom - depth)
   margin = Point { x: (columns - 1 - width) / 2, y: (rows - 1 - depth) / 2 }
   Camera { scale, shown: Rect.sized(left, top, width, depth), margin }
 }
@@ -141,22 +160,20 @@ fn draw_floor(
   edit frame: Frame,
   camera: Camera,
   cells: Cells,
-  rehearsal: Rehearsal,
-  marks: Marks,
-  zoom: Zoom,
+  highlighted: Size?,
+  surface_of: fn(Size) -> (Str, Style)?,
 ) {
   for y in camera.shown.top..=camera.shown.bottom {
     for x in camera.shown.left..=camera.shown.right {
       at = Point { x, y }
-      is_aimed = marks.aim is some(index) and cells.touches_piece(at, index)
+      is_outline = highlighted is some(index) and cells.touches_piece(at, index)
       match cells.feature(at) {
         :wall(arms) =>
-          camera.put(edit frame, at, "{walls[arms]}", if is_aimed { aim_style } else { Style {} })
+          camera.put(edit frame, at, "{walls[arms]}", if is_outline { aim_style } else { Style {} })
         :fixture => camera.put(edit frame, at, "/", faint)
         :joint(arms) =>
-          camera.put(edit frame, at, "{joints[arms]}", if is_aimed { aim_style } else { faint })
-        :surface(index) => if zoom is not :plan {
-          (glyph, style) = surface(rehearsal.condition(index), index, marks)
+          camera.put(edit frame, at, "{joints[arms]}", if is_outline { aim_style } else { faint })
+        :surface(index) => if surface_of(index) is some((glyph, style)) {
           camera.put(edit frame, at, glyph, style)
         }
         :blank => {}
@@ -165,22 +182,30 @@ fn draw_floor(
   }
 }
 
-fn surface(condition: Condition, index: Size, marks: Marks) -> (Str, Style) {
+fn surface(rehearsal: Rehearsal, index: Size, marks: Marks) -> (Str, Style) {
+  condition = rehearsal.condition(index)
   if marks.isolated.has(index) { return ("!", alarm_style) }
   if condition is not :bare or not marks.in_reach.has(index) { return texture(condition) }
-  ("·", if marks.aim == index { aim_style } else { faint })
+  ("·", if marks.highlighted == index { aim_style } else { faint })
 }
 
-fn draw_labels(edit frame: Frame, camera: Camera, cells: Cells, job: Job, marks: Marks) {
-  room = job.setup.room
+fn draw_door_labels(edit frame: Frame, camera: Camera, room: Room) {
   for number, door in room.doors() {
     at = to_cell(room.beyond(door).center(), camera.scale)
     camera.put_centered(edit frame, at, if number == 0 { "exit" } else { "WC" }, Style {
       color: :green,
     })
   }
+}
 
-  for index, number in marks.numbers {
+fn draw_numbers(
+  edit frame: Frame,
+  camera: Camera,
+  cells: Cells,
+  job: Job,
+  numbers: Map<Size, Int>,
+) {
+  for index, number in numbers {
     piece = job.pieces[index]
     label = "{number}"
     middle = to_cell(piece.middle(), camera.scale)

@@ -9,6 +9,12 @@ fn picture(rehearsal: Rehearsal, size: (Int, Int), zoom: Zoom, marks: Marks = Ma
   frame.text()
 }
 
+fn plan_picture(rehearsal: Rehearsal, size: (Int, Int), numbers: Map<Size, Int> = Map()) -> Text {
+  var frame = Frame.new(size)
+  draw_plan(edit frame, rehearsal, numbers)
+  frame.text()
+}
+
 fn sample() -> Rehearsal {
   :job(job) = Form.sample().read() else panic("the sample isn't a job")
   Rehearsal.new(job)
@@ -18,7 +24,7 @@ test "the map shows each piece's state, the aim and the figure" {
   var rehearsal = Rehearsal.new(Job.new(plain_setup(1000, 1000)))
   rehearsal.act(:fetch)
   rehearsal.act(:spread(2))
-  marks = Marks { aim: 2, in_reach: Set.of([2, 3]), isolated: Set.of([1]) }
+  marks = Marks { highlighted: 2, in_reach: Set.of([2, 3]), isolated: Set.of([1]) }
   expect picture(rehearsal, (21, 15), :close, marks).lines() == [
     "┏━━━━━━━━━━━━━━━━━━━┓",
     "┃         │!!!!!!!!!┃",
@@ -49,13 +55,14 @@ test "a large room scrolls with her, unless she asks for all of it" {
 
 test "the doors, the fixture and the supplies are shown, but a plan leaves out what moves" {
   expect picture(sample(), (54, 20), :close).contains(each("WC", "///", "stock"))
-  plan = picture(sample(), (54, 20), :plan, Marks { numbers: Map.of_pairs([(1, 17)]) })
+  plan = plan_picture(sample(), (54, 20), Map.of_pairs([(1, 17)]))
   expect plan.contains("exit") and plan.contains("17") and not plan.contains("stock")
 }
 
 test "any size of screen can be drawn on" {
   size = (each(0, 1, 2, 9, 400), each(0, 1, 2, 5, 150))
-  expect picture(sample(), size, each(Zoom.all), Marks { aim: 0 }).lines().size <= size.1
+  expect picture(sample(), size, each(Zoom.all), Marks { highlighted: 0 }).lines().size <= size.1
+  expect plan_picture(sample(), size).lines().size <= size.1
 }
 
 test "the far wall of a hallway is whole, opposite its door" {
@@ -84,8 +91,8 @@ test "a wall is drawn wherever there's no door, in a room of any shape" (
   setup.tiler.reach = 1500
   rehearsal = Rehearsal.new(Job.new(setup))
   screen = (40 + columns / 4, 20)
-  lines = picture(rehearsal, screen, :plan).lines().map(line => line.char_list())
-  camera = camera_for(rehearsal, none, screen.0, screen.1, :plan)
+  lines = plan_picture(rehearsal, screen).lines().map(line => line.char_list())
+  camera = camera_for(rehearsal, none, screen.0, screen.1, :whole_room)
 
   floor = to_cells(setup.room.area(), camera.scale)
   post = to_cell(Point { x: 500, y: 500 }, camera.scale)
@@ -112,8 +119,8 @@ test "a wall is drawn wherever there's no door, in a room of any shape" (
 }
 
 // Each piece is numbered by its position, counting from `first`.
-fn numbered(job: Job, first: Int) -> Marks {
-  Marks { numbers: Map.of_pairs(List.filled_by(job.pieces.size, index => (index, first + index))) }
+fn numbered(job: Job, first: Int) -> Map<Size, Int> {
+  Map.of_pairs(List.filled_by(job.pieces.size, index => (index, first + index)))
 }
 
 test "a number isn't written over a joint, even on a narrow or a notched piece" {
@@ -121,13 +128,13 @@ test "a number isn't written over a joint, even on a narrow or a notched piece" 
   setup.pattern.tile_width = 200
   setup.pattern.tile_depth = 400
   var job = Job.new(setup)
-  expect picture(Rehearsal.new(job), (78, 20), :plan, numbered(job, 1)).contains("│10│11 │12│13│")
+  expect plan_picture(Rehearsal.new(job), (78, 20), numbered(job, 1)).contains("│10│11 │12│13│")
 
   // This leaves an L whose arms are 20 mm wide.
   setup = plain_setup(1500, 1000)
   setup.room.fixtures = [Rect.sized(1020, 0, 480, 480)]
   job = Job.new(setup)
-  expect not picture(Rehearsal.new(job), (78, 40), :plan, numbered(job, 1)).contains("3")
+  expect not plan_picture(Rehearsal.new(job), (78, 40), numbered(job, 1)).contains("3")
 }
 
 test "each number in the picture is wholly on its own piece, and is there if a plain piece has room" (
@@ -145,13 +152,13 @@ test "each number in the picture is wholly on its own piece, and is there if a p
   setup.tiler.reach = 1500
   job = Job.new(setup) catch :floor_out_of_reach(_) { return }
   rehearsal = Rehearsal.new(job)
-  marks = numbered(job, [1, 10, 100, 1000][digits % 4])
+  numbers = numbered(job, [1, 10, 100, 1000][digits % 4])
   screen = (78, rows_needed(job, 78))
-  camera = camera_for(rehearsal, none, screen.0, screen.1, :plan)
-  plain = picture(rehearsal, screen, :plan).lines().map(line => line.char_list())
+  camera = camera_for(rehearsal, none, screen.0, screen.1, :whole_room)
+  plain = plan_picture(rehearsal, screen).lines().map(line => line.char_list())
 
   var written = Map<Size, Text>()
-  for row, line in picture(rehearsal, screen, :plan, marks).lines() {
+  for row, line in plan_picture(rehearsal, screen, numbers).lines() {
     for column, char in line.char_list() {
       if char == plain[row].get(column) { continue }
       expect plain[row].get(column) == ' '
@@ -166,7 +173,7 @@ test "each number in the picture is wholly on its own piece, and is there if a p
   }
 
   for index, piece in job.pieces {
-    label = "{marks.numbers[index]}"
+    label = "{numbers[index]}"
     cells = to_cells(piece.bounds, camera.scale)
     has_room = piece.parts.size == 1 and cells.width() > label.size and cells.depth() > 1
     if has_room or written.has(index) { expect written.get(index) == label }
@@ -181,7 +188,7 @@ test "a thin fixture is drawn over a joint, across a piece and beside a wall" {
     Rect.sized(990, 600, 10, 400),
   ]
   setup.tiler.reach = 1500
-  expect picture(Rehearsal.new(Job.new(setup)), (21, 15), :plan).lines()[..11] == [
+  expect plan_picture(Rehearsal.new(Job.new(setup)), (21, 15)).lines()[..11] == [
     "┏━━━━━━━━━━━━━━━━━━━┓",
     "┃         │   /     ┃",
     "┃         │   /     ┃",
@@ -230,10 +237,12 @@ test "every fixture shows all along its length, and only there, however thin it 
 
   rehearsal = Rehearsal.new(job)
   screen = (40 + columns / 4, 16 + columns % 4 * 8)
-  for zoom in Zoom.all {
+  maps =
+    Zoom.all.map(zoom => (zoom, picture(rehearsal, screen, zoom, Marks { shows_figure: false })))
+  for (zoom, drawn) in maps + [(Zoom.whole_room, plan_picture(rehearsal, screen))] {
     camera = camera_for(rehearsal, none, screen.0, screen.1, zoom)
     var slashes = List<Point>()
-    for row, line in picture(rehearsal, screen, zoom, Marks { shows_figure: false }).lines() {
+    for row, line in drawn.lines() {
       for column, char in line.char_list() {
         x = column + camera.shown.left - camera.margin.x
         if char == '/' {

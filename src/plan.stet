@@ -4,7 +4,7 @@ import extra/tui { Frame }
 import ./bathroom { Closure }
 import ./chalk
 import ./cuts
-import ./floor_map { Marks }
+import ./floor_map
 import ./job { Job }
 import ./journal { Entry, Journal }
 import ./rehearsal { Rehearsal }
@@ -71,7 +71,7 @@ fn summary(rehearsal: Rehearsal) -> Text {
 
 fn numbered_map(rehearsal: Rehearsal, numbers: Map<Size, Int>) -> Text {
   var frame = Frame.new((page_width, floor_map.rows_needed(rehearsal.job, page_width)))
-  floor_map.draw(edit frame, rehearsal, Marks { numbers }, :plan)
+  floor_map.draw_plan(edit frame, rehearsal, numbers)
   frame.text()
 }
 

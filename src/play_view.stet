@@ -75,7 +75,7 @@ fn handle_keys(edit play: Play) {
 
 fn marks(play: Play) -> Marks {
   Marks {
-    aim: play.aim,
+    highlighted: play.aim,
     in_reach: Set.of(play.in_reach),
     isolated: if play.risk is some(risk) { risk.isolated } else { play.journal.access.isolated },
   }

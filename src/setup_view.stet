@@ -16,7 +16,7 @@ pub fn show(edit app: App) {
 
     ui.panel("The floor", width: :fill, () => {
       if app.preview is some(preview) {
-        marks = Marks { shows_figure: false, aim: verdict.named_piece(app.reading) }
+        marks = Marks { shows_figure: false, highlighted: verdict.named_piece(app.reading) }
         ui.canvas((edit frame) => floor_map.draw(edit frame, preview, marks, :whole_room))
       }
     })
