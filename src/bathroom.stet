@@ -5,20 +5,36 @@ import ./rehearsal { lies_on, remove_spots_on }
 import ./room { Door }
 import ./walking { Spot, is_connected }
 
+// The second when the way opens again, and the one when she next starts to cut it off.
+pub data Opening { from: Int, until: Int? }
+
 // Nobody can step on this piece after the second `from`, and before the second `until`.
-pub data Closure { index: Size, from: Int, until: Int }
+data Closure { index: Size, from: Int, until: Int }
+
+// The opening that follows each action that cut the bathroom off, by the position of its entry.
+pub fn openings(job: Job, entries: [Entry]) -> Map<Size, Opening> {
+  var found = Map<Size, Opening>(), next_closing: Int? = none
+  door = job.setup.room.bathroom else return found
+  closures = closures_in(job, entries)
+  for position, entry in reverse entries {
+    if not entry.warnings.has(:bathroom) { continue }
+    from = opens_after(job, door, closures, entry.ended)
+    found[position] = Opening { from, until: next_closing }
+    next_closing = entry.began
+  }
+
+  found
+}
 
 // Each closure starts with a spread, and lasts until that's scraped up or its tile has set.
-pub fn closures_in(job: Job, entries: [Entry]) -> List<Closure> {
-  var closures = List<Closure>(), spread_from = Map<Size, Int>(), began = 0
+fn closures_in(job: Job, entries: [Entry]) -> List<Closure> {
+  var closures = List<Closure>(), spread_from = Map<Size, Int>()
   for entry in entries {
-    if entry.action is :spread(index) { spread_from[index] = began }
+    if entry.action is :spread(index) { spread_from[index] = entry.began }
     if entry.action is :scrape(index) | :lay(index) {
       setting_time = if entry.action is :lay(_) { job.setup.adhesive.setting_time } else { 0 }
       closures.push(Closure { index, from: spread_from[index], until: entry.ended + setting_time })
     }
-
-    began = entry.ended
   }
 
   closures
@@ -39,7 +55,7 @@ spec fn open_at(job: Job, closures: [Closure], second: Int) -> Set<Spot> {
 //
 // Each try searches the whole floor, so it rules out a span of seconds at once, by the closures
 // that last all through it. The span doubles while those shut the way, and halves while they don't.
-pub fn opens_after(job: Job, door: Door, closures: [Closure], after: Int) -> Int {
+fn opens_after(job: Job, door: Door, closures: [Closure], after: Int) -> Int {
   spec outside = job.setup.room.outside()
   spec beyond = job.setup.room.beyond(door)
   claim result > after and is_connected(open_at(job, closures, result), outside, beyond)

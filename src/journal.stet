@@ -9,9 +9,10 @@ import ./walking { Spot }
 // Undoing replays from the last checkpoint, so that a large floor isn't copied for every step.
 const entries_per_checkpoint = 32
 
-// An action that she did, and when and where it ended.
+// An action that she did, when she did it, and where it left her.
 pub data Entry {
   action: Action,
+  began: Int,
   ended: Int,
   at: Spot,
   warnings: List<Warning>,  // what it cuts off with these times
@@ -23,8 +24,15 @@ pub data Entry {
   idle_waits: Size = 0,
 }
 
-fn Entry.new(action: Action, after: Rehearsal, warnings: [Warning]) -> Entry {
-  Entry { action, ended: after.now, at: after.at, warnings, ever_accepted: warnings }
+fn Entry.new(action: Action, before: Rehearsal, after: Rehearsal, warnings: [Warning]) -> Entry {
+  Entry {
+    action,
+    began: before.now,
+    ended: after.now,
+    at: after.at,
+    warnings,
+    ever_accepted: warnings,
+  }
 }
 
 // An action that she has been warned about, and the pieces that would be isolated after it.
@@ -63,11 +71,12 @@ pub type Journal {
   claim every pub method { identical(@rehearsal.job, (old @rehearsal).job) }
 
 // Whether the entries are the earlier ones, and then this action as it has just ended.
-pub spec fn Journal.has_added(self, action: Action, warnings: [Warning], earlier: [Entry]) -> Bool {
+pub spec fn Journal.has_added(self, action: Action, warnings: [Warning], earlier: Journal) -> Bool {
   @entries.last() is some(last)
-    and @entries == earlier + [last]
+    and @entries == earlier.entries + [last]
     and last.action == action
     and last.warnings == warnings
+    and last.began == earlier.rehearsal.now
     and last.ended == @rehearsal.now
     and last.at == @rehearsal.at
     and last.idle_waits == 0
@@ -92,7 +101,7 @@ pub fn Journal.request(edit self, action: Action) -> Risk? {
 
   claim if succeeds and result is none {
     identical(@rehearsal, (old @rehearsal).after(action))
-      and @has_added(action, [], old @entries)
+      and @has_added(action, [], old self)
       and are_warnings_for([], old @rehearsal, action, @rehearsal)
   }
 
@@ -101,18 +110,18 @@ pub fn Journal.request(edit self, action: Action) -> Risk? {
 
   (next, after, warnings) = @preview(action)
   if not warnings.is_empty() { return Risk { action, warnings, isolated: after.isolated } }
-  @record(Entry.new(action, next, []), next, after)
+  @record(Entry.new(action, @rehearsal, next, []), next, after)
   none
 }
 
 // Does what she was warned about.
 pub fn Journal.insist(edit self, risk: Risk) {
   claim if succeeds { identical(@rehearsal, (old @rehearsal).after(risk.action)) }
-  claim if succeeds { @has_added(risk.action, risk.warnings, old @entries) }
+  claim if succeeds { @has_added(risk.action, risk.warnings, old self) }
 
   next = @rehearsal.after(risk.action)
   after = access.survey(next)
-  @record(Entry.new(risk.action, next, risk.warnings), next, after)
+  @record(Entry.new(risk.action, @rehearsal, next, risk.warnings), next, after)
 }
 
 // How things would stand after the action, and what it would cut off.

@@ -1,7 +1,8 @@
 // Turns a successful rehearsal into a page to work from: the lines to chalk, a numbered laying
 // order, and the cuts.
 import extra/tui { Frame }
-import ./bathroom { Closure }
+import ./access { Warning }
+import ./bathroom { Opening }
 import ./chalk
 import ./cuts
 import ./floor_map
@@ -28,11 +29,12 @@ pub fn write(journal: Journal) -> Text? {
   var numbers = Map<Size, Int>()
   for position, index in order { numbers[index] = position + 1 }
 
+  openings = bathroom.openings(rehearsal.job, journal.entries)
   sections = [
     summary(rehearsal),
     numbered_map(rehearsal, numbers),
     "SETTING OUT\n{setting_out(rehearsal.job)}",
-    "LAYING ORDER\n{steps(rehearsal.job, journal.entries, numbers)}",
+    "LAYING ORDER\n{steps(rehearsal.job, journal.entries, numbers, openings)}",
     "CUT PIECES\n{cut_list(rehearsal.job, order)}",
   ]
 
@@ -86,26 +88,30 @@ fn setting_out(job: Job) -> Text {
 }
 
 // The tiles in order, and between them whatever else that order depends on.
-fn steps(job: Job, entries: [Entry], numbers: Map<Size, Int>) -> Text {
-  closures = bathroom.closures_in(job, entries)
+fn steps(
+  job: Job,
+  entries: [Entry],
+  numbers: Map<Size, Int>,
+  openings: Map<Size, Opening>,
+) -> Text {
   var page = step_line("No.", "Laid at", "Row", "Far left corner", "Kneel at", "Piece")
 
   // Only adhesive or a tile can cut anything off. Adhesive is mentioned if it does, and then so is
   // scraping it up.
   var mentioned = Set<Size>()
   for position, entry in entries {
-    later = entries[position + 1..]
+    opening = openings.get(position)
     match entry.action {
       :spread(index) => if not entry.warnings.is_empty() {
         mentioned.add(index)
-        page.add(loss_notes("Spreading for no. {numbers[index]}", entry, later, job, closures))
+        page.add(loss_notes("Spreading for no. {numbers[index]}", entry.warnings, opening))
       }
       :scrape(index) => if mentioned.swap_remove(index) {
         page.add(note("Scrape up the adhesive for no. {numbers[index]}."))
       }
       :lay(index) => {
         if not entry.warnings.is_empty() {
-          page.add(loss_notes("Laying no. {numbers[index]}", entry, later, job, closures))
+          page.add(loss_notes("Laying no. {numbers[index]}", entry.warnings, opening))
         }
 
         piece = job.pieces[index]
@@ -123,7 +129,8 @@ fn steps(job: Job, entries: [Entry], numbers: Map<Size, Int>) -> Text {
       :fetch => page.add(note("Fetch tiles and adhesive."))
       :bring_supplies => page.add(note("Move the supplies to {place(job, entry.at)}."))
       :wait | :wait_until_set => {
-        waits_more = later.first() is some(next) and next.action is :wait | :wait_until_set
+        waits_more =
+          entries.get(position + 1) is some(next) and next.action is :wait | :wait_until_set
         if not waits_more { page.add(note("Wait until {wording.clock(entry.ended)}.")) }
       }
       :step(_) | :leave => {}
@@ -139,25 +146,20 @@ fn step_line(number: Str, time: Str, row: Str, corner: Str, kneeling: Str, piece
 
 fn note(text: Str) -> Text { "{" ".repeat(7)}{text}\n" }
 
-fn loss_notes(cause: Str, entry: Entry, later: [Entry], job: Job, closures: [Closure]) -> Text {
-  losses = note("{cause} cuts off {wording.losses(entry.warnings)}.")
-  if not entry.warnings.has(:bathroom) { return losses }
-  door = job.setup.room.bathroom else panic("only a room with a bathroom can lose it")
-  opens = bathroom.opens_after(job, door, closures, entry.ended)
-  losses
-    + note("The bathroom opens again at {wording.clock(opens)}.")
-    + next_loss(opens, later, job)
+fn loss_notes(cause: Str, warnings: [Warning], opening: Opening?) -> Text {
+  note("{cause} cuts off {wording.losses(warnings)}.") + (opening.map(bathroom_notes) else "")
 }
 
-// Only a spread can cut the bathroom off, since a tile goes where adhesive is already in the way.
-fn next_loss(opens: Int, later: [Entry], job: Job) -> Text {
-  spread = later.first_where(entry => entry.warnings.has(:bathroom)) else return ""
-  starts = spread.ended - job.setup.tiler.spreading
-  if starts == opens {
-    return note("It's cut off again at once, unless you pause here.")
+fn bathroom_notes(opening: Opening) -> Text {
+  opens = note("The bathroom opens again at {wording.clock(opening.from)}.")
+  until = opening.until else return opens
+  when: Text = if until == opening.from {
+    "once, unless you pause here"
+  } else {
+    wording.clock(until)
   }
 
-  note("It's cut off again at {wording.clock(starts)}.")
+  opens + note("It's cut off again at {when}.")
 }
 
 fn place(job: Job, spot: Spot) -> Text {

@@ -599,6 +599,21 @@ fn bathroom_closings(journal: Journal) -> List<Int> {
   closings
 }
 
+test "a closing that's over before its spread ends has no warning, and no line in the plan" {
+  // There's a way over either tile. The first sets just as the spread for the second ends, or a
+  // second later.
+  var setup = plain_setup(1000, 500)
+  setup.room.exit.width = 1000
+  setup.room.bathroom = Door { wall: :far, start: 0, width: 1000 }
+  setup.adhesive.setting_time = each(30, 31)
+  var journal = Journal.new(Job.new(setup))
+  journal.does_anyway([:fetch, :spread(0), :lay(0), :spread(1), :lay(1)])
+
+  outlasts_spread = setup.adhesive.setting_time > setup.tiler.spreading
+  expect journal.entries.any(entry => entry.warnings.has(:bathroom)) == outlasts_spread
+  expect (write(journal) else panic("there's no plan")).contains("bathroom") == outlasts_spread
+}
+
 // There are two ways around her, and each door is two tiles wide. Most times are a multiple of 30
 // seconds, so a tile often sets just as an action starts or ends, or a second to either side.
 test "the bathroom opens again just when the plan says, and the plan says for how long" (

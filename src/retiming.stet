@@ -109,7 +109,7 @@ fn Journal.redo(edit self, deed: Deed) -> Question? {
   // It's recorded with just the warnings that are due, and she's asked any that are new.
   claim if succeeds and (old @rehearsal).after(deed.action) returns _ {
     @entries.last() is some(last)
-      and @has_added(deed.action, last.warnings, old @entries)
+      and @has_added(deed.action, last.warnings, old self)
       and are_warnings_for(last.warnings, old @rehearsal, deed.action, @rehearsal)
       and every warning in last.warnings {
         is_accepted(warning, deed.accepted)
@@ -120,7 +120,8 @@ fn Journal.redo(edit self, deed: Deed) -> Question? {
   (action, laid) = (deed.action, @rehearsal.laid_count())
   (next, after, warnings) = @preview(action) catch reason { fail Obstacle { action, laid, reason } }
   to_ask = deed.not_yet_accepted(warnings)
-  entry = Entry { ..Entry.new(action, next, warnings), ever_accepted: deed.accepted + to_ask }
+  var entry = Entry.new(action, @rehearsal, next, warnings)
+  entry.ever_accepted = deed.accepted + to_ask
   @record(entry, next, after)
   if to_ask.is_empty() { none } else { Question { action, laid, warnings: to_ask } }
 }
