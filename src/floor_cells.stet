@@ -104,8 +104,9 @@ fn characters_on(start: Int, end: Int, spacing: Int, wall: Int) -> (Int, Int) {
   (max(min(first, wall - 1), 1), max(min(last, wall - 1), 1) + 1)
 }
 
-// Where a character could be several things, it's the first of these.
-pub fn Cells.feature(self, at: Point) -> Feature {
+// Where a character could be several things, it's the first of these. It's inline since it runs for
+// every character of every picture.
+pub inline fn Cells.feature(self, at: Point) -> Feature {
   around = @around(at)
   wall = arms(around, (a, b) => (a is :nothing) != (b is :nothing))
   if wall > 0 { return :wall(wall) }
@@ -116,7 +117,9 @@ pub fn Cells.feature(self, at: Point) -> Feature {
   if around[3] is :piece(index) { :surface(index) } else { :blank }
 }
 
-pub fn Cells.touches_piece(self, at: Point, index: Size) -> Bool { @around(at).has(:piece(index)) }
+pub fn Cells.touches_piece(self, at: Point, piece: Size?) -> Bool {
+  piece is some(index) and @around(at).has(:piece(index))
+}
 
 // Where a text of this size could start within a piece's bounds, and touch only that piece's cells.
 pub fn Cells.places_on(self, index: Size, bounds: Rect, size: Size) -> List<Point> {

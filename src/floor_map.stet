@@ -166,13 +166,16 @@ fn draw_floor(
   for y in camera.shown.top..=camera.shown.bottom {
     for x in camera.shown.left..=camera.shown.right {
       at = Point { x, y }
-      is_outline = highlighted is some(index) and cells.touches_piece(at, index)
       match cells.feature(at) {
-        :wall(arms) =>
-          camera.put(edit frame, at, "{walls[arms]}", if is_outline { aim_style } else { Style {} })
+        :wall(arms) => {
+          style = if cells.touches_piece(at, highlighted) { aim_style } else { Style {} }
+          camera.put(edit frame, at, "{walls[arms]}", style)
+        }
         :fixture => camera.put(edit frame, at, "/", faint)
-        :joint(arms) =>
-          camera.put(edit frame, at, "{joints[arms]}", if is_outline { aim_style } else { faint })
+        :joint(arms) => {
+          style = if cells.touches_piece(at, highlighted) { aim_style } else { faint }
+          camera.put(edit frame, at, "{joints[arms]}", style)
+        }
         :surface(index) => if surface_of(index) is some((glyph, style)) {
           camera.put(edit frame, at, glyph, style)
         }
