@@ -23,7 +23,6 @@ These are the ones that neither SPEC.md nor README.md gives.
 
 ### The floor
 - The room is a rectangle, less any rectangular fixtures. Tiles stop at the wall line in a doorway.
-- The bathroom is an optional second door.
 - A tile's size includes one joint, and so does each size in the list of cut pieces. An offcut is
   never used for another piece.
 - Rows run parallel to the door's wall. Row 1 is as deep as the first tile, and each row after it is
@@ -43,7 +42,9 @@ These are the ones that neither SPEC.md nor README.md gives.
   If several are the narrowest, or are out of reach, the form names the one whose corner is nearest
   the far wall, and then the leftmost.
 - The picture marks that piece, however thin, and shows a job with floor out of reach too. After any
-  other mistake the last picture stays up, with no mark.
+  other mistake the last picture stays up, with no mark. All of the form fits at 80 x 24.
+- If one piece is out of reach and another's adhesive would dry before it was laid, the form gives the
+  flaw of the earlier piece, going row by row. If that piece has both, it gives the reach.
 - A refusal for no way in, or none to the bathroom, says what gap is enough. So does one for floor
   that's out of reach, but only if she could work on the piece that it names from somewhere that
   she'd fit and can't get to.
@@ -85,9 +86,9 @@ These are the ones that neither SPEC.md nor README.md gives.
   floor. `n` or Esc at any other goes back to the form, and forgets each yes since that Ctrl-T.
 
 ### The plan
-- Ignoring a warning doesn't spoil a rehearsal, and nor does waiting for tiles to set. The plan
-  records both. It names the piece that each warning was about, and says if she then scraped its
-  adhesive up.
+- She may ignore any warning with `y`. That doesn't spoil a rehearsal, and nor does waiting for
+  tiles to set. The plan records both. It names the piece that each warning was about, and says if
+  she then scraped its adhesive up.
 - SETTING OUT has a line for each row that has a piece, and a row that's hidden keeps its number. A
   row's near edge is its chalk line, or the near wall, even where a fixture stands on it. Its first
   joint is the leftmost place where two of its pieces share an edge, and a corner isn't enough.
