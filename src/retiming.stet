@@ -26,8 +26,10 @@ pub fn Journal.retimed(self, job: Job) -> (Journal, List<Question>) {
   var journal = Journal.new(job), questions = List<Question>()
   spec start = journal.rehearsal
   for at, deed in deeds_in(@entries) {
-    // The new journal has the actions so far, and stands just where they lead.
+    // The new journal has the actions so far.
     invariant actions_in(journal.entries) == actions_in(@entries)[..at]
+
+    // It stands just where they lead.
     invariant leads_to(start, actions_in(@entries)[..at], journal.rehearsal)
 
     if is_idle(deed.action, journal.rehearsal) {
@@ -70,6 +72,12 @@ spec fn follows(before: Rehearsal, action: Action, after: Rehearsal) -> Bool {
 
 fn deeds_in(entries: [Entry]) -> List<Deed> {
   claim result.map(deed => deed.action) == actions_in(entries)
+
+  // Each action keeps its own answers.
+  claim every at, entry in entries {
+    result.get(actions_in(entries[..at]).size) is some(deed)
+      and deed.accepted == entry.ever_accepted
+  }
 
   var deeds = List<Deed>()
   for entry in entries {
